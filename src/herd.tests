@@ -1,0 +1,57 @@
+fn read(rows: Str) -> Herd { Herd.read("id,sex,sire,dam\n{rows}") }
+
+test "a parent with no row is a founder" {
+  herd = read("Luna,F,Toro,Mora\nToro,male,,\n")
+  expect herd.row_count == 2
+  expect herd.pedigree.animals == [
+    Animal { name: "Luna", sex: :female, sire: 1, dam: 2 },
+    Animal { name: "Toro", sex: :male },
+    Animal { name: "Mora", sex: :female },
+  ]
+}
+
+test "a name is the same animal whatever its case, or how its accents were typed" {
+  herd = read("Ñandú,M,,\nLuna,F,N\u{303}ANDU\u{301},\n")
+  expect herd.pedigree.animals[1].sire == 0
+  expect herd.find(" ñandú") == 0 and herd.find("Nandu") is none
+}
+
+test "the usual marks for an unknown parent aren't animals" {
+  mark = each("", "0", "-", "?", "NA", "n/a", "Unknown")
+  expect read("Luna,F,{mark},{mark}\n").pedigree.animals == [Animal { name: "Luna", sex: :female }]
+  expect read("{mark},F,,\n") fails Mistake { line: 2, .. }
+}
+
+test "a loop is shown, from the first of its animals" {
+  expect read("Cria,F,Toro,\nToro,M,Viejo,Luna\nLuna,F,Sol,\nSol,M,Toro,\n") fails Mistake {
+    line: 3,
+    message: "Toro is its own ancestor: Toro -> dam Luna -> sire Sol -> sire Toro",
+  }
+}
+
+test "a loop is shown even if a sex along it is wrong" {
+  expect read("Luna,F,Luna,\n") fails Mistake {
+    line: 2,
+    message: "Luna is its own ancestor: Luna -> sire Luna",
+  }
+}
+
+test "records that contradict each other are refused" {
+  expect read("Luna,F,,\nLUNA,F,,\n") fails Mistake { line: 3, message: "LUNA already has a row" }
+  expect read("Luna,F,,\nSol,M,Luna,\n") fails Mistake {
+    line: 3,
+    message: "the sire of Sol, Luna, is a female",
+  }
+
+  expect read("Luna,F,Toro,Toro\n") fails Mistake {
+    line: 2,
+    message: "the dam of Luna, Toro, is a male",
+  }
+}
+
+test "a sex has to be given" {
+  expect read("Luna,{each("", "H", "steer")},,\n") fails Mistake {
+    line: 2,
+    message: "the sex of Luna has to be M or F",
+  }
+}
