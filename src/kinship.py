@@ -1,0 +1,102 @@
+"""The Python side of kinship.stet. Animals are positions in the pedigree, and None is unknown.
+
+Nothing here is recursive, since the records decide how deep a pedigree goes.
+"""
+from collections import defaultdict
+from fractions import Fraction
+
+import stet
+
+ZERO = Fraction(0)
+HALF = Fraction(1, 2)
+ONE = Fraction(1)
+
+
+def to_stet(fraction):
+    return stet.Fraction(fraction.numerator, fraction.denominator)
+
+
+class Calculator:
+    def __init__(self, animals, generations):
+        self._parents = [(animal.sire, animal.dam) for animal in animals]
+        self._generations = generations
+        self._inbreeding = {}
+        self._novelties = {}
+
+    @staticmethod
+    def load(animals, generations):
+        return Calculator(animals, generations)
+
+    def inbreeding(self, animals):
+        self._learn_inbreeding(animals)
+        return [to_stet(self._inbreeding[animal]) for animal in animals]
+
+    def _known_parents(self, animal):
+        return [parent for parent in self._parents[animal] if parent is not None]
+
+    def _oldest_first(self, animals):
+        return sorted(animals, key=self._generations.__getitem__)
+
+    def _lineage(self, animals):
+        """The animals and all of their ancestors, with parents before their calves."""
+        found, waiting = set(animals), list(animals)
+        while waiting:
+            for parent in self._parents[waiting.pop()]:
+                if parent is not None and parent not in found:
+                    found.add(parent)
+                    waiting.append(parent)
+        return self._oldest_first(found)
+
+    def _descent(self, animal):
+        """For the animal and each ancestor, the chance that a gene of the animal's came through it."""
+        chances = {animal: ONE}
+        for ancestor in reversed(self._lineage([animal])):
+            half = chances[ancestor] * HALF
+            for parent in self._known_parents(ancestor):
+                chances[parent] = chances[parent] + half if parent in chances else half
+        return chances
+
+    def _self_kinship(self, animal):
+        return (1 + self._inbreeding[animal]) * HALF
+
+    def _novelty(self, animal):
+        """The part of an animal's kinship with itself that its known parents don't account for."""
+        if animal not in self._novelties:
+            inherited = sum(map(self._self_kinship, self._known_parents(animal)), ZERO) / 4
+            self._novelties[animal] = HALF - inherited
+        return self._novelties[animal]
+
+    def _kinships(self, animal, lineage):
+        """The animal's kinship with each relative in a lineage. Those left out are unrelated.
+
+        This is Colleau's method: one pass up the animal's ancestors, and one down the lineage. It
+        needs the inbreeding of those ancestors.
+        """
+        descent = self._descent(animal)
+        kinships = {}
+        for other in lineage:
+            sire, dam = self._parents[other]
+            if sire in kinships and dam in kinships:
+                kinships[other] = (kinships[sire] + kinships[dam]) * HALF
+            elif sire in kinships or dam in kinships:
+                kinships[other] = kinships[sire if sire in kinships else dam] * HALF
+            if other in descent:
+                kinships[other] = kinships.get(other, ZERO) + descent[other] * self._novelty(other)
+        return kinships
+
+    def _learn_inbreeding(self, animals):
+        """Works out the inbreeding of the animals and their ancestors, for all of a sire's calves at once."""
+        dams_by_sire = defaultdict(dict)
+        for animal in self._lineage(animals):
+            sire, dam = self._parents[animal]
+            if sire is None or dam is None:
+                self._inbreeding[animal] = ZERO
+            elif animal not in self._inbreeding:
+                dams_by_sire[sire][animal] = dam
+
+        # A sire's ancestors all have older sires, so their inbreeding is known by his turn.
+        for sire in self._oldest_first(dams_by_sire):
+            dams = dams_by_sire[sire]
+            kinships = self._kinships(sire, self._lineage(dams.values()))
+            for calf, dam in dams.items():
+                self._inbreeding[calf] = kinships.get(dam, ZERO)

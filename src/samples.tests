@@ -1,0 +1,55 @@
+// Pedigrees for the tests, and the textbook's definition of kinship to compare with.
+import random
+import ./fraction { Fraction }
+import ./pedigree { Animal, Pedigree }
+
+// A small closed herd, so that most animals are related in several ways. Some parents are unknown,
+// generations overlap, and the list is in no particular order.
+pub fn tangled_pedigree(seed: u32) -> Pedigree {
+  var rng = random.new(seed)
+  size = 1 + rng.below(14)
+  var birth_order = List.filled_by(size, i => Size(i))
+  rng.shuffle(edit birth_order)
+
+  var animals = List.filled_by(size, i => Animal { name: "A{i}", sex: :female })
+  var males = List<Size>(), females = List<Size>()
+  for animal in birth_order {
+    if rng.chance(0.85) { animals[animal].sire = rng.choice(males.last_items(3)) }
+    if rng.chance(0.85) { animals[animal].dam = rng.choice(females.last_items(3)) }
+    if rng.chance(0.5) {
+      animals[animal].sex = :male
+      males.push(animal)
+    } else {
+      females.push(animal)
+    }
+  }
+
+  Pedigree(animals) catch _ { panic("parents are born before their calves") }
+}
+
+pub fn everyone(pedigree: Pedigree) -> List<Size> {
+  List.filled_by(pedigree.animals.size, i => Size(i))
+}
+
+// The models count in units of 1/certain, which is fine enough for any of those pedigrees.
+pub const certain = 1 << 40
+
+pub fn as_exact(units: Int) -> Text { Fraction(u64(units), certain).exact() }
+
+pub fn is_ancestor(animals: [Animal], ancestor: Size, of: Size?) -> Bool {
+  animal = of else return false
+  Animal { sire, dam, .. } = animals[animal]
+  [sire, dam].any(parent => parent == ancestor or is_ancestor(animals, ancestor, parent))
+}
+
+pub fn model_kinship(animals: [Animal], one: Size?, other: Size?) -> Int {
+  (some(first), some(second)) = (one, other) else return 0
+  if first == second { return (certain + model_inbreeding(animals, first)) / 2 }
+  if is_ancestor(animals, first, second) { return model_kinship(animals, second, first) }
+  Animal { sire, dam, .. } = animals[first]
+  (model_kinship(animals, sire, second) + model_kinship(animals, dam, second)) / 2
+}
+
+pub fn model_inbreeding(animals: [Animal], animal: Size) -> Int {
+  model_kinship(animals, animals[animal].sire, animals[animal].dam)
+}
