@@ -3,17 +3,20 @@ import cli
 import io
 import system
 import ./herd { Herd }
-import ./report
+import ./report { Standards }
 import ./sheet { Mistake }
 
 // Calculates exact inbreeding from a cattle pedigree. PEDIGREE is a CSV file with the columns id,
 // sex, sire and dam.
-data Options { command: Command }
+data Options {
+  generations: Size = 3,  // mark a pedigree with fewer complete generations as shallow
+  command: Command,
+}
 
 type Command =
   | inbreeding(pedigree: cli.File)  // list each animal's inbreeding
 
-Options is cli.Cli { command as "COMMAND" }
+Options is cli.Cli { generations as "--generations N", command as "COMMAND" }
 
 table Exit   | code: u8 {
   done       | 0
@@ -31,6 +34,8 @@ fn load<T: Owned>(file: cli.File, parse: fn(Str) -> T fails Mistake) -> T {
   }
 }
 
+fn load_herd(file: cli.File) -> Herd { load(file, text => Herd.read(text)) }
+
 fn print(text: Str) {
   io.write_stdout(text) catch e {
     fail Failure { exit: :cannot_run, message: "the output is incomplete: {e}" }
@@ -38,8 +43,9 @@ fn print(text: Str) {
 }
 
 fn run(options: Options) -> Exit {
+  standards = Standards { generations: options.generations }
   match options.command {
-    :inbreeding(pedigree) => print(report.inbreeding(load(pedigree, text => Herd.read(text))))
+    :inbreeding(pedigree) => print(report.inbreeding(load_herd(pedigree), standards))
   }
 
   :done

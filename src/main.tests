@@ -25,17 +25,26 @@ fn refused(message: Str) -> CommandResult {
 
 test "inbreeding lists every animal" with scenarios {
   expected = """
-    Animal  Inbreeding  Exactly
-    Viejo       0.000%  0
-    Mora        0.000%  0
-    Negra       0.000%  0
-    Toro        0.000%  0
-    Luna        0.000%  0
-    Cria       12.500%  1/8
-    Pampa       0.000%  0
+    Animal  Inbreeding  Exactly  Depth
+    Viejo       0.000%  0        0 shallow
+    Mora        0.000%  0        0 shallow
+    Negra       0.000%  0        0 shallow
+    Toro        0.000%  0        1 shallow
+    Luna        0.000%  0        1 shallow
+    Cria       12.500%  1/8      2
+    Pampa       0.000%  0        0 shallow
+
+    shallow: fewer than 2 complete generations on record, so the true figure may be higher.
     """
   with_tool(() => {
-    expect run_command("inbreeding herd.csv") == printed(expected)
+    expect run_command("inbreeding herd.csv --generations 2") == printed(expected)
+  })
+}
+
+test "three complete generations are needed unless the breeder says otherwise" with scenarios {
+  with_tool(() => {
+    expect run_command("inbreeding herd.csv").stdout.contains("1/8      2 shallow\n")
+    expect not run_command("inbreeding herd.csv --generations 0").stdout.contains("shallow")
   })
 }
 

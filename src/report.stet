@@ -1,28 +1,49 @@
 // What the commands print.
 import printf
 import unicode
+import ./depth { Depth }
 import ./herd { Herd }
 import ./kinship { Calculator }
 
-pub fn inbreeding(herd: Herd) -> Text {
+// The breeder's choice of what to point out.
+pub data Standards { generations: Size }
+
+pub fn inbreeding(herd: Herd, standards: Standards) -> Text {
   var calculator = Calculator.of(herd.pedigree)
   animals = List.filled_by(herd.row_count, i => Size(i))
   figures = calculator.inbreeding(animals)
+  depths = depth.depths(herd.pedigree, standards.generations)
 
-  var rows: List<List<Text>> = [["Animal", "Inbreeding", "Exactly"]]
-  for animal in animals {
-    rows.push([herd.name(animal), figures[animal].percent(), figures[animal].exact()])
+  var rows: List<List<Text>> = [["Animal", "Inbreeding", "Exactly", "Depth"]]
+  for animal, figure in figures {
+    rows.push([herd.name(animal), figure.percent(), figure.exact(), depth_cell(depths[animal])])
   }
 
-  unicode.format_table(rows, [:left, :right]) + unrecorded_parents(herd)
+  sections([
+    unicode.format_table(rows, [:left, :right]),
+    shallow_warning(depths[..herd.row_count], standards),
+    unrecorded_parents(herd),
+  ])
+}
+
+fn depth_cell(found: Depth) -> Text {
+  if found.is_shallow { "{found.generations} shallow" } else { "{found.generations}" }
+}
+
+fn shallow_warning(shown: [Depth], standards: Standards) -> Text {
+  if not shown.any(found => found.is_shallow) { return "" }
+  needed = standards.generations.with_noun("complete generation", "complete generations")
+  line("shallow: fewer than {needed} on record, so the true figure may be higher.")
 }
 
 // A misspelled parent would hide a relationship, so the breeder gets to see these names.
 fn unrecorded_parents(herd: Herd) -> Text {
   names = herd.pedigree.animals[herd.row_count..].map(animal => copy animal.name)
   if names.is_empty() { return "" }
-  "\n" + line("These parents have no row, and are taken as founders: {names.join(", ")}")
+  line("These parents have no row, and are taken as founders: {names.join(", ")}")
 }
+
+fn sections(parts: [Text]) -> Text { parts.filter(part => not part.is_empty()).join("\n") }
 
 // Names come from files, so they mustn't be able to control the terminal.
 fn line(text: Str) -> Text { printf.replace_control_chars(text) + "\n" }

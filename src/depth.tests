@@ -1,0 +1,21 @@
+import ./herd { Herd }
+
+// The cow's sire has two complete generations, but her dam has only one.
+const lopsided = """
+  id,sex,sire,dam
+  Cow,F,Sire,Dam
+  Sire,M,Grandsire,Granddam
+  Grandsire,M,A,B
+  Granddam,F,C,D
+  Dam,F,Grandsire,E
+  Foundling,F,Sire,
+  """
+
+test "the shortest branch decides the depth" {
+  found = depths(Herd.read(lopsided).pedigree, 2)[..6].map(d => (d.generations, d.is_shallow))
+  expect found == [(2, false), (2, false), (1, true), (1, true), (1, true), (0, true)]
+}
+
+test "nothing is shallow if no generations are needed" {
+  expect depths(Herd.read(lopsided).pedigree, 0).all(found => not found.is_shallow)
+}
