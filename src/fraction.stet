@@ -2,7 +2,7 @@
 // denominator once or twice, so the parts have no fixed size.
 import big { Nat }
 
-// It needn't be in lowest terms, so compare with `is_at_most` and not with `==`.
+// It needn't be in lowest terms, so compare with `equals` and not with `==`.
 pub data Fraction { numerator: Nat, denominator: Nat } where not denominator.is_zero()
 
 pub fn Fraction.new(numerator: u64, denominator: u64) -> Fraction {
@@ -42,6 +42,17 @@ pub fn Fraction.is_at_most(self, other: Fraction) -> Bool {
       <= other.numerator.value() * @denominator.value())
 
   @numerator.mul(other.denominator).compare(other.numerator.mul(@denominator)) <= 0
+}
+
+pub fn Fraction.equals(self, other: Fraction) -> Bool {
+  @is_at_most(other) and other.is_at_most(self)
+}
+
+pub fn Fraction.plus(self, other: Fraction) -> Fraction {
+  Fraction {
+    numerator: @numerator.mul(other.denominator).add(other.numerator.mul(@denominator)),
+    denominator: @denominator.mul(other.denominator),
+  }
 }
 
 pub fn Fraction.divided_by(self, divisor: Int) -> Fraction {

@@ -31,3 +31,5 @@ expect Fraction(1, 1).in_full() == "100.000% (1)"
 expect Fraction(1, 64).percent() == "1.563%"
 expect Fraction(1, 3).percent() == "33.333%"
 expect Fraction(1, 4096).percent() == "0.024%"
+expect Fraction(1, 6).plus(Fraction(1, 3)).equals(Fraction(1, 2))
+expect not Fraction(1, 3).equals(Fraction(1, 2))

@@ -4,6 +4,7 @@ Nothing here is recursive, since the records decide how deep a pedigree goes.
 """
 from collections import defaultdict
 from fractions import Fraction
+from math import lcm
 
 import stet
 
@@ -14,6 +15,11 @@ ONE = Fraction(1)
 
 def to_stet(fraction):
     return stet.Fraction(fraction.numerator, fraction.denominator)
+
+
+def over_one_denominator(fractions):
+    denominator = lcm(*{fraction.denominator for fraction in fractions})
+    return [f.numerator * (denominator // f.denominator) for f in fractions], denominator
 
 
 class Calculator:
@@ -30,6 +36,43 @@ class Calculator:
     def inbreeding(self, animals):
         self._learn_inbreeding(animals)
         return [to_stet(self._inbreeding[animal]) for animal in animals]
+
+    def table(self, rows, columns):
+        self._learn_inbreeding(columns)
+        lineage = self._lineage(rows)
+
+        # Each column is kept as whole numbers, which take far less memory than Fractions.
+        scaled = []
+        for column in columns:
+            kinships = self._kinships(column, lineage)
+            scaled.append(over_one_denominator([kinships.get(row, ZERO) for row in rows]))
+
+        denominator = lcm(*(own for _, own in scaled))
+        factors = [(numerators, denominator // own) for numerators, own in scaled]
+        cells = [[numerators[at] * factor for numerators, factor in factors] for at in range(len(rows))]
+        return stet.Table(cells, denominator)
+
+    def shares(self, one, other):
+        """Wright's method: a pair of lines of descent counts for the ancestor where they first meet."""
+        self._learn_inbreeding([one])
+        from_one, from_other = self._descent(one), self._descent(other)
+        meetings = {
+            ancestor: chance * from_other[ancestor]
+            for ancestor, chance in from_one.items()
+            if ancestor in from_other
+        }
+
+        shares = []
+        for ancestor in reversed(self._oldest_first(meetings)):
+            first_meeting = meetings[ancestor]
+            if first_meeting:
+                shares.append((first_meeting * self._self_kinship(ancestor), ancestor))
+                # Lines that have met here may meet again further back, which mustn't count twice.
+                for older, chance in self._descent(ancestor).items():
+                    meetings[older] -= first_meeting * chance * chance
+
+        shares.sort(key=lambda share: (-share[0], share[1]))
+        return [stet.Share(ancestor, to_stet(kinship)) for kinship, ancestor in shares]
 
     def _known_parents(self, animal):
         return [parent for parent in self._parents[animal] if parent is not None]

@@ -1,6 +1,8 @@
 // These tests call the real Python.
 import big { Nat }
-import ./samples { as_exact, everyone, model_inbreeding, tangled_pedigree }
+import ./samples {
+  as_exact, everyone, model_inbreeding, model_kinship, model_share, tangled_pedigree,
+}
 
 // Each generation is a brother and a sister, out of the pair before.
 fn full_sibling_line(generations: Size) -> Pedigree {
@@ -40,4 +42,57 @@ test "inbreeding matches the textbook's, asked for together or one at a time" (s
   var together = Calculator.of(pedigree), singly = Calculator.of(pedigree)
   expect together.inbreeding(everyone(pedigree)).map(f => f.exact()) == expected
   expect everyone(pedigree).map(animal => singly.inbreeding([animal])[0].exact()) == expected
+}
+
+test "every kinship matches the textbook's, and is the same in both directions" (seed: u32) {
+  pedigree = tangled_pedigree(seed)
+  animals = everyone(pedigree)
+  var calculator = Calculator.of(pedigree)
+  kinships = calculator.table(animals, animals)
+  for one in animals {
+    for other in animals {
+      expect kinships.at(one, other).exact()
+        == as_exact(model_kinship(pedigree.animals, one, other))
+      expect kinships.at(one, other) == kinships.at(other, one)
+    }
+  }
+}
+
+test "a table of part of the herd has the same kinships" (seed: u32, split: u8) {
+  pedigree = tangled_pedigree(seed)
+  animals = everyone(pedigree)
+  cut = Int(split) % (animals.size + 1)
+  var calculator = Calculator.of(pedigree)
+  kinships = calculator.table(animals[..cut], animals[cut..])
+  expect kinships.numerators.size == cut
+  for row, one in animals[..cut] {
+    for column, other in animals[cut..] {
+      expect kinships.at(row, column).exact()
+        == as_exact(model_kinship(pedigree.animals, one, other))
+    }
+  }
+}
+
+test "each ancestor's share is what counting Wright's paths gives" (seed: u32, a: u8, b: u8) {
+  pedigree = tangled_pedigree(seed)
+  one = Int(a) % pedigree.animals.size
+  other = Int(b) % pedigree.animals.size
+  expected = everyone(pedigree)
+    .map(ancestor => (ancestor, model_share(pedigree.animals, one, other, ancestor)))
+    .filter(((_, share)) => share > 0)
+    .sorted_by(((_, share)) => -share)
+    .map(((ancestor, share)) => (ancestor, as_exact(share)))
+
+  var calculator = Calculator.of(pedigree)
+  found = calculator.relationship(one, other)
+  expect found.shares.map(share => (share.ancestor, share.kinship.exact())) == expected
+  expect calculator.relationship(other, one) == found
+}
+
+test "figures that disagree are noticed" {
+  shares = [0, 1].map(ancestor => Share { ancestor, kinship: Fraction(1, 8) })
+  quarter = Fraction(1, 4)
+  expect Relationship { kinship: quarter, shares }.agrees_with(Fraction(2, 8))
+  expect not Relationship { kinship: quarter, shares }.agrees_with(Fraction(1, 8))
+  expect not Relationship { kinship: quarter, shares: shares[..1] }.agrees_with(quarter)
 }

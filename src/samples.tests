@@ -53,3 +53,25 @@ pub fn model_kinship(animals: [Animal], one: Size?, other: Size?) -> Int {
 pub fn model_inbreeding(animals: [Animal], animal: Size) -> Int {
   model_kinship(animals, animals[animal].sire, animals[animal].dam)
 }
+
+// Every line of descent from `from` up to `ancestor`, each without the ancestor itself.
+pub fn lines_up(animals: [Animal], from: Size?, ancestor: Size) -> List<List<Size>> {
+  animal = from else return []
+  if animal == ancestor { return [[]] }
+  Animal { sire, dam, .. } = animals[animal]
+  lines = lines_up(animals, sire, ancestor) + lines_up(animals, dam, ancestor)
+  lines.map(line => line + [animal])
+}
+
+// Wright's sum, over the pairs of lines that have no animal in common but the ancestor.
+pub fn model_share(animals: [Animal], one: Size, other: Size, ancestor: Size) -> Int {
+  own = (certain + model_inbreeding(animals, ancestor)) / 2
+  var share = 0
+  for left in lines_up(animals, one, ancestor) {
+    for right in lines_up(animals, other, ancestor) {
+      if not left.any(animal => right.has(animal)) { share += own >> (left.size + right.size) }
+    }
+  }
+
+  share
+}
