@@ -14,7 +14,8 @@ data Options {
 }
 
 type Command =
-  | inbreeding(pedigree: cli.File)  // list each animal's inbreeding
+  | inbreeding(pedigree: cli.File)                          // list each animal's inbreeding
+  | kinship(pedigree: cli.File, animal: Text, other: Text)  // show how two animals are related
 
 Options is cli.Cli { generations as "--generations N", command as "COMMAND" }
 
@@ -36,6 +37,10 @@ fn load<T: Owned>(file: cli.File, parse: fn(Str) -> T fails Mistake) -> T {
 
 fn load_herd(file: cli.File) -> Herd { load(file, text => Herd.read(text)) }
 
+fn find(herd: Herd, name: Str) -> Size {
+  herd.find(name) else fail Failure { exit: :refused, message: "{name} isn't in the pedigree" }
+}
+
 fn print(text: Str) {
   io.write_stdout(text) catch e {
     fail Failure { exit: :cannot_run, message: "the output is incomplete: {e}" }
@@ -46,6 +51,10 @@ fn run(options: Options) -> Exit {
   standards = Standards { generations: options.generations }
   match options.command {
     :inbreeding(pedigree) => print(report.inbreeding(load_herd(pedigree), standards))
+    :kinship(pedigree, animal, other) => {
+      herd = load_herd(pedigree)
+      print(report.kinship(herd, find(herd, animal), find(herd, other), standards))
+    }
   }
 
   :done

@@ -56,6 +56,48 @@ test "parents with no row are pointed out, and can't control the terminal" with 
   })
 }
 
+test "kinship names the shared ancestors, with the largest share first" with scenarios {
+  expected = """
+    Kinship of Cria and Toro: 31.250% (5/16)
+
+    Shared ancestor    Share  Exactly
+    Toro             25.000%  1/4
+    Viejo             6.250%  1/16
+
+    Animal  Depth
+    Cria    2
+    Toro    1 shallow
+
+    shallow: fewer than 2 complete generations on record, so the true figure may be higher.
+    """
+  with_tool(() => {
+    expect run_command("kinship herd.csv cria TORO --generations 2") == printed(expected)
+    expect run_command("kinship herd.csv Toro Cria").stdout
+      .starts_with("Kinship of Toro and Cria: 31.250% (5/16)\n")
+  })
+}
+
+test "kinship says when no ancestor is shared" with scenarios {
+  expected = """
+    Kinship of Pampa and Luna: 0.000% (0)
+
+    They have no shared ancestor on record.
+
+    Animal  Depth
+    Pampa   0
+    Luna    1
+    """
+  with_tool(() => {
+    expect run_command("kinship herd.csv Pampa Luna --generations 0") == printed(expected)
+  })
+}
+
+test "an animal that isn't in the pedigree is refused" with scenarios {
+  with_tool(() => {
+    expect run_command("kinship herd.csv Toro Lnua") == refused("Lnua isn't in the pedigree")
+  })
+}
+
 test "a loop is refused and shown" with scenarios {
   with_tool(() => {
     write_file("herd.csv", records.replace("Viejo,M,,", "Viejo,M,,Cria"))

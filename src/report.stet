@@ -26,6 +26,34 @@ pub fn inbreeding(herd: Herd, standards: Standards) -> Text {
   ])
 }
 
+pub fn kinship(herd: Herd, one: Size, other: Size, standards: Standards) -> Text {
+  var calculator = Calculator.of(herd.pedigree)
+  found = calculator.relationship(one, other)
+  depths = depth.depths(herd.pedigree, standards.generations)
+
+  var shares: List<List<Text>> = [["Shared ancestor", "Share", "Exactly"]]
+  for share in found.shares {
+    shares.push([herd.name(share.ancestor), share.kinship.percent(), share.kinship.exact()])
+  }
+
+  var animals: List<List<Text>> = [["Animal", "Depth"]]
+  for animal in [one, other] {
+    animals.push([herd.name(animal), depth_cell(depths[animal])])
+  }
+
+  sections([
+    line("Kinship of {herd.name(one)} and {herd.name(other)}: {found.kinship.in_full()}"),
+    if found.shares.is_empty() {
+      line("They have no shared ancestor on record.")
+    } else {
+      unicode.format_table(shares, [:left, :right])
+    },
+    unicode.format_table(animals, []),
+    shallow_warning([depths[one], depths[other]], standards),
+    unrecorded_parents(herd),
+  ])
+}
+
 fn depth_cell(found: Depth) -> Text {
   if found.is_shallow { "{found.generations} shallow" } else { "{found.generations}" }
 }
