@@ -2,6 +2,7 @@
 import cli
 import io
 import system
+import ./fraction { Fraction }
 import ./herd { Herd }
 import ./report { Standards }
 import ./sheet { Mistake }
@@ -9,7 +10,8 @@ import ./sheet { Mistake }
 // Calculates exact inbreeding from a cattle pedigree. PEDIGREE is a CSV file with the columns id,
 // sex, sire and dam.
 data Options {
-  generations: Size = 3,  // mark a pedigree with fewer complete generations as shallow
+  close: Threshold = default_close,  // name the ancestors behind a kinship of this or more
+  generations: Size = 3,             // mark a pedigree with fewer complete generations as shallow
   command: Command,
 }
 
@@ -17,7 +19,23 @@ type Command =
   | inbreeding(pedigree: cli.File)                          // list each animal's inbreeding
   | kinship(pedigree: cli.File, animal: Text, other: Text)  // show how two animals are related
 
-Options is cli.Cli { generations as "--generations N", command as "COMMAND" }
+Options is cli.Cli {
+  close as "--close KINSHIP", generations as "--generations N", command as "COMMAND"
+}
+
+// A kinship on the command line.
+data Threshold { typed: Text, kinship: Fraction }
+
+const default_close = Threshold { typed: "1/32", kinship: Fraction(1, 32) }
+
+Threshold is Shown {
+  fn text(self) -> Text { @typed }
+}
+
+Threshold is FromText {
+  misfit = "must be from 0 to 1, written as 1/16, 6.25% or 0.0625"
+  fn read(text: Str) -> Threshold? { Threshold { typed: text, kinship: try Fraction.parse(text) } }
+}
 
 table Exit   | code: u8 {
   done       | 0
@@ -48,7 +66,7 @@ fn print(text: Str) {
 }
 
 fn run(options: Options) -> Exit {
-  standards = Standards { generations: options.generations }
+  standards = Standards { close: options.close.kinship, generations: options.generations }
   match options.command {
     :inbreeding(pedigree) => print(report.inbreeding(load_herd(pedigree), standards))
     :kinship(pedigree, animal, other) => {

@@ -25,13 +25,13 @@ fn refused(message: Str) -> CommandResult {
 
 test "inbreeding lists every animal" with scenarios {
   expected = """
-    Animal  Inbreeding  Exactly  Depth
+    Animal  Inbreeding  Exactly  Depth      Close through
     Viejo       0.000%  0        0 shallow
     Mora        0.000%  0        0 shallow
     Negra       0.000%  0        0 shallow
     Toro        0.000%  0        1 shallow
     Luna        0.000%  0        1 shallow
-    Cria       12.500%  1/8      2
+    Cria       12.500%  1/8      2          Viejo 2x2
     Pampa       0.000%  0        0 shallow
 
     shallow: fewer than 2 complete generations on record, so the true figure may be higher.
@@ -43,8 +43,34 @@ test "inbreeding lists every animal" with scenarios {
 
 test "three complete generations are needed unless the breeder says otherwise" with scenarios {
   with_tool(() => {
-    expect run_command("inbreeding herd.csv").stdout.contains("1/8      2 shallow\n")
+    expect run_command("inbreeding herd.csv").stdout.contains("1/8      2 shallow ")
     expect not run_command("inbreeding herd.csv --generations 0").stdout.contains("shallow")
+  })
+}
+
+test "ancestors are named from the breeder's threshold up" with scenarios {
+  with_tool(() => {
+    expect run_command("inbreeding herd.csv --close 12.5%").stdout.contains("Viejo 2x2")
+    expect not run_command("inbreeding herd.csv --close 12.51%").stdout.contains("Viejo 2x2")
+    expect run_command("inbreeding herd.csv --close 12.5").exit_code == 2
+  })
+}
+
+test "a row names three ancestors, and counts the rest" with scenarios {
+  double_cousins = """
+    id,sex,sire,dam
+    Cria,F,Toro,Luna
+    Toro,M,AB1,CD1
+    Luna,F,CD2,AB2
+    AB1,M,A,B
+    AB2,F,A,B
+    CD1,F,C,D
+    CD2,M,C,D
+    """
+  with_tool(() => {
+    write_file("herd.csv", double_cousins)
+    expect run_command("inbreeding herd.csv").stdout.lines()[1]
+      == "Cria       12.500%  1/8      3          A 3x3, B 3x3, C 3x3 and 1 more"
   })
 }
 

@@ -1,12 +1,18 @@
 // What the commands print.
 import printf
 import unicode
+import ./ancestry
 import ./depth { Depth }
+import ./fraction { Fraction }
 import ./herd { Herd }
 import ./kinship { Calculator }
+import ./pedigree { Animal }
 
 // The breeder's choice of what to point out.
-pub data Standards { generations: Size }
+pub data Standards { close: Fraction, generations: Size }
+
+// How many ancestors a row of a list names.
+const max_named = 3
 
 pub fn inbreeding(herd: Herd, standards: Standards) -> Text {
   var calculator = Calculator.of(herd.pedigree)
@@ -14,9 +20,15 @@ pub fn inbreeding(herd: Herd, standards: Standards) -> Text {
   figures = calculator.inbreeding(animals)
   depths = depth.depths(herd.pedigree, standards.generations)
 
-  var rows: List<List<Text>> = [["Animal", "Inbreeding", "Exactly", "Depth"]]
+  var rows: List<List<Text>> = [["Animal", "Inbreeding", "Exactly", "Depth", "Close through"]]
   for animal, figure in figures {
-    rows.push([herd.name(animal), figure.percent(), figure.exact(), depth_cell(depths[animal])])
+    Animal { name, sire, dam, .. } = herd.pedigree.animals[animal]
+    var through = ""
+    if sire is some(father) and dam is some(mother) and standards.is_close(figure) {
+      through = ancestors_cell(herd, father, mother)
+    }
+
+    rows.push([name, figure.percent(), figure.exact(), depth_cell(depths[animal]), through])
   }
 
   sections([
@@ -52,6 +64,18 @@ pub fn kinship(herd: Herd, one: Size, other: Size, standards: Standards) -> Text
     shallow_warning([depths[one], depths[other]], standards),
     unrecorded_parents(herd),
   ])
+}
+
+fn Standards.is_close(self, figure: Fraction) -> Bool { @close.is_at_most(figure) }
+
+// Breeders write "Viejo 2x3" for an ancestor that's two generations behind a calf on its sire's
+// side, and three on its dam's.
+fn ancestors_cell(herd: Herd, sire: Size, dam: Size) -> Text {
+  links = ancestry.nearest_shared(herd.pedigree, sire, dam)
+  named = links.first_items(max_named)
+    .map(link => "{herd.name(link.ancestor)} {link.from_one + 1}x{link.from_other + 1}")
+    .join(", ")
+  if links.size > max_named { "{named} and {links.size - max_named} more" } else { named }
 }
 
 fn depth_cell(found: Depth) -> Text {
