@@ -1,7 +1,10 @@
-// Pedigrees for the tests, and the textbook's definition of kinship to compare with.
+// Pedigrees and seasons for the tests, and the textbook's definitions to compare with.
+import big { Nat }
 import random
 import ./fraction { Fraction }
+import ./kinship { Table }
 import ./pedigree { Animal, Pedigree }
+import ./season { Season }
 
 // A small closed herd, so that most animals are related in several ways. Some parents are unknown,
 // generations overlap, and the list is in no particular order.
@@ -74,4 +77,10 @@ pub fn model_share(animals: [Animal], one: Size, other: Size, ancestor: Size) ->
   }
 
   share
+}
+
+// Each row has a cow's kinship with each bull, in sixteenths.
+pub fn season_of(sixteenths: [List<Int>], capacities: [Size], limit: Fraction) -> Season {
+  numerators = sixteenths.map(row => row.map(cell => Nat.from_u64(u64(cell))))
+  Season(Table { numerators, denominator: Nat.from_u64(16) }, capacities, limit)
 }

@@ -1,0 +1,90 @@
+// What a season's mating plan has to respect. Cows and bulls are positions in the breeder's lists,
+// and a list of mates has each cow's bull, or none if she's left without one.
+import big { Nat }
+import ./fraction { Fraction }
+import ./kinship { Table }
+
+// `kinships` has a row for each cow and a column for each bull. `ceiling` is the largest numerator
+// there that's within the limit.
+pub type Season {
+  pub readonly kinships: Table,
+  pub readonly capacities: List<Size>,
+  pub readonly limit: Fraction,
+  pub readonly ceiling: Nat,
+}
+  claim every row in @kinships.numerators { row.size == @capacities.size }
+  claim @limit.denominator.value() > 0
+  claim @ceiling.value()
+    == @limit.numerator.value() * @kinships.denominator.value() / @limit.denominator.value()
+
+pub fn Season.new(
+  take kinships: Table,
+  take capacities: List<Size>,
+  take limit: Fraction,
+) -> Season {
+  require kinships.numerators.all(row => row.size == capacities.size)
+  claim result.kinships == old kinships and result.capacities == old capacities
+  claim result.limit == old limit
+
+  division = limit.numerator.mul(kinships.denominator).div_rem(limit.denominator)
+    else panic("a denominator isn't 0")
+  Season { kinships, capacities, limit, ceiling: division.quotient }
+}
+
+pub fn Season.cow_count(self) -> Size { @kinships.numerators.size }
+
+pub fn Season.bull_count(self) -> Size { @capacities.size }
+
+// A pair's kinship, in units of the table's denominator.
+pub spec fn Season.kinship(self, cow: Int, bull: Int) -> Int {
+  claim result >= 0
+
+  is_listed = 0 <= cow < @kinships.numerators.size and 0 <= bull < @kinships.numerators[cow].size
+  if is_listed { @kinships.numerators[cow][bull].value() } else { 0 }
+}
+
+pub spec fn Season.is_within_limit(self, cow: Int, bull: Int) -> Bool {
+  @kinship(cow, bull) * @limit.denominator.value()
+    <= @limit.numerator.value() * @kinships.denominator.value()
+}
+
+pub spec fn load(mates: [Size?], bull: Int) -> Int {
+  mates.count(mate => mate is some(chosen) and chosen == bull)
+}
+
+// Whether no pairing exceeds the limit, and no bull his capacity.
+pub spec fn Season.is_respected_by(self, mates: [Size?]) -> Bool {
+  mates.size == @kinships.numerators.size
+    and (every cow in 0..mates.size {
+      if mates[cow] is some(bull) { bull < @capacities.size and @is_within_limit(cow, bull) }
+    })
+    and every bull in 0..@capacities.size { load(mates, bull) <= @capacities[bull] }
+}
+
+pub fn Season.allows(self, cow: Size, bull: Size) -> Bool {
+  require cow < @cow_count(), bull < @bull_count()
+  claim result == @is_within_limit(cow, bull)
+
+  @kinships.numerators[cow][bull].compare(@ceiling) <= 0
+}
+
+pub fn count_cows(mates: [Size?], bull: Size) -> Size {
+  claim result == load(mates, bull)
+
+  mates.count(mate => mate is some(chosen) and chosen == bull)
+}
+
+pub fn Season.accepts(self, mates: [Size?]) -> Bool {
+  claim result == @is_respected_by(mates)
+
+  if mates.size != @cow_count() { return false }
+  for cow, mate in mates {
+    if mate is some(bull) and not (bull < @bull_count() and @allows(cow, bull)) { return false }
+  }
+
+  for bull, capacity in @capacities {
+    if count_cows(mates, bull) > capacity { return false }
+  }
+
+  true
+}

@@ -1,0 +1,17 @@
+import ./samples { season_of }
+
+test "a pairing may be at the limit, but not above it" {
+  expect season_of([[1, 2]], [1, 1], Fraction(1, 16)).accepts([0])
+  expect not season_of([[1, 2]], [1, 1], Fraction(1, 16)).accepts([1])
+  expect not season_of([[1, 2]], [1, 1], Fraction(1, 17)).accepts([0])
+}
+
+test "a bull may be full, but not over his capacity" {
+  season = season_of([[0], [0], [0]], [2], Fraction(0, 1))
+  expect season.accepts([0, none, 0]) and not season.accepts([0, 0, 0])
+}
+
+test "a list that skips a cow or names a missing bull is rejected" {
+  season = season_of([[0], [0]], [2], Fraction(1, 1))
+  expect not season.accepts([0]) and not season.accepts([0, 1])
+}
