@@ -88,3 +88,9 @@ pub fn Season.accepts(self, mates: [Size?]) -> Bool {
 
   true
 }
+
+// The cost of leaving a cow without a bull. It's more than a whole plan's kinships can add up to,
+// so the cheapest plan is one that serves the most cows.
+pub fn Season.penalty(self) -> Nat {
+  @ceiling.mul(Nat.from_u64(u64(@cow_count()))).add(Nat.from_u64(1))
+}

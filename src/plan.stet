@@ -1,0 +1,16 @@
+// A season's mating plan. The search that proposes one isn't proved, so its answer is checked here,
+// and the claims say that no Plan can skip the check.
+import ./search
+import ./season { Season }
+
+pub type Plan { pub readonly season: Season, pub readonly mates: List<Size?> }
+  // **Within the limits.** No pairing exceeds the kinship limit, and no bull his capacity.
+  claim @season.is_respected_by(@mates)
+
+pub fn Plan.best(take season: Season) -> Plan {
+  claim result.season == old season
+
+  proposal = search.propose(season)
+  if not season.accepts(proposal.mates) { panic("the search keeps to the limits") }
+  Plan { season, mates: proposal.mates }
+}

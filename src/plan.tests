@@ -1,0 +1,81 @@
+import big { Nat }
+import random
+import ./fraction { Fraction }
+import ./kinship { Table }
+import ./samples { season_of }
+
+const no_limit = Fraction(1, 1)
+
+test "a cow gives up her best bull to one that needs him more" {
+  expect Plan.best(season_of([[0, 1], [0, 4]], [1, 1], no_limit)).mates == [1, 0]
+}
+
+test "serving another cow comes before less inbreeding" {
+  season = season_of([[0, 4, 9], [9, 0, 4], [4, 9, 9]], [1, 1, 1], Fraction(4, 16))
+  expect Plan.best(season).mates == [1, 2, 0]
+}
+
+test "a cow goes without a bull sooner than break the limit" {
+  expect Plan.best(season_of([[2], [1]], [5], Fraction(1, 16))).mates == [none, 0]
+}
+
+test "when places are short, the most related cow is left out, and then the later one" {
+  expect Plan.best(season_of([[3], [1], [2]], [2], no_limit)).mates == [none, 0, 0]
+  expect Plan.best(season_of([[1], [1], [1]], [2], no_limit)).mates == [0, 0, none]
+}
+
+test "equally good bulls share the cows" {
+  expect Plan.best(season_of([[0, 0], [0, 0], [0, 0]], [9, 9], no_limit)).mates == [0, 1, 0]
+}
+
+test "there may be no cows, no bulls or no places" {
+  expect Plan.best(season_of([], [3], no_limit)).mates.is_empty()
+  expect Plan.best(season_of([[]], [], no_limit)).mates == [none]
+  expect Plan.best(season_of([[0]], [0], no_limit)).mates == [none]
+}
+
+test "a difference in the 200th bit decides" {
+  less = Nat.from_u64(1).shl(196)
+  more = less.add(Nat.from_u64(1))
+  kinships = Table { numerators: [[less, less], [less, more]], denominator: less.shl(4) }
+  expect Plan.best(Season(kinships, [1, 1], no_limit)).mates == [1, 0]
+  expect Plan.best(Season(kinships, [0, 2], Fraction(1, 16))).mates == [1, none]
+}
+
+// Tries every plan, and returns the least (cows left out, total kinship).
+fn best_score(rows: [List<Int>], edit room: [Int], limit: Int) -> (Int, Int) {
+  row = rows.first() else return (0, 0)
+  (others_out, others_total) = best_score(rows[1..], edit room, limit)
+  var best = (others_out + 1, others_total)
+  for bull, kinship in row {
+    if kinship > limit or room[bull] == 0 { continue }
+    room[bull] -= 1
+    (left_out, total) = best_score(rows[1..], edit room, limit)
+    room[bull] += 1
+    if (left_out, total + kinship) < best { best = (left_out, total + kinship) }
+  }
+
+  best
+}
+
+test "no plan that's found by trying them all is better" (seed: u32) {
+  var rng = random.new(seed)
+  limit = rng.below(10)
+  capacities = List.filled_by(1 + rng.below(4), _ => Size(rng.below(4)))
+  rows = List.filled_by(rng.below(8), _ => capacities.map(_ => rng.below(9)))
+  plan = Plan.best(season_of(rows, capacities, Fraction(u64(limit), 16)))
+
+  var room = capacities.map(capacity => Int(capacity)), left_out = 0, total = 0
+  expected = best_score(rows, edit room, limit)
+  for cow, mate in plan.mates {
+    if mate is some(bull) {
+      room[bull] -= 1
+      total += rows[cow][bull]
+      expect rows[cow][bull] <= limit and room[bull] >= 0
+    } else {
+      left_out += 1
+    }
+  }
+
+  expect (left_out, total) == expected
+}
