@@ -79,3 +79,11 @@ test "no plan that's found by trying them all is better" (seed: u32) {
 
   expect (left_out, total) == expected
 }
+
+// There are too many plans to try, but Plan.best panics unless the prices show that it's the best.
+test "a crowded season, with long chains of moves, gets its best plan" (seed: u32) {
+  var rng = random.new(seed)
+  capacities = List.filled_by(12, _ => Size(rng.below(8)))
+  rows = List.filled_by(45, _ => List.filled_by(12, bull => bull / 2 + rng.below(9)))
+  expect Plan.best(season_of(rows, capacities, Fraction(u64(rng.below(17)), 16))).mates.size == 45
+}

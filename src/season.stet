@@ -91,6 +91,10 @@ pub fn Season.accepts(self, mates: [Size?]) -> Bool {
 
 // The cost of leaving a cow without a bull. It's more than a whole plan's kinships can add up to,
 // so the cheapest plan is one that serves the most cows.
+pub spec fn Season.exact_penalty(self) -> Int { @ceiling.value() * @kinships.numerators.size + 1 }
+
 pub fn Season.penalty(self) -> Nat {
+  claim result.value() == @exact_penalty()
+
   @ceiling.mul(Nat.from_u64(u64(@cow_count()))).add(Nat.from_u64(1))
 }
