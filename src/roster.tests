@@ -1,0 +1,31 @@
+fn herd() -> Herd {
+  Herd.read("id,sex,sire,dam\nLuna,F,Viejo,Mora\nToro,M,,\nSol,F,,\n")
+}
+
+fn refusal(rows: Str) -> Text {
+  _ = read_bulls(herd(), "id,capacity\n{rows}") catch e { return "{e.line}: {e.message}" }
+  "accepted"
+}
+
+test "bulls keep the breeder's order, and may be known only as sires" {
+  expect read_bulls(herd(), "id,capacity\nviejo,0\nToro,25\n")
+    == [Bull { animal: 3, capacity: 0 }, Bull { animal: 1, capacity: 25 }]
+}
+
+test "a bull has to be a male in the pedigree, listed once" {
+  expect refusal("Pampa,1\n") == "2: Pampa isn't in the pedigree"
+  expect refusal(",1\n") == "2: the id is blank"
+  expect refusal("Luna,1\n") == "2: Luna isn't a male"
+  expect refusal("Toro,1\nTORO,1\n") == "3: TORO is listed twice"
+}
+
+test "a capacity is a whole number" {
+  capacity = each("", "-1", "2.5", "many", "99999999999999999999")
+  expect refusal("Toro,{capacity}\n") == "2: the capacity of Toro has to be a whole number of cows"
+}
+
+test "the cows are those listed, or else every female that has a row" {
+  expect read_cows(herd(), "id\nSol\nMora\n") == [2, 4]
+  expect read_cows(herd(), "id\nToro\n") fails Mistake { line: 2, message: "Toro isn't a female" }
+  expect every_cow(herd()) == [0, 2]
+}
