@@ -4,7 +4,9 @@ import io
 import system
 import ./fraction { Fraction }
 import ./herd { Herd }
+import ./mating { Mating }
 import ./report { Standards }
+import ./roster
 import ./sheet { Mistake }
 
 // Calculates exact inbreeding from a cattle pedigree. PEDIGREE is a CSV file with the columns id,
@@ -18,9 +20,20 @@ data Options {
 type Command =
   | inbreeding(pedigree: cli.File)                          // list each animal's inbreeding
   | kinship(pedigree: cli.File, animal: Text, other: Text)  // show how two animals are related
+  | plan(pedigree: cli.File, Planning)                      // assign cows to bulls
+
+data Planning {
+  bulls: cli.File,   // a CSV file with the columns id and capacity
+  cows: cli.File?,   // a CSV file with the column id (every female with a row by default)
+  limit: Threshold,  // the highest kinship that a pairing may have, such as 1/16 or 6.25%
+}
 
 Options is cli.Cli {
   close as "--close KINSHIP", generations as "--generations N", command as "COMMAND"
+}
+
+Planning is cli.Cli {
+  bulls as "--bulls FILE", cows as "--cows FILE", limit as "--limit KINSHIP"
 }
 
 // A kinship on the command line.
@@ -37,10 +50,11 @@ Threshold is FromText {
   fn read(text: Str) -> Threshold? { Threshold { typed: text, kinship: try Fraction.parse(text) } }
 }
 
-table Exit   | code: u8 {
-  done       | 0
-  refused    | 1
-  cannot_run | 2
+table Exit      | code: u8 {
+  done          | 0
+  refused       | 1
+  cannot_run    | 2
+  cows_left_out | 3
 }
 
 type Failure { exit: Exit, message: Text }
@@ -65,6 +79,19 @@ fn print(text: Str) {
   }
 }
 
+fn plan(herd: Herd, planning: Planning, standards: Standards) -> Exit {
+  bulls = load(planning.bulls, text => roster.read_bulls(herd, text))
+  cows = if planning.cows is some(file) {
+    load(file, text => roster.read_cows(herd, text))
+  } else {
+    roster.every_cow(herd)
+  }
+
+  mating = Mating(herd, cows, bulls, planning.limit.kinship)
+  print(mating.report(standards))
+  if mating.serves_every_cow() { :done } else { :cows_left_out }
+}
+
 fn run(options: Options) -> Exit {
   standards = Standards { close: options.close.kinship, generations: options.generations }
   match options.command {
@@ -73,6 +100,7 @@ fn run(options: Options) -> Exit {
       herd = load_herd(pedigree)
       print(report.kinship(herd, find(herd, animal), find(herd, other), standards))
     }
+    :plan(pedigree, planning) => return plan(load_herd(pedigree), planning, standards)
   }
 
   :done

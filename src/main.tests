@@ -124,10 +124,96 @@ test "an animal that isn't in the pedigree is refused" with scenarios {
   })
 }
 
+// Cria is Toro's daughter, so she needs Pampa's one place more than Luna does.
+test "plan assigns the cows that are listed" with scenarios {
+  expected = """
+    Cows with a bull: 3 of 3
+    Kinship limit: 12.500% (1/8)
+    Mean calf inbreeding: 4.167% (1/24)
+
+    Cow    Bull   Calf inbreeding  Exactly  Cow depth  Bull depth  Close through
+    Luna   Toro           12.500%  1/8      1          1           Viejo 2x2
+    Cria   Pampa           0.000%  0        2          0 shallow
+    Negra  Toro            0.000%  0        0 shallow  1
+
+    Bull   Cows  Capacity
+    Toro      2         5
+    Pampa     1         1
+
+    shallow: fewer than 1 complete generation on record, so the true figure may be higher.
+    """
+  with_tool(() => {
+    write_file("bulls.csv", "id,capacity\nToro,5\nPampa,1\n")
+    write_file("cows.csv", "id\nLuna\nCria\nNegra\n")
+    expect run_command(
+      "plan herd.csv --bulls bulls.csv --cows cows.csv --limit 1/8 --generations 1"
+    ) == printed(expected)
+  })
+}
+
+// A pairing that's over the limit has its ancestors named, even if it doesn't count as close.
+test "plan says why cows are left out, and ends with 3" with scenarios {
+  expected = """
+    Cows with a bull: 1 of 4
+    Kinship limit: 12.500% (1/8)
+    Mean calf inbreeding: 0.000% (0)
+
+    Cow    Bull  Calf inbreeding  Exactly  Cow depth  Bull depth  Close through
+    Negra  Toro           0.000%  0        0          1
+
+    Left out  Why                 Least related  Calf inbreeding  Exactly  Cow depth  Bull depth  Close through
+    Mora      over the limit      Toro                   25.000%  1/4      0          1           Mora 2x1
+    Luna      her bulls are full  Toro                   12.500%  1/8      1          1
+    Cria      over the limit      Toro                   31.250%  5/16     2          1           Toro 1x2, Viejo 2x3
+
+    Bull   Cows  Capacity
+    Toro      1         1
+    Pampa     0         0
+    """
+  with_tool(() => {
+    write_file("bulls.csv", "id,capacity\nToro,1\nPampa,0\n")
+    expect run_command("plan herd.csv --bulls bulls.csv --limit 12.5% --generations 0 --close 1/2")
+      == CommandResult { ..printed(expected), exit_code: 3 }
+  })
+}
+
+test "plan copes with no bulls, and with no cows" with scenarios {
+  no_bulls = """
+    Cows with a bull: 0 of 1
+    Kinship limit: 0.000% (0)
+
+    Left out  Why                   Least related  Calf inbreeding  Exactly  Cow depth  Bull depth  Close through
+    Luna      no bull is available
+    """
+  with_tool(() => {
+    command = "plan herd.csv --bulls bulls.csv --cows cows.csv --limit 0"
+    write_file("bulls.csv", "id,capacity\n")
+    write_file("cows.csv", "id\nLuna\n")
+    expect run_command(command) == CommandResult { ..printed(no_bulls), exit_code: 3 }
+    write_file("cows.csv", "id\n")
+    expect run_command(command) == printed("Cows with a bull: 0 of 0\nKinship limit: 0.000% (0)")
+  })
+}
+
+test "plan needs a limit, and names the file that has a mistake" with scenarios {
+  with_tool(() => {
+    write_file("bulls.csv", "id,capacity\nLuna,5\n")
+    expect run_command("plan herd.csv --bulls bulls.csv").exit_code == 2
+    expect run_command("plan herd.csv --bulls bulls.csv --limit 0")
+      == refused("bulls.csv, line 2: Luna isn't a male")
+  })
+}
+
 test "a loop is refused and shown" with scenarios {
   with_tool(() => {
     write_file("herd.csv", records.replace("Viejo,M,,", "Viejo,M,,Cria"))
-    expect run_command("inbreeding herd.csv") == refused(
+    write_file("bulls.csv", "id,capacity\nPampa,5\n")
+    command = each(
+      "inbreeding herd.csv",
+      "kinship herd.csv Pampa Mora",
+      "plan herd.csv --bulls bulls.csv --limit 1",
+    )
+    expect run_command(command) == refused(
       "herd.csv, line 2: Viejo is its own ancestor: Viejo -> dam Cria -> sire Toro -> sire Viejo"
     )
   })

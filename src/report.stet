@@ -1,4 +1,4 @@
-// What the commands print.
+// What the inbreeding and kinship commands print, and the parts that a plan's report shares.
 import printf
 import unicode
 import ./ancestry
@@ -66,11 +66,11 @@ pub fn kinship(herd: Herd, one: Size, other: Size, standards: Standards) -> Text
   ])
 }
 
-fn Standards.is_close(self, figure: Fraction) -> Bool { @close.is_at_most(figure) }
+pub fn Standards.is_close(self, figure: Fraction) -> Bool { @close.is_at_most(figure) }
 
 // Breeders write "Viejo 2x3" for an ancestor that's two generations behind a calf on its sire's
 // side, and three on its dam's.
-fn ancestors_cell(herd: Herd, sire: Size, dam: Size) -> Text {
+pub fn ancestors_cell(herd: Herd, sire: Size, dam: Size) -> Text {
   links = ancestry.nearest_shared(herd.pedigree, sire, dam)
   named = links.first_items(max_named)
     .map(link => "{herd.name(link.ancestor)} {link.from_one + 1}x{link.from_other + 1}")
@@ -78,24 +78,24 @@ fn ancestors_cell(herd: Herd, sire: Size, dam: Size) -> Text {
   if links.size > max_named { "{named} and {links.size - max_named} more" } else { named }
 }
 
-fn depth_cell(found: Depth) -> Text {
+pub fn depth_cell(found: Depth) -> Text {
   if found.is_shallow { "{found.generations} shallow" } else { "{found.generations}" }
 }
 
-fn shallow_warning(shown: [Depth], standards: Standards) -> Text {
+pub fn shallow_warning(shown: [Depth], standards: Standards) -> Text {
   if not shown.any(found => found.is_shallow) { return "" }
   needed = standards.generations.with_noun("complete generation", "complete generations")
   line("shallow: fewer than {needed} on record, so the true figure may be higher.")
 }
 
 // A misspelled parent would hide a relationship, so the breeder gets to see these names.
-fn unrecorded_parents(herd: Herd) -> Text {
+pub fn unrecorded_parents(herd: Herd) -> Text {
   names = herd.pedigree.animals[herd.row_count..].map(animal => copy animal.name)
   if names.is_empty() { return "" }
   line("These parents have no row, and are taken as founders: {names.join(", ")}")
 }
 
-fn sections(parts: [Text]) -> Text { parts.filter(part => not part.is_empty()).join("\n") }
+pub fn sections(parts: [Text]) -> Text { parts.filter(part => not part.is_empty()).join("\n") }
 
 // Names come from files, so they mustn't be able to control the terminal.
-fn line(text: Str) -> Text { printf.replace_control_chars(text) + "\n" }
+pub fn line(text: Str) -> Text { printf.replace_control_chars(text) + "\n" }

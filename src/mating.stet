@@ -1,0 +1,133 @@
+// Plans a season for the breeder's own animals, and writes the plan out.
+import big { Nat }
+import unicode
+import ./depth { Depth }
+import ./fraction { Fraction }
+import ./herd { Herd }
+import ./kinship { Calculator }
+import ./plan { Plan }
+import ./report { Standards, ancestors_cell, depth_cell, line }
+import ./roster { Bull }
+import ./season { Season, count_cows }
+
+// The plan's cows and bulls are positions in these two lists.
+pub type Mating { herd: read Herd, cows: [Size], bulls: [Bull], plan: Plan }
+
+pub fn Mating.new(herd: Herd, cows: [Size], bulls: [Bull], limit: Fraction) -> Mating {
+  // The plan is made for the breeder's own limit and capacities.
+  claim result.plan.season.limit == limit
+  claim result.plan.season.capacities == bulls.map(bull => bull.capacity)
+
+  var calculator = Calculator.of(herd.pedigree)
+  kinships = calculator.table(cows, bulls.map(bull => bull.animal))
+  if kinships.numerators.size != cows.size { panic("Python's table has a row for each cow") }
+  season = Season(kinships, bulls.map(bull => bull.capacity), limit)
+  Mating { herd, cows, bulls, plan: Plan.best(season) }
+}
+
+pub fn Mating.serves_every_cow(self) -> Bool { @plan.mates.all(mate => mate is not none) }
+
+pub fn Mating.report(self, standards: Standards) -> Text {
+  depths = depth.depths(@herd.pedigree, standards.generations)
+  figures: List<Text> = ["Calf inbreeding", "Exactly", "Cow depth", "Bull depth", "Close through"]
+  var served: List<List<Text>> = [["Cow", "Bull"] + figures]
+  var left_out: List<List<Text>> = [["Left out", "Why", "Least related"] + figures]
+  var shown = List<Depth>()
+  for cow, mate in @plan.mates {
+    name: Text = @herd.name(@cows[cow])
+    bull = mate else @least_related(cow) else {
+      left_out.push([name, "no bull is available"])
+      continue
+    }
+
+    shown.extend([depths[@cows[cow]], depths[@bulls[bull].animal]])
+    cells = @pairing_cells(cow, bull, depths, standards)
+    if mate is not none {
+      served.push([name] + cells)
+    } else {
+      why: Text = if @plan.season.allows(cow, bull) {
+        "her bulls are full"
+      } else {
+        "over the limit"
+      }
+
+      left_out.push([name, why] + cells)
+    }
+  }
+
+  report.sections([
+    @summary(),
+    table_unless_empty(served, [:left, :left, :right]),
+    table_unless_empty(left_out, [:left, :left, :left, :right]),
+    table_unless_empty(@bull_rows(), [:left, :right, :right]),
+    report.shallow_warning(shown, standards),
+    report.unrecorded_parents(@herd),
+  ])
+}
+
+// The cow's least related bull, of those that can serve any cows.
+fn Mating.least_related(self, cow: Size) -> Size? {
+  row = @plan.season.kinships.numerators[cow]
+  var best: Size? = none
+  for bull, kinship in row {
+    if @bulls[bull].capacity == 0 { continue }
+    if best is some(known) and row[known].compare(kinship) <= 0 { continue }
+    best = bull
+  }
+
+  best
+}
+
+fn Mating.pairing_cells(
+  self,
+  cow: Size,
+  bull: Size,
+  depths: [Depth],
+  standards: Standards,
+) -> List<Text> {
+  sire = @bulls[bull].animal
+  dam = @cows[cow]
+  kinship = @plan.season.kinships.at(cow, bull)
+  is_close = standards.is_close(kinship) or not @plan.season.allows(cow, bull)
+  [
+    @herd.name(sire),
+    kinship.percent(),
+    kinship.exact(),
+    depth_cell(depths[dam]),
+    depth_cell(depths[sire]),
+    if is_close { ancestors_cell(@herd, sire, dam) } else { "" },
+  ]
+}
+
+fn Mating.summary(self) -> Text {
+  Season { kinships, limit, .. } = @plan.season
+  var total = Nat.zero(), served = 0
+  for cow, mate in @plan.mates {
+    bull = mate else continue
+    total = total.add(kinships.numerators[cow][bull])
+    served += 1
+  }
+
+  var text = line("Cows with a bull: {served} of {@cows.size}")
+  text += line("Kinship limit: {limit.in_full()}")
+  if served > 0 {
+    mean = Fraction { numerator: total, denominator: kinships.denominator }.divided_by(served)
+    text += line("Mean calf inbreeding: {mean.in_full()}")
+  }
+
+  text
+}
+
+fn Mating.bull_rows(self) -> List<List<Text>> {
+  var rows: List<List<Text>> = [["Bull", "Cows", "Capacity"]]
+  for at, bull in @bulls {
+    rows.push([@herd.name(bull.animal), "{count_cows(@plan.mates, at)}", "{bull.capacity}"])
+  }
+
+  rows
+}
+
+// The first row is the headings.
+fn table_unless_empty(rows: [List<Text>], alignments: [unicode.Align]) -> Text {
+  if rows.size > 1 { unicode.format_table(rows, alignments) } else { "" }
+}
