@@ -74,7 +74,7 @@ fn find(herd: Herd, name: Str) -> Size {
 }
 
 fn print(text: Str) {
-  io.write_stdout(text) catch e {
+  io.with_stdout(add => add(text)) catch e {
     fail Failure { exit: :cannot_run, message: "the output is incomplete: {e}" }
   }
 }

@@ -1,5 +1,5 @@
 // These tests run the real main, and the real Python, on a simulated machine.
-import server/scenarios { CommandResult, run_command, write_file }
+import server/scenarios { CommandResult, run_command, start_command, write_file }
 
 // Toro and Luna are half siblings by Viejo, and Cria is their calf.
 const records = """
@@ -223,6 +223,14 @@ test "a file that can't be read ends the run with 2" with scenarios {
   with_tool(() => {
     expect run_command("inbreeding x")
       == CommandResult { exit_code: 2, stderr: "herd: \"x\": no such file or folder\n" }
+  })
+}
+
+test "a reader that goes away ends the run quietly" with scenarios {
+  with_tool(() => {
+    process = start_command("inbreeding herd.csv")
+    process.close_output()
+    expect process.wait_for_exit(1m) == 141
   })
 }
 
