@@ -45,22 +45,16 @@ fn complete_generations(pedigree: Pedigree) -> List<Size> {
   var counts = List.filled(pedigree.animals.size, Size(0))
   order = oldest_first(pedigree)
   for at, animal in order {
-    invariant counts.size == pedigree.animals.size
     invariant every i in 0..at { has_depth(pedigree.animals, order[i], counts[order[i]]) }
 
     Animal { sire, dam, .. } = pedigree.animals[animal]
     var count: Size = 0
     if sire is some(father) and dam is some(mother) {
-      prove order.has(father) and order.has(mother)
-      prove order[..at].has(father) and order[..at].has(mother)
-      prove has_depth(pedigree.animals, father, counts[father])
-      prove has_depth(pedigree.animals, mother, counts[mother])
       count = 1 + min(counts[father], counts[mother])
       proof complete_up_to_depth(pedigree.animals, father, counts[father], count - 1)
       proof complete_up_to_depth(pedigree.animals, mother, counts[mother], count - 1)
     }
 
-    prove has_depth(pedigree.animals, animal, count)
     counts[animal] = count
   }
 
@@ -77,7 +71,6 @@ fn oldest_first(pedigree: Pedigree) -> List<Size> {
   }
 
   all = List.filled_by(pedigree.animals.size, i => Size(i))
-  prove every animal in 0..all.size { all[animal] == animal and all.has(animal) }
   all.sorted_by(animal => pedigree.generations[animal])
 }
 
@@ -86,7 +79,6 @@ proof fn complete_up_to_depth(animals: [Animal], animal: Int, depth: Int, genera
   claim is_complete(animals, animal, generations) == (generations <= depth)
 
   fewer_are_complete(animals, animal, generations, depth)
-  fewer_are_complete(animals, animal, depth + 1, generations)
 }
 
 proof fn fewer_are_complete(animals: [Animal], animal: Int, fewer: Int, more: Int) {

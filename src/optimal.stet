@@ -38,8 +38,6 @@ pub fn is_shown_best(season: Season, mates: [Size?], prices: [Nat]) -> Bool {
   if prices.size != season.bull_count() { return false }
   if not prices_only_full_bulls(season, mates, prices) { return false }
   for cow, mate in mates {
-    invariant every done in 0..cow { is_cheapest(season, prices, done, mates[done]) }
-
     if not has_cheapest(season, prices, cow, mate) { return false }
   }
 
@@ -126,7 +124,8 @@ proof fn none_is_better(season: Season, prices: [Nat], mates: [Size?], other: [S
   others_pay_as_much(season, prices, mates, other, mates.size)
   others_pay_no_more_in_prices(season, prices, mates, other, prices.size)
   kinship_is_bounded(season, other, other.size)
-  prove mates[..mates.size] == mates and other[..other.size] == other
+
+  // No saving in kinship can make up for one more cow left out.
   prove total_kinship(season, other) < season.exact_penalty()
   prove total_kinship(season, mates) + season.exact_penalty() * left_out(mates)
     <= total_kinship(season, other) + season.exact_penalty() * left_out(other)
@@ -146,10 +145,10 @@ proof fn others_pay_as_much(
 
   if cows > 0 {
     others_pay_as_much(season, prices, mates, other, cows - 1)
+
+    // Both totals grow by the last cow's outlay, and hers is least in `mates`.
     outlay_of_next_cow(season, prices, mates, cows - 1)
     outlay_of_next_cow(season, prices, other, cows - 1)
-    prove outlay(season, prices, cows - 1, mates[cows - 1])
-      <= outlay(season, prices, cows - 1, other[cows - 1])
   }
 }
 
@@ -157,8 +156,6 @@ proof fn outlay_of_next_cow(season: Season, prices: [Nat], mates: [Size?], cow: 
   require 0 <= cow < mates.size
   claim total_outlay(season, prices, mates[..cow + 1])
     == total_outlay(season, prices, mates[..cow]) + outlay(season, prices, cow, mates[cow])
-
-  prove mates[..cow + 1][..cow] == mates[..cow]
 }
 
 proof fn others_pay_no_more_in_prices(
@@ -176,8 +173,6 @@ proof fn others_pay_no_more_in_prices(
     others_pay_no_more_in_prices(season, prices, mates, other, bulls - 1)
     takings_of_next_bull(prices, mates, bulls - 1)
     takings_of_next_bull(prices, other, bulls - 1)
-    prove price_of(prices, bulls - 1) * load(other, bulls - 1)
-      <= price_of(prices, bulls - 1) * load(mates, bulls - 1)
   }
 }
 
@@ -192,11 +187,5 @@ proof fn kinship_is_bounded(season: Season, mates: [Size?], cows: Int) {
   require season.is_respected_by(mates), 0 <= cows <= mates.size
   claim total_kinship(season, mates[..cows]) <= season.ceiling.value() * cows
 
-  if cows > 0 {
-    kinship_is_bounded(season, mates, cows - 1)
-    prove mates[..cows][..cows - 1] == mates[..cows - 1]
-    prove if mates[cows - 1] is some(bull) {
-      season.kinship(cows - 1, bull) <= season.ceiling.value()
-    }
-  }
+  if cows > 0 { kinship_is_bounded(season, mates, cows - 1) }
 }

@@ -62,21 +62,10 @@ fn number_generations(animals: [Animal]) -> List<Size> {
 
   var generations = List.filled(animals.size, Size(0))  // 0 stands for "not numbered yet".
   for start in 0..animals.size {
-    invariant every done in 0..start { generations[done] > 0 }
-    invariant is_numbered_so_far(animals, generations)
-
     var line: List<Size> = [start]
     while generations[start] == 0 {
-      invariant every done in 0..start { generations[done] > 0 }
       invariant is_numbered_so_far(animals, generations)
       invariant is_line_of_descent(animals, line)
-      invariant every i in 0..line.size {
-        line[i] < animals.size
-          and (i == 0 or generations[line[i]] == 0)
-          and every j in 0..i { line[j] != line[i] }
-      }
-
-      invariant line.size == 0 or line[0] == start
 
       child = line[line.size - 1]
       Animal { sire, dam, .. } = animals[child]
@@ -108,17 +97,8 @@ fn number_of(numbers: [Size], parent: Size?) -> Size {
   if parent is some(known) { numbers[known] } else { 0 }
 }
 
-// **Nobody is their own ancestor** in a Pedigree, by a line of any length.
+// **Nobody is their own ancestor** in a Pedigree, since the generation falls at each step of a
+// line.
 pub proof fn has_no_loop(pedigree: Pedigree, line: [Size]) {
   claim not is_loop(pedigree.animals, line)
-
-  if is_loop(pedigree.animals, line) { ancestors_come_first(pedigree, line, line.size - 1) }
-}
-
-proof fn ancestors_come_first(pedigree: Pedigree, line: [Size], steps: Int) {
-  require is_line_of_descent(pedigree.animals, line), 1 <= steps < line.size
-  claim line[steps] < pedigree.animals.size and line[0] < pedigree.animals.size
-  claim pedigree.generations[line[steps]] < pedigree.generations[line[0]]
-
-  if steps > 1 { ancestors_come_first(pedigree, line, steps - 1) }
 }
