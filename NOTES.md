@@ -19,3 +19,21 @@
 5. A pedigree that makes an animal its own ancestor is refused, and I'm shown the loop.
 6. The ancestors named for a relationship are those behind it, and their shares add up to it.
 7. A figure that rests on a shallow pedigree is always marked.
+
+## Other rules
+- Ids are matched whatever their case and the spaces around them. Accents count.
+- A parent written as `0`, `-`, `?`, `NA`, `n/a` or `unknown` is unknown, and those can't be ids.
+- A parent with no row is taken as a founder, and every report lists such names, since one may be a
+  misspelling. It can be listed as a bull or a cow.
+- A sex may also be written `male` or `female`. A female sire, a male dam or a second row for one
+  animal is refused. Only the first mistake is reported, and a loop comes before a parent's wrong sex.
+- A bull or a cow that's listed twice, has the wrong sex or isn't in the pedigree is refused.
+- A bull's capacity may be 0. He's then never shown as a cow's least related bull.
+- Columns are found by name and others are ignored. Semicolons or tabs may stand in for commas.
+- A kinship option above 1 is refused, so `6.25` isn't taken for `6.25%`.
+- A percentage is rounded to three places for display. Every comparison uses the exact fraction.
+- A list's row names the three nearest shared ancestors and counts the rest. It leaves out any that
+  both animals descend from only through other shared ancestors.
+- A cow that's left out for the limit has those ancestors named even if the kinship isn't close.
+- The same files always give the same plan. Between equally good bulls, a cow goes to the one with
+  the most room.

@@ -1,0 +1,3 @@
+id,capacity
+Pampa,2
+Trueno,2

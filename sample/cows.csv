@@ -1,0 +1,5 @@
+id
+Alba
+Brisa
+Canela
+Dalia
