@@ -17,7 +17,8 @@
 3. No other plan within those limits serves more cows, or as many with less inbred calves.
 4. Kinship is exact, and exactly the same in both directions.
 5. A pedigree that makes an animal its own ancestor is refused, and I'm shown the loop.
-6. The ancestors named for a relationship are those behind it, and their shares add up to it.
+6. The ancestors named for a relationship, with any that a row only counts, are all of those behind
+   it and no others, and their shares add up to it.
 7. A figure that rests on a shallow pedigree is always marked.
 
 ## Other rules
@@ -32,8 +33,7 @@
 - Columns are found by name and others are ignored. Semicolons or tabs may stand in for commas.
 - A kinship option above 1 is refused, so `6.25` isn't taken for `6.25%`.
 - A percentage is rounded to three places for display. Every comparison uses the exact fraction.
-- A list's row names the three nearest shared ancestors and counts the rest. It leaves out any that
-  both animals descend from only through other shared ancestors.
+- A list's row names the three nearest of the ancestors that have a share, and counts the rest.
 - A cow that's left out for the limit has those ancestors named even if the kinship isn't close.
 - The same files always give the same plan. Between equally good bulls, a cow goes to the one with
   the most room.

@@ -1,5 +1,5 @@
 import ./herd { Herd }
-import ./samples { lines_up, model_kinship, model_share, tangled_pedigree }
+import ./samples { everyone, lines_up, model_kinship, model_share, tangled_pedigree }
 
 const family = """
   id,sex,sire,dam
@@ -8,6 +8,8 @@ const family = """
   Toro,M,Viejo,
   Luna,F,Viejo,
   Sol,F,Viejo,Tia
+  Pampa,M,Toro,Luna
+  Alba,F,Toro,Luna
   """
 
 fn named(one: Str, other: Str) -> List<Text> {
@@ -27,17 +29,28 @@ test "his sire is named too if another line leads there" {
 
 test "a sire is what relates him to his daughter" { expect named("Viejo", "Luna") == ["Viejo 0 1"] }
 
-test "related animals have an ancestor named, and each has a share" (seed: u32, a: u8, b: u8) {
+// One line reaches Viejo through Toro, and the other through Luna.
+test "full siblings are also related by the sire that their parents share" {
+  expect named("Pampa", "Alba") == ["Toro 1 1", "Luna 1 1", "Viejo 2 2"]
+}
+
+test "the ancestors named are exactly those with a share, and their shares add up" (seed: u32) {
   pedigree = tangled_pedigree(seed)
   animals = pedigree.animals
-  one = Int(a) % animals.size
-  other = Int(b) % animals.size
-  links = nearest_shared(pedigree, one, other)
-  expect links.is_empty() == (model_kinship(animals, one, other) == 0)
-  expect links.map(link => link.from_one + link.from_other).is_sorted()
-  for link in links {
-    expect model_share(animals, one, other, link.ancestor) > 0
-    expect lines_up(animals, one, link.ancestor).map(line => line.size).min() == link.from_one
-    expect lines_up(animals, other, link.ancestor).map(line => line.size).min() == link.from_other
+  for one in everyone(pedigree) {
+    for other in everyone(pedigree) {
+      links = nearest_shared(pedigree, one, other)
+      kinship = model_kinship(animals, one, other)
+      expect links.is_empty() == (kinship == 0)
+      expect links.map(link => link.ancestor).sorted()
+        == everyone(pedigree).filter(ancestor => model_share(animals, one, other, ancestor) > 0)
+      expect links.sum(link => model_share(animals, one, other, link.ancestor)) == kinship
+      expect links.map(link => link.from_one + link.from_other).is_sorted()
+      for link in links {
+        expect lines_up(animals, one, link.ancestor).map(line => line.size).min() == link.from_one
+        expect lines_up(animals, other, link.ancestor).map(line => line.size).min()
+          == link.from_other
+      }
+    }
   }
 }

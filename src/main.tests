@@ -74,6 +74,23 @@ test "a row names three ancestors, and counts the rest" with scenarios {
   })
 }
 
+// The shares are 1/8 each for Toro and Luna, and 1/16 for Viejo.
+test "a row names an ancestor that's behind two other shared ancestors" with scenarios {
+  full_siblings = """
+    id,sex,sire,dam
+    Cria,F,Pampa,Alba
+    Toro,M,Viejo,
+    Luna,F,Viejo,
+    Pampa,M,Toro,Luna
+    Alba,F,Toro,Luna
+    """
+  with_tool(() => {
+    write_file("herd.csv", full_siblings)
+    expect run_command("inbreeding herd.csv --generations 2").stdout.lines()[1]
+      == "Cria       31.250%  5/16     2          Toro 2x2, Luna 2x2, Viejo 3x3"
+  })
+}
+
 test "parents with no row are pointed out, and can't control the terminal" with scenarios {
   with_tool(() => {
     write_file("herd.csv", "id,sex,sire,dam\nLuna,F,Tor0,Mora\u{1b}[2J\n")
