@@ -27,6 +27,7 @@ pub data Loop { line: List<Size> }
 // A founder's generation is 1, and any other animal's is above both of its parents'.
 pub type Pedigree { pub readonly animals: List<Animal>, pub readonly generations: List<Size> }
   claim @generations.size == @animals.size
+  claim every generation in @generations { generation >= 1 }
   claim every child in 0..@animals.size { follows_parents(@animals, @generations, child) }
 
 spec fn follows_parents(animals: [Animal], generations: [Size], child: Int) -> Bool {
@@ -55,6 +56,7 @@ pub fn Pedigree.new(take animals: List<Animal>) -> Pedigree {
 fn number_generations(animals: [Animal]) -> List<Size> {
   claim if succeeds {
     result.size == animals.size
+      and (every generation in result { generation >= 1 })
       and every child in 0..animals.size { follows_parents(animals, result, child) }
   }
 
