@@ -106,3 +106,10 @@ pub proof fn parents_are_older(pedigree: Pedigree, animal: Int) {
       and 0 <= generation(pedigree, dam(pedigree, animal)) < generation(pedigree, animal)
   }
 }
+
+pub proof fn powers_multiply(bits: Int, more: Int) {
+  require bits >= 0, more >= 0
+  claim big.power(2, bits + more) == big.power(2, bits) * big.power(2, more)
+
+  if more > 0 { powers_multiply(bits, more - 1) }
+}
