@@ -5,10 +5,11 @@
 part proofs/colleau
 
 import big { Nat, power }
+import ./fraction { Fraction }
 import ./lineage { has_all_parents }
 import ./pedigree { Pedigree }
 import ./textbook {
-  dam, generation, is_exact, is_known, is_symmetric, kinship, one_more_bit_doubles,
+  dam, generation, is_exact, is_kinship, is_known, is_symmetric, kinship, one_more_bit_doubles,
   parents_are_older, sire,
 }
 
@@ -107,6 +108,30 @@ pub fn Reckoner.kinships(self, other: Size, youngest_first: [Size]) -> Map<Size,
   }
 
   kinships
+}
+
+// Whether a fraction equals a figure of the reckoner's. So it tells whether that's a pair's
+// kinship.
+pub fn Reckoner.is_same(self, figure: Nat, fraction: Fraction) -> Bool {
+  claim every one in -1..@pedigree.animals.size {
+    every other in -1..@pedigree.animals.size {
+      if figure.value() == kinship(@pedigree, one, other, @bits) {
+        result == is_kinship(fraction, @pedigree, one, other)
+      }
+    }
+  }
+
+  prove every one in -1..@pedigree.animals.size {
+    every other in -1..@pedigree.animals.size {
+      is_kinship(fraction, @pedigree, one, other)
+        == (fraction.numerator.value() * power(2, @bits)
+          == kinship(@pedigree, one, other, @bits) * fraction.denominator.value())
+    }
+  } by {
+    textbook.any_units_will_do(fraction, @pedigree, one, other, @bits)
+  }
+
+  fraction.numerator.shl(@bits).compare(figure.mul(fraction.denominator)) == 0
 }
 
 fn mean_of_parents(figures: Map<Size, Nat>, father: Size?, mother: Size?) -> Nat {

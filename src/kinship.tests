@@ -83,10 +83,9 @@ test "each ancestor's share is what counting Wright's paths gives" (seed: u32, a
     .sorted_by(((_, share)) => -share)
     .map(((ancestor, share)) => (ancestor, as_exact(share)))
 
-  var calculator = Calculator.of(pedigree)
-  found = calculator.relationship(one, other)
+  found = relationship(pedigree, one, other)
   expect found.shares.map(share => (share.ancestor, share.kinship.exact())) == expected
-  expect calculator.relationship(other, one) == found
+  expect relationship(pedigree, other, one) == found
 }
 
 test "figures that disagree are noticed" {
@@ -95,4 +94,42 @@ test "figures that disagree are noticed" {
   expect Relationship { kinship: quarter, shares }.agrees_with(Fraction(2, 8))
   expect not Relationship { kinship: quarter, shares }.agrees_with(Fraction(1, 8))
   expect not Relationship { kinship: quarter, shares: shares[..1] }.agrees_with(quarter)
+}
+
+fn plus_one(number: Nat) -> Nat { number.add(Nat.from_u64(1)) }
+
+test "a table passes its check, unless any one cell is too high or too low" (
+  seed: u32,
+  a: u8,
+  b: u8,
+) {
+  pedigree = tangled_pedigree(seed)
+  animals = everyone(pedigree)
+  var kinships = table_of(pedigree, animals, animals)
+  row = Int(a) % animals.size
+  column = Int(b) % animals.size
+  right = kinships.numerators[row][column]
+  for wrong in [some(plus_one(right)), right.checked_sub(Nat.from_u64(1))] {
+    kinships.numerators[row][column] = wrong else continue
+    expect not kinships.check(pedigree, animals, animals)
+  }
+}
+
+test "a table for other animals, or of another shape, fails its check" {
+  pedigree = full_sibling_line(3)
+  kinships = table_of(pedigree, [1, 5], [0, 4])
+  expect kinships.check(pedigree, [1, 5], [0, 4])
+  expect not kinships.check(pedigree, [5, 1], [0, 4])
+  expect not kinships.check(pedigree, [1, 5], [4, 0])
+  expect not kinships.check(pedigree, [1], [0, 4]) and not kinships.check(pedigree, [1, 5], [0])
+  expect not kinships.check(pedigree, [1, 5, 3], [0, 4])
+}
+
+test "inbreeding that's wrong or missing fails its check" {
+  pedigree = full_sibling_line(200)
+  var figures = inbreeding_of(pedigree, [4, 398])
+  expect not check_inbreeding(figures[..1], pedigree, [4, 398])
+  expect not check_inbreeding(figures, pedigree, [398, 4])
+  figures[1].numerator = plus_one(figures[1].numerator)
+  expect not check_inbreeding(figures, pedigree, [4, 398])
 }

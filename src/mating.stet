@@ -4,7 +4,7 @@ import unicode
 import ./depth { Depth }
 import ./fraction { Fraction }
 import ./herd { Herd }
-import ./kinship { Calculator }
+import ./kinship { table_of }
 import ./plan { Plan }
 import ./report { Standards, ancestors_cell, depth_cell, line }
 import ./roster { Bull }
@@ -18,9 +18,7 @@ pub fn Mating.new(herd: Herd, cows: [Size], bulls: [Bull], limit: Fraction) -> M
   claim result.plan.season.limit == limit
   claim result.plan.season.capacities == bulls.map(bull => bull.capacity)
 
-  var calculator = Calculator.of(herd.pedigree)
-  kinships = calculator.table(cows, bulls.map(bull => bull.animal))
-  if kinships.numerators.size != cows.size { panic("Python's table has a row for each cow") }
+  kinships = table_of(herd.pedigree, cows, bulls.map(bull => bull.animal))
   season = Season(kinships, bulls.map(bull => bull.capacity), limit)
   Mating { herd, cows, bulls, plan: Plan.best(season) }
 }

@@ -5,7 +5,7 @@ import ./ancestry
 import ./depth { Depth }
 import ./fraction { Fraction }
 import ./herd { Herd }
-import ./kinship { Calculator }
+import ./kinship { inbreeding_of, relationship }
 import ./pedigree { Animal }
 
 // The breeder's choice of what to point out.
@@ -15,9 +15,8 @@ pub data Standards { close: Fraction, generations: Size }
 const max_named = 3
 
 pub fn inbreeding(herd: Herd, standards: Standards) -> Text {
-  var calculator = Calculator.of(herd.pedigree)
   animals = List.filled_by(herd.row_count, i => Size(i))
-  figures = calculator.inbreeding(animals)
+  figures = inbreeding_of(herd.pedigree, animals)
   depths = depth.depths(herd.pedigree, standards.generations)
 
   var rows: List<List<Text>> = [["Animal", "Inbreeding", "Exactly", "Depth", "Close through"]]
@@ -39,8 +38,7 @@ pub fn inbreeding(herd: Herd, standards: Standards) -> Text {
 }
 
 pub fn kinship(herd: Herd, one: Size, other: Size, standards: Standards) -> Text {
-  var calculator = Calculator.of(herd.pedigree)
-  found = calculator.relationship(one, other)
+  found = relationship(herd.pedigree, one, other)
   depths = depth.depths(herd.pedigree, standards.generations)
 
   var shares: List<List<Text>> = [["Shared ancestor", "Share", "Exactly"]]

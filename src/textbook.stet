@@ -84,6 +84,23 @@ pub proof fn is_symmetric(pedigree: Pedigree, one: Int, other: Int, bits: Int) {
   }
 }
 
+pub proof fn any_units_will_do(
+  figure: Fraction,
+  pedigree: Pedigree,
+  one: Int,
+  other: Int,
+  bits: Int,
+) {
+  require bits >= enough_bits(pedigree, one, other)
+  claim is_kinship(figure, pedigree, one, other)
+    == (figure.numerator.value() * big.power(2, bits)
+      == kinship(pedigree, one, other, bits) * figure.denominator.value())
+
+  enough = enough_bits(pedigree, one, other)
+  is_exact(pedigree, one, other, enough, bits - enough)
+  powers_multiply(enough, bits - enough)
+}
+
 pub proof fn one_more_bit_doubles(pedigree: Pedigree, one: Int, other: Int, bits: Int) {
   require bits >= enough_bits(pedigree, one, other)
   decreases bits
