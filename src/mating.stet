@@ -9,18 +9,59 @@ import ./plan { Plan }
 import ./report { Standards, ancestors_cell, depth_cell, line }
 import ./roster { Bull }
 import ./season { Season, count_cows }
+import ./textbook
 
-// The plan's cows and bulls are positions in these two lists.
+// The plan's cows and bulls are positions in these two lists. The claims tie it to the animals.
 pub type Mating { herd: read Herd, cows: [Size], bulls: [Bull], plan: Plan }
+  claim roster.are_cows(@herd, @cows) and roster.are_bulls(@herd, @bulls)
+  claim @plan.season.kinships.is_for(@herd.pedigree, @cows, @bulls.map(bull => bull.animal))
+  claim @plan.season.capacities == @bulls.map(bull => bull.capacity)
 
 pub fn Mating.new(herd: Herd, cows: [Size], bulls: [Bull], limit: Fraction) -> Mating {
-  // The plan is made for the breeder's own limit and capacities.
+  proved require roster.are_cows(herd, cows) and roster.are_bulls(herd, bulls)
+
+  // The plan is made for the breeder's own animals, limit and capacities.
+  claim identical(result.herd, herd) and result.cows == cows and result.bulls == bulls
   claim result.plan.season.limit == limit
   claim result.plan.season.capacities == bulls.map(bull => bull.capacity)
 
   kinships = table_of(herd.pedigree, cows, bulls.map(bull => bull.animal))
   season = Season(kinships, bulls.map(bull => bull.capacity), limit)
   Mating { herd, cows, bulls, plan: Plan.best(season) }
+}
+
+// **No calf is more inbred than the limit,** by the pedigree itself and not by Python's table.
+pub proof fn keeps_the_limit(mating: Mating, cow: Size, bull: Size, calf: Fraction) {
+  require cow < mating.plan.mates.size, mating.plan.mates[cow] == bull
+  require textbook.is_kinship(
+    calf,
+    mating.herd.pedigree,
+    mating.bulls[bull].animal,
+    mating.cows[cow],
+  )
+
+  spec limit = mating.plan.season.limit
+  claim calf.numerator.value() * limit.denominator.value()
+    <= limit.numerator.value() * calf.denominator.value()
+
+  pedigree = mating.herd.pedigree
+  sire = mating.bulls[bull].animal
+  dam = mating.cows[cow]
+  table = mating.plan.season.kinships
+  prove mating.plan.season.is_within_limit(cow, bull)
+  prove table.has_kinship(cow, bull, pedigree, dam, sire)
+  textbook.is_symmetric(pedigree, sire, dam, textbook.enough_bits(pedigree, sire, dam))
+  prove calf.numerator.value() * table.denominator.value()
+    == table.numerators[cow][bull].value() * calf.denominator.value()
+}
+
+// **No bull has more cows than he can serve,** counted by the animal and not by his place in the
+// list.
+pub proof fn keeps_the_capacity(mating: Mating, bull: Size) {
+  require bull < mating.bulls.size
+  claim mating.plan.mates.count(
+    mate => mate is some(chosen) and mating.bulls.get(chosen)?.animal == mating.bulls[bull].animal
+  ) <= mating.bulls[bull].capacity
 }
 
 pub fn Mating.serves_every_cow(self) -> Bool { @plan.mates.all(mate => mate is not none) }

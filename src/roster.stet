@@ -5,10 +5,44 @@ import ./sheet { Mistake, Row }
 
 pub data Bull { animal: Size, capacity: Size }
 
-// Nobody is listed twice, since a bull with two rows could be given twice his capacity.
+// Whether these are males, with none listed twice. A bull with two rows could be given twice his
+// capacity.
+pub spec fn are_bulls(herd: Herd, bulls: [Bull]) -> Bool {
+  every j in 0..bulls.size {
+    has_sex(herd, bulls[j].animal, :male) and every i in 0..j { bulls[i].animal != bulls[j].animal }
+  }
+}
+
+// Whether these are females, with none listed twice.
+pub spec fn are_cows(herd: Herd, cows: [Size]) -> Bool {
+  every j in 0..cows.size {
+    has_sex(herd, cows[j], :female) and every i in 0..j { cows[i] != cows[j] }
+  }
+}
+
+spec fn has_sex(herd: Herd, animal: Size, sex: Sex) -> Bool {
+  animal < herd.pedigree.animals.size and herd.pedigree.animals[animal].sex == sex
+}
+
 pub fn read_bulls(herd: Herd, text: Str) -> List<Bull> {
+  claim if succeeds { are_bulls(herd, result) }
+
+  bulls_of(herd, sheet.read(text, ["id", "capacity"]))
+}
+
+fn bulls_of(herd: Herd, rows: [Row]) -> List<Bull> {
+  claim if succeeds { are_bulls(herd, result) }
+
+  // Each row gives one bull, with the capacity that's written beside his name.
+  claim if succeeds {
+    result.size == rows.size and every at, bull in result { is_row_of(herd, rows[at], bull) }
+  }
+
   var bulls = List<Bull>(), listed = Set<Size>()
-  for row in sheet.read(text, ["id", "capacity"]) {
+  for at, row in rows {
+    invariant are_bulls(herd, bulls) and every bull in bulls { listed.has(bull.animal) }
+    invariant bulls.size == at and every done, bull in bulls { is_row_of(herd, rows[done], bull) }
+
     animal = enlist(herd, row, :male, edit listed)
     capacity = parse_count(row.cells[1]) else fail Mistake {
       line: row.line,
@@ -21,14 +55,31 @@ pub fn read_bulls(herd: Herd, text: Str) -> List<Bull> {
   bulls
 }
 
+spec fn is_row_of(herd: Herd, row: Row, bull: Bull) -> Bool {
+  row.cells.size >= 2
+    and herd.find(row.cells[0]) == bull.animal
+    and parsed_int(row.cells[1]) is some(typed)
+    and typed == bull.capacity
+}
+
 pub fn read_cows(herd: Herd, text: Str) -> List<Size> {
+  claim if succeeds { are_cows(herd, result) }
+
   var cows = List<Size>(), listed = Set<Size>()
-  for row in sheet.read(text, ["id"]) { cows.push(enlist(herd, row, :female, edit listed)) }
+  for row in sheet.read(text, ["id"]) {
+    invariant are_cows(herd, cows) and every cow in cows { listed.has(cow) }
+
+    cows.push(enlist(herd, row, :female, edit listed))
+  }
+
   cows
 }
 
 // A dam that has no row is only an ancestor.
 pub fn every_cow(herd: Herd) -> List<Size> {
+  claim are_cows(herd, result)
+  claim every animal in 0..herd.row_count { result.has(animal) == has_sex(herd, animal, :female) }
+
   List
     .filled_by(herd.row_count, i => Size(i))
     .filter(animal => herd.pedigree.animals[animal].sex == :female)

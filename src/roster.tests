@@ -27,5 +27,10 @@ test "a capacity is a whole number" {
 test "the cows are those listed, or else every female that has a row" {
   expect read_cows(herd(), "id\nSol\nMora\n") == [2, 4]
   expect read_cows(herd(), "id\nToro\n") fails Mistake { line: 2, message: "Toro isn't a female" }
+  expect read_cows(herd(), "id\nSol\nLuna\nsol\n") fails Mistake {
+    line: 4,
+    message: "sol is listed twice",
+  }
+
   expect every_cow(herd()) == [0, 2]
 }
