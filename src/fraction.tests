@@ -25,6 +25,25 @@ test "what's printed exactly reads back the same" (top: u32, extra: u32) {
     and number.is_at_most(back)
 }
 
+// The claims say that what's accepted is read right, but not that anything is accepted.
+test "any number up to 1 is accepted in each form, and none above it" (number: u16, places: u8) {
+  width = 1 + Int(places) % 5
+  unit = Int(10).pow(width)
+  top = Int(number) % (2 * unit)
+  hundredfold = 100 * top
+  for text in [
+    "{top}/{unit}",
+    "{top / unit}.{(top % unit).zero_pad(width)}",
+    "{hundredfold / unit}.{(hundredfold % unit).zero_pad(width)}%",
+  ] {
+    if top <= unit {
+      expect Fraction.parse(text) is some(read) and read.equals(Fraction(u64(top), u64(unit)))
+    } else {
+      expect Fraction.parse(text) is none
+    }
+  }
+}
+
 expect Fraction(6, 64).in_full() == "9.375% (3/32)"
 expect Fraction(0, 8).in_full() == "0.000% (0)"
 expect Fraction(1, 1).in_full() == "100.000% (1)"
@@ -33,3 +52,5 @@ expect Fraction(1, 3).percent() == "33.333%"
 expect Fraction(1, 4096).percent() == "0.024%"
 expect Fraction(1, 6).plus(Fraction(1, 3)).equals(Fraction(1, 2))
 expect not Fraction(1, 3).equals(Fraction(1, 2))
+expect Fraction(1, 200_000).percent() == "0.001%" and Fraction(1, 200_001).percent() == "0.000%"
+expect Fraction(199_999, 200_000).percent() == "100.000%"

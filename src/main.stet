@@ -9,6 +9,13 @@ import ./report { Standards }
 import ./roster
 import ./sheet { Mistake }
 
+// A plan is only ever made for the number that was typed after --limit.
+claim before Mating.new(_, _, _, limit) {
+  any cli.read<Options>(_, _, _, _, _) returned options {
+    options.command is :plan(_, planning) and limit.is_written_as(planning.limit.typed)
+  }
+}
+
 // Calculates exact inbreeding from a cattle pedigree. PEDIGREE is a CSV file with the columns id,
 // sex, sire and dam.
 data Options {
@@ -37,7 +44,8 @@ Planning is cli.Cli {
 }
 
 // A kinship on the command line.
-data Threshold { typed: Text, kinship: Fraction }
+type Threshold { typed: Text, kinship: Fraction }
+  claim @kinship.is_written_as(@typed)
 
 const default_close = Threshold { typed: "1/32", kinship: Fraction(1, 32) }
 
@@ -47,7 +55,11 @@ Threshold is Shown {
 
 Threshold is FromText {
   misfit = "must be from 0 to 1, written as 1/16, 6.25% or 0.0625"
-  fn read(text: Str) -> Threshold? { Threshold { typed: text, kinship: try Fraction.parse(text) } }
+  fn read(text: Str) -> Threshold? {
+    claim if result is some(threshold) { threshold.typed == text }
+
+    Threshold { typed: text, kinship: try Fraction.parse(text) }
+  }
 }
 
 table Exit      | code: u8 {
