@@ -2,7 +2,7 @@
 import ./pedigree { Animal, Pedigree }
 
 // Whether every ancestor of the animal is known, for this many generations back.
-spec fn is_complete(animals: [Animal], animal: Int, generations: Int) -> Bool {
+pub spec fn is_complete(animals: [Animal], animal: Int, generations: Int) -> Bool {
   if generations <= 0 { return true }
   if not 0 <= animal < animals.size { return false }
   animals[animal].sire is some(sire)
@@ -12,12 +12,19 @@ spec fn is_complete(animals: [Animal], animal: Int, generations: Int) -> Bool {
 }
 
 // Whether exactly this many generations are complete.
-spec fn has_depth(animals: [Animal], animal: Int, depth: Int) -> Bool {
+pub spec fn has_depth(animals: [Animal], animal: Int, depth: Int) -> Bool {
   is_complete(animals, animal, depth) and not is_complete(animals, animal, depth + 1)
 }
 
 // How many complete generations an animal has, and whether that's fewer than the breeder asks for.
 pub data Depth { generations: Size, is_shallow: Bool }
+
+pub spec fn are_depths(found: [Depth], pedigree: Pedigree, needed: Size) -> Bool {
+  found.size == pedigree.animals.size and every animal, depth in found {
+    has_depth(pedigree.animals, animal, depth.generations)
+      and depth.is_shallow == not is_complete(pedigree.animals, animal, needed)
+  }
+}
 
 pub fn depths(pedigree: Pedigree, needed: Size) -> List<Depth> {
   claim result.size == pedigree.animals.size

@@ -1,12 +1,14 @@
 // Plans a season for the breeder's own animals, and writes the plan out.
 import big { Nat }
 import unicode
-import ./depth { Depth }
+import ./depth { Depth, are_depths }
 import ./fraction { Fraction }
 import ./herd { Herd }
 import ./kinship { table_of }
 import ./plan { Plan }
-import ./report { Standards, ancestors_cell, depth_cell, line }
+import ./report {
+  Standards, ancestors_cell, depth_cell, line, shows_depth, shows_kinship, shows_name,
+}
 import ./roster { Bull }
 import ./season { Season, count_cows }
 import ./textbook
@@ -73,25 +75,14 @@ pub fn Mating.report(self, standards: Standards) -> Text {
   var left_out: List<List<Text>> = [["Left out", "Why", "Least related"] + figures]
   var shown = List<Depth>()
   for cow, mate in @plan.mates {
-    name: Text = @herd.name(@cows[cow])
-    bull = mate else @least_related(cow) else {
-      left_out.push([name, "no bull is available"])
-      continue
-    }
-
-    shown.extend([depths[@cows[cow]], depths[@bulls[bull].animal]])
-    cells = @pairing_cells(cow, bull, depths, standards)
-    if mate is not none {
-      served.push([name] + cells)
+    if mate is some(bull) {
+      served.push(@served_row(cow, bull, depths, standards))
     } else {
-      why: Text = if @plan.season.allows(cow, bull) {
-        "her bulls are full"
-      } else {
-        "over the limit"
-      }
-
-      left_out.push([name, why] + cells)
+      left_out.push(@left_out_row(cow, depths, standards))
     }
+
+    bull = mate else @least_related(cow) else continue
+    shown.extend([depths[@cows[cow]], depths[@bulls[bull].animal]])
   }
 
   report.sections([
@@ -102,6 +93,49 @@ pub fn Mating.report(self, standards: Standards) -> Text {
     report.shallow_warning(shown, standards),
     report.unrecorded_parents(@herd),
   ])
+}
+
+// Whether the cells name the bull, and give his kinship with the cow, her mark and then his.
+spec fn Mating.shows_pairing(self, cells: [Text], cow: Int, bull: Int, needed: Size) -> Bool {
+  if not (cells.size == 6 and 0 <= cow < @cows.size and 0 <= bull < @bulls.size) { return false }
+  sire = @bulls[bull].animal
+  dam = @cows[cow]
+  shows_name(cells[0], @herd, sire)
+    and shows_kinship(cells[1], cells[2], @herd, dam, sire)
+    and shows_depth(cells[3], @herd, dam, needed)
+    and shows_depth(cells[4], @herd, sire, needed)
+}
+
+fn Mating.served_row(
+  self,
+  cow: Size,
+  bull: Size,
+  depths: [Depth],
+  standards: Standards,
+) -> List<Text> {
+  require cow < @cows.size
+  proved require @plan.mates[cow] == bull
+  proved require are_depths(depths, @herd.pedigree, standards.generations)
+  claim result.size == 7 and shows_name(result[0], @herd, @cows[cow])
+  claim @shows_pairing(result[1..], cow, bull, standards.generations)
+
+  name: Text = @herd.name(@cows[cow])
+  [name] + @pairing_cells(cow, bull, depths, standards)
+}
+
+fn Mating.left_out_row(self, cow: Size, depths: [Depth], standards: Standards) -> List<Text> {
+  require cow < @cows.size
+  proved require @plan.mates[cow] is none
+  proved require are_depths(depths, @herd.pedigree, standards.generations)
+  claim result.size >= 2 and shows_name(result[0], @herd, @cows[cow])
+  claim result.size == 2 or any bull in 0..@bulls.size {
+    @shows_pairing(result[2..], cow, bull, standards.generations)
+  }
+
+  name: Text = @herd.name(@cows[cow])
+  bull = @least_related(cow) else return [name, "no bull is available"]
+  why: Text = if @plan.season.allows(cow, bull) { "her bulls are full" } else { "over the limit" }
+  [name, why] + @pairing_cells(cow, bull, depths, standards)
 }
 
 // The cow's least related bull, of those that can serve any cows.
@@ -124,6 +158,9 @@ fn Mating.pairing_cells(
   depths: [Depth],
   standards: Standards,
 ) -> List<Text> {
+  proved require are_depths(depths, @herd.pedigree, standards.generations)
+  claim @shows_pairing(result, cow, bull, standards.generations)
+
   sire = @bulls[bull].animal
   dam = @cows[cow]
   kinship = @plan.season.kinships.at(cow, bull)

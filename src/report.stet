@@ -2,11 +2,12 @@
 import printf
 import unicode
 import ./ancestry
-import ./depth { Depth }
+import ./depth { Depth, are_depths }
 import ./fraction { Fraction }
 import ./herd { Herd }
 import ./kinship { inbreeding_of, relationship }
 import ./pedigree { Animal }
+import ./textbook
 
 // The breeder's choice of what to point out.
 pub data Standards { close: Fraction, generations: Size }
@@ -14,13 +15,55 @@ pub data Standards { close: Fraction, generations: Size }
 // How many ancestors a row of a list names.
 const max_named = 3
 
-pub fn inbreeding(herd: Herd, standards: Standards) -> Text {
-  animals = List.filled_by(herd.row_count, i => Size(i))
-  figures = inbreeding_of(herd.pedigree, animals)
-  depths = depth.depths(herd.pedigree, standards.generations)
+// Whether two cells give the animals' kinship, as a percentage and exactly.
+pub spec fn shows_kinship(percent: [u8], exactly: [u8], herd: Herd, one: Int, other: Int) -> Bool {
+  any figure: Fraction {
+    textbook.is_kinship(figure, herd.pedigree, one, other)
+      and figure.is_rounded_as(percent)
+      and figure.is_written_as(exactly)
+  }
+}
 
-  var rows: List<List<Text>> = [["Animal", "Inbreeding", "Exactly", "Depth", "Close through"]]
+// Whether a cell gives the animal's depth, with the mark exactly if an ancestor is missing from the
+// generations that are needed.
+pub spec fn shows_depth(cell: [u8], herd: Herd, animal: Int, needed: Size) -> Bool {
+  any generations: Size {
+    depth.has_depth(herd.pedigree.animals, animal, generations)
+      and if depth.is_complete(herd.pedigree.animals, animal, needed) {
+        cell == decimal(generations)
+      } else {
+        cell == decimal(generations) + " shallow"
+      }
+  }
+}
+
+pub spec fn shows_name(cell: [u8], herd: Herd, animal: Int) -> Bool {
+  0 <= animal < herd.pedigree.animals.size and cell == herd.pedigree.animals[animal].name
+}
+
+pub fn inbreeding(herd: Herd, standards: Standards) -> Text {
+  depths = depth.depths(herd.pedigree, standards.generations)
+  headings: List<Text> = ["Animal", "Inbreeding", "Exactly", "Depth", "Close through"]
+  sections([
+    unicode.format_table([headings] + inbreeding_rows(herd, depths, standards), [:left, :right]),
+    shallow_warning(depths[..herd.row_count], standards),
+    unrecorded_parents(herd),
+  ])
+}
+
+fn inbreeding_rows(herd: Herd, depths: [Depth], standards: Standards) -> List<List<Text>> {
+  proved require are_depths(depths, herd.pedigree, standards.generations)
+
+  // Each animal has a row, with its own inbreeding and its own mark.
+  claim result.size == herd.row_count
+  claim every animal, row in result { shows_animal(row, herd, animal, standards.generations) }
+
+  figures = inbreeding_of(herd.pedigree, List.filled_by(herd.row_count, i => Size(i)))
+  var rows = List<List<Text>>()
   for animal, figure in figures {
+    invariant rows.size == animal
+    invariant every done, row in rows { shows_animal(row, herd, done, standards.generations) }
+
     Animal { name, sire, dam, .. } = herd.pedigree.animals[animal]
     var through = ""
     if sire is some(father) and dam is some(mother) and standards.is_close(figure) {
@@ -30,11 +73,16 @@ pub fn inbreeding(herd: Herd, standards: Standards) -> Text {
     rows.push([name, figure.percent(), figure.exact(), depth_cell(depths[animal]), through])
   }
 
-  sections([
-    unicode.format_table(rows, [:left, :right]),
-    shallow_warning(depths[..herd.row_count], standards),
-    unrecorded_parents(herd),
-  ])
+  rows
+}
+
+spec fn shows_animal(row: [Text], herd: Herd, animal: Int, needed: Size) -> Bool {
+  sire = textbook.sire(herd.pedigree, animal)
+  dam = textbook.dam(herd.pedigree, animal)
+  row.size == 5
+    and shows_name(row[0], herd, animal)
+    and shows_kinship(row[1], row[2], herd, sire, dam)
+    and shows_depth(row[3], herd, animal, needed)
 }
 
 pub fn kinship(herd: Herd, one: Size, other: Size, standards: Standards) -> Text {
@@ -46,22 +94,43 @@ pub fn kinship(herd: Herd, one: Size, other: Size, standards: Standards) -> Text
     shares.push([herd.name(share.ancestor), share.kinship.percent(), share.kinship.exact()])
   }
 
-  var animals: List<List<Text>> = [["Animal", "Depth"]]
-  for animal in [one, other] {
-    animals.push([herd.name(animal), depth_cell(depths[animal])])
-  }
-
+  headings: List<Text> = ["Animal", "Depth"]
   sections([
-    line("Kinship of {herd.name(one)} and {herd.name(other)}: {found.kinship.in_full()}"),
+    headline(herd, one, other, found.kinship),
     if found.shares.is_empty() {
       line("They have no shared ancestor on record.")
     } else {
       unicode.format_table(shares, [:left, :right])
     },
-    unicode.format_table(animals, []),
+    unicode.format_table([headings] + depth_rows(herd, [one, other], depths, standards), []),
     shallow_warning([depths[one], depths[other]], standards),
     unrecorded_parents(herd),
   ])
+}
+
+fn headline(herd: Herd, one: Size, other: Size, figure: Fraction) -> Text {
+  proved require textbook.is_kinship(figure, herd.pedigree, one, other)
+
+  line("Kinship of {herd.name(one)} and {herd.name(other)}: {figure.in_full()}")
+}
+
+fn depth_rows(
+  herd: Herd,
+  animals: [Size],
+  depths: [Depth],
+  standards: Standards,
+) -> List<List<Text>> {
+  proved require are_depths(depths, herd.pedigree, standards.generations)
+  claim result.size == animals.size
+  claim every at, row in result {
+    row.size == 2
+      and shows_name(row[0], herd, animals[at])
+      and shows_depth(row[1], herd, animals[at], standards.generations)
+  }
+
+  var rows = List<List<Text>>()
+  for animal in animals { rows.push([herd.name(animal), depth_cell(depths[animal])]) }
+  rows
 }
 
 pub fn Standards.is_close(self, figure: Fraction) -> Bool { @close.is_at_most(figure) }
@@ -81,6 +150,8 @@ pub fn depth_cell(found: Depth) -> Text {
 }
 
 pub fn shallow_warning(shown: [Depth], standards: Standards) -> Text {
+  claim result.is_empty() == not shown.any(found => found.is_shallow)
+
   if not shown.any(found => found.is_shallow) { return "" }
   needed = standards.generations.with_noun("complete generation", "complete generations")
   line("shallow: fewer than {needed} on record, so the true figure may be higher.")
