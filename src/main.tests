@@ -1,5 +1,8 @@
 // These tests run the real main, and the real Python, on a simulated machine.
+import random
 import server/scenarios { CommandResult, run_command, start_command, write_file }
+import ./expected { Cells, Setting, figure_cells, in_full, sections_of }
+import ./samples { as_csv, best_score, certain, model_share, tangled_pedigree }
 
 // Toro and Luna are half siblings by Viejo, and Cria is their calf.
 const records = """
@@ -256,4 +259,175 @@ test "damaged records are read or refused, and never crash" (position: u16, new_
   index = Int(position) % input.size
   if new_byte is some(byte) { input[index] = byte } else { input.truncate(index) }
   _ = Herd.read(input.utf8_lossy()) catch _ { return }
+}
+
+fn drawn_setting(seed: u32) -> Setting {
+  var rng = random.new(seed)
+  Setting {
+    animals: tangled_pedigree(seed).animals,
+    needed: rng.below(4),
+    close: rng.below(5) * certain / 16,
+  }
+}
+
+fn run_on(setting: Setting, command: Str) -> CommandResult {
+  write_file("herd.csv", as_csv(setting.animals))
+  run_command("{command} {setting.options()}")
+}
+
+test "all that inbreeding prints matches the models" (seed: u32) with scenarios {
+  setting = drawn_setting(seed)
+  var rows: List<Cells> = [["Animal", "Inbreeding", "Exactly", "Depth", "Close through"]]
+  var shown = List<Size>()
+  for at, animal in setting.animals {
+    figure = setting.kinship(animal.sire, animal.dam)
+    var row = [setting.name(at)] + figure_cells(figure) + [setting.depth_cell(at)]
+    if animal.sire is some(sire) and animal.dam is some(dam) and figure >= setting.close {
+      row += setting.ancestors_cell(sire, dam)
+    }
+
+    rows.push(row)
+    shown.push(at)
+  }
+
+  with_tool(() => {
+    run = run_on(setting, "inbreeding herd.csv")
+    expect run.exit_code == 0 and sections_of(run.stdout) == [rows] + setting.warning(shown)
+  })
+}
+
+test "all that kinship prints matches the models" (seed: u32, a: u8, b: u8) with scenarios {
+  setting = drawn_setting(seed)
+  one = Int(a) % setting.animals.size
+  other = Int(b) % setting.animals.size
+  var shares: List<Cells> = [["Shared ancestor", "Share", "Exactly"]]
+  for ancestor in setting.behind(one, other)
+      .sorted_by(ancestor => -model_share(setting.animals, one, other, ancestor)) {
+    shares.push(
+      [setting.name(ancestor)] + figure_cells(model_share(setting.animals, one, other, ancestor))
+    )
+  }
+
+  sections: List<List<Cells>> = [
+    [["Kinship of A{one} and A{other}: {in_full(setting.kinship(one, other))}"]],
+    if shares.size > 1 { shares } else { [["They have no shared ancestor on record."]] },
+    [
+      ["Animal", "Depth"],
+      ["A{one}", setting.depth_cell(one)],
+      ["A{other}", setting.depth_cell(other)],
+    ],
+  ]
+  with_tool(() => {
+    run = run_on(setting, "kinship herd.csv A{one} A{other}")
+    expect run.exit_code == 0
+      and sections_of(run.stdout) == sections + setting.warning([one, other])
+  })
+}
+
+// Some of the herd's cows and bulls, in an order that isn't the pedigree's.
+type Drawn {
+  setting: Setting,
+  cows: List<Size>,
+  bulls: List<Size>,
+  capacities: List<Int>,
+  limit: Int,
+}
+
+fn drawn_season(seed: u32) -> Drawn {
+  setting = drawn_setting(seed)
+  var rng = random.new(~seed)
+  var animals = List.filled_by(setting.animals.size, i => Size(i))
+  rng.shuffle(edit animals)
+  cows = copy animals.filter(animal => setting.animals[animal].sex == :female).first_items(6)
+  bulls = copy animals.filter(animal => setting.animals[animal].sex == :male).first_items(3)
+  capacities = bulls.map(_ => rng.below(4))
+  Drawn { setting, cows, bulls, capacities, limit: rng.below(6) * certain / 16 }
+}
+
+fn Drawn.pairing_cells(self, cow: Size, bull: Size) -> Cells {
+  figure = @setting.kinship(cow, bull)
+  var cells = [@setting.name(bull)] + figure_cells(figure)
+  cells += [@setting.depth_cell(cow), @setting.depth_cell(bull)]
+  if figure >= @setting.close or figure > @limit { cells += @setting.ancestors_cell(bull, cow) }
+  cells
+}
+
+// The whole report of a plan that has these mates.
+fn Drawn.report(self, mates: [Size?]) -> List<List<Cells>> {
+  figures: Cells = ["Calf inbreeding", "Exactly", "Cow depth", "Bull depth", "Close through"]
+  var served: List<Cells> = [["Cow", "Bull"] + figures]
+  var left_out: List<Cells> = [["Left out", "Why", "Least related"] + figures]
+  var bulls: List<Cells> = [["Bull", "Cows", "Capacity"]]
+  var shown = List<Size>(), available = List<Size>(), total = 0
+  for at, bull in @bulls {
+    bulls.push([@setting.name(bull), "{mates.count(mate => mate == bull)}", "{@capacities[at]}"])
+    if @capacities[at] > 0 { available.push(bull) }
+  }
+
+  for at, cow in @cows {
+    if mates[at] is some(bull) {
+      served.push([@setting.name(cow)] + @pairing_cells(cow, bull))
+      shown += [cow, bull]
+      total += @setting.kinship(cow, bull)
+    } else if available.min_by(bull => @setting.kinship(cow, bull)) is some(bull) {
+      why: Text = if @setting.kinship(cow, bull) > @limit {
+        "over the limit"
+      } else {
+        "her bulls are full"
+      }
+
+      left_out.push([@setting.name(cow), why] + @pairing_cells(cow, bull))
+      shown += [cow, bull]
+    } else {
+      left_out.push([@setting.name(cow), "no bull is available"])
+    }
+  }
+
+  calves = served.size - 1
+  var summary: List<Cells> = [
+    ["Cows with a bull: {calves} of {@cows.size}"],
+    ["Kinship limit: {in_full(@limit)}"],
+  ]
+  if calves > 0 {
+    summary.push(["Mean calf inbreeding: {in_full(total, calves)}"])
+  }
+
+  [summary] + [served, left_out, bulls].filter(rows => rows.size > 1) + @setting.warning(shown)
+}
+
+// Several plans may be equally good, so the pairs are taken from the report, and then judged.
+test "the plan that's printed is the best within the limits, and the rest matches the models" (
+  seed: u32,
+) with scenarios {
+  drawn = drawn_season(seed)
+  Drawn { setting, cows, bulls, capacities, limit } = drawn
+  with_tool(() => {
+    write_file("cows.csv", "id\n" + cows.map(cow => "A{cow}\n").join(""))
+    write_file(
+      "bulls.csv",
+      "id,capacity\n"
+        + List.filled_by(bulls.size, at => "A{bulls[at]},{capacities[at]}\n").join(""),
+    )
+    typed = figure_cells(limit)[Int(seed) % 2]
+    run = run_on(setting, "plan herd.csv --bulls bulls.csv --cows cows.csv --limit {typed}")
+    sections = sections_of(run.stdout)
+    rows = sections.filter(section => section[0][0] == "Cow").flat_map(section => copy section)
+    mates = cows.map(
+      cow => bulls.filter(bull => rows.any(row => row[..2] == ["A{cow}", "A{bull}"])).min()
+    )
+    expect sections == drawn.report(mates)
+
+    var left_out = 0, total = 0
+    for at, cow in cows {
+      if mates[at] is none { left_out += 1 }
+      total += setting.kinship(cow, mates[at])
+      expect setting.kinship(cow, mates[at]) <= limit
+    }
+
+    for at, bull in bulls { expect mates.count(mate => mate == bull) <= capacities[at] }
+    var room = copy capacities
+    kinships = cows.map(cow => bulls.map(bull => setting.kinship(cow, bull)))
+    expect (left_out, total) == best_score(kinships, edit room, limit)
+    expect run.exit_code == if left_out == 0 { 0 } else { 3 }
+  })
 }

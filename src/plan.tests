@@ -2,7 +2,7 @@ import big { Nat }
 import random
 import ./fraction { Fraction }
 import ./kinship { Table }
-import ./samples { season_of }
+import ./samples { best_score, season_of }
 
 const no_limit = Fraction(1, 1)
 
@@ -40,22 +40,6 @@ test "a difference in the 200th bit decides" {
   kinships = Table { numerators: [[less, less], [less, more]], denominator: less.shl(4) }
   expect Plan.best(Season(kinships, [1, 1], no_limit)).mates == [1, 0]
   expect Plan.best(Season(kinships, [0, 2], Fraction(1, 16))).mates == [1, none]
-}
-
-// Tries every plan, and returns the least (cows left out, total kinship).
-fn best_score(rows: [List<Int>], edit room: [Int], limit: Int) -> (Int, Int) {
-  row = rows.first() else return (0, 0)
-  (others_out, others_total) = best_score(rows[1..], edit room, limit)
-  var best = (others_out + 1, others_total)
-  for bull, kinship in row {
-    if kinship > limit or room[bull] == 0 { continue }
-    room[bull] -= 1
-    (left_out, total) = best_score(rows[1..], edit room, limit)
-    room[bull] += 1
-    if (left_out, total + kinship) < best { best = (left_out, total + kinship) }
-  }
-
-  best
 }
 
 test "no plan that's found by trying them all is better" (seed: u32) {

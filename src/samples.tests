@@ -57,6 +57,29 @@ pub fn model_inbreeding(animals: [Animal], animal: Size) -> Int {
   model_kinship(animals, animals[animal].sire, animals[animal].dam)
 }
 
+// How many generations of ancestors are all known, which is -1 for an animal that isn't known
+// itself.
+pub fn model_depth(animals: [Animal], animal: Size?) -> Int {
+  Animal { sire, dam, .. } = animals[animal else return -1]
+  1 + min(model_depth(animals, sire), model_depth(animals, dam))
+}
+
+// The animals as a breeder's file would have them.
+pub fn as_csv(animals: [Animal]) -> Text {
+  var text = "id,sex,sire,dam\n"
+  for animal in animals {
+    parents = [animal.sire, animal.dam].map(parent => if parent is some(at) {
+      copy animals[at].name
+    } else {
+      ""
+    })
+
+    text.add("{animal.name},{animal.sex.name},{parents.join(",")}\n")
+  }
+
+  text
+}
+
 // Every line of descent from `from` up to `ancestor`, each without the ancestor itself.
 pub fn lines_up(animals: [Animal], from: Size?, ancestor: Size) -> List<List<Size>> {
   animal = from else return []
@@ -83,4 +106,20 @@ pub fn model_share(animals: [Animal], one: Size, other: Size, ancestor: Size) ->
 pub fn season_of(sixteenths: [List<Int>], capacities: [Size], limit: Fraction) -> Season {
   numerators = sixteenths.map(row => row.map(cell => Nat.from_u64(u64(cell))))
   Season(Table { numerators, denominator: Nat.from_u64(16) }, capacities, limit)
+}
+
+// Tries every plan, and returns the least (cows left out, total kinship).
+pub fn best_score(rows: [List<Int>], edit room: [Int], limit: Int) -> (Int, Int) {
+  row = rows.first() else return (0, 0)
+  (others_out, others_total) = best_score(rows[1..], edit room, limit)
+  var best = (others_out + 1, others_total)
+  for bull, kinship in row {
+    if kinship > limit or room[bull] == 0 { continue }
+    room[bull] -= 1
+    (left_out, total) = best_score(rows[1..], edit room, limit)
+    room[bull] += 1
+    if (left_out, total + kinship) < best { best = (left_out, total + kinship) }
+  }
+
+  best
 }
