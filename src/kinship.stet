@@ -5,6 +5,7 @@
 //
 // Nothing is proved about the Python, so each figure is checked before another module gets it.
 import big { Nat }
+import ./ancestry
 import ./colleau { Reckoner }
 import ./fraction { Fraction }
 import ./lineage
@@ -101,6 +102,10 @@ pub fn relationship(pedigree: Pedigree, one: Size, other: Size) -> Relationship 
   both_ways = calculator.checked_table(pedigree, [one, other], [one, other])
   found = Relationship { kinship: both_ways.at(0, 1), shares: calculator.shares(one, other) }
   if not found.agrees_with(both_ways.at(1, 0)) { panic("Python's figures for one pair disagree") }
+  if not found.names_those_behind(pedigree, one, other) {
+    panic("Python gives shares to the ancestors that a list's row would name")
+  }
+
   found
 }
 
@@ -110,6 +115,12 @@ fn Relationship.agrees_with(self, other_direction: Fraction) -> Bool {
   var total = Fraction(0, 1)
   for share in @shares { total = total.plus(share.kinship) }
   @kinship.equals(other_direction) and @kinship.equals(total)
+}
+
+// A share that went to the wrong ancestor would still add up, so the names are found a second way.
+fn Relationship.names_those_behind(self, pedigree: Pedigree, one: Size, other: Size) -> Bool {
+  behind = ancestry.nearest_shared(pedigree, one, other).map(link => link.ancestor)
+  @shares.map(share => share.ancestor).sorted() == behind.sorted()
 }
 
 pub spec fn are_inbreeding(figures: [Fraction], pedigree: Pedigree, animals: [Size]) -> Bool {

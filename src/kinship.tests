@@ -96,6 +96,14 @@ test "figures that disagree are noticed" {
   expect not Relationship { kinship: quarter, shares: shares[..1] }.agrees_with(quarter)
 }
 
+test "a share that goes to the wrong ancestor is noticed" {
+  pedigree = full_sibling_line(2)
+  var found = relationship(pedigree, 2, 3)
+  expect found.shares.map(share => share.ancestor) == [0, 1]
+  found.shares[1].ancestor = each(0, 2)
+  expect not found.names_those_behind(pedigree, 2, 3)
+}
+
 fn plus_one(number: Nat) -> Nat { number.add(Nat.from_u64(1)) }
 
 test "a table passes its check, unless any one cell is too high or too low" (
