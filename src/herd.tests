@@ -1,3 +1,6 @@
+import random
+import ./samples { as_csv, tangled_pedigree }
+
 fn read(rows: Str) -> Herd { Herd.read("id,sex,sire,dam\n{rows}") }
 
 test "a parent with no row is a founder" {
@@ -54,4 +57,57 @@ test "a sex has to be given" {
     line: 2,
     message: "the sex of Luna has to be M or F",
   }
+}
+
+// Whether the animal turns up among its own ancestors, in as many generations as there are animals.
+fn is_own_ancestor(animals: [Animal], animal: Size) -> Bool {
+  var generation: List<Size> = [animal]
+  for _ in animals {
+    parents = generation.flat_map(
+      calf => [animals[calf].sire, animals[calf].dam].filter_map(parent => parent)
+    )
+    generation = Set.of(parents).keys()
+    if generation.has(animal) { return true }
+  }
+
+  false
+}
+
+test "a file is read as written, or else refused with a loop that's in it" (seed: u32) {
+  // Giving an animal another parent, of the right sex, may or may not close a loop.
+  var rng = random.new(~seed), animals = copy tangled_pedigree(seed).animals
+  for _ in 0..rng.below(3) {
+    calf = rng.below(animals.size)
+    parent = rng.below(animals.size)
+    if animals[parent].sex == :male {
+      animals[calf].sire = parent
+    } else {
+      animals[calf].dam = parent
+    }
+  }
+
+  var has_loop = false
+  for animal in 0..animals.size { has_loop = has_loop or is_own_ancestor(animals, animal) }
+
+  herd = Herd.read(as_csv(animals)) catch mistake {
+    expect has_loop
+
+    // The message's steps start at the animal of its line, and follow the file back to it.
+    start = mistake.line - 2
+    steps = mistake.message.split_text(" -> ").list()
+    expect steps[0] == "A{start} is its own ancestor: A{start}" and steps.size >= 2
+    var animal = start
+    for step in steps[1..] {
+      (role, name) = step.cut(' ')
+      expect role == "sire" or role == "dam"
+      parent = if role == "sire" { animals[animal].sire } else { animals[animal].dam }
+      animal = parent else panic("a step leads to a parent that's on record")
+      expect name == "A{animal}"
+    }
+
+    expect animal == start
+    return
+  }
+
+  expect not has_loop and herd.pedigree.animals == animals
 }
