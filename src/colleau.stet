@@ -47,8 +47,6 @@ pub fn Reckoner.new(pedigree: Pedigree, animals: [Size]) -> Reckoner {
 
   // A sire's ancestors all have older sires, so their inbreeding is known by his turn.
   for father in calves_by_sire.keys().sorted_by(father => pedigree.generations[father]) {
-    invariant reckoner.pedigree == pedigree
-
     reckoner.learn(father, calves_by_sire.get(father) else never)
   }
 
@@ -185,11 +183,11 @@ fn chances_of_descent(
   var chances = Map<Size, Nat>()
   chances[animal] = Nat.from_u64(1).shl(bits)
   for at, calf in ancestors {
+    // The chances so far are those by lines through the calves that are done.
     invariant holds_descent(chances, pedigree, ancestors[..at], animal, bits)
 
     half = (chances.get(calf) else panic("calves come before their parents")).shr(1)
     record = pedigree.animals[calf]
-    spec before = chances
     if record.sire is some(parent) { add_chance(edit chances, parent, half) }
     if record.dam is some(parent) { add_chance(edit chances, parent, half) }
 

@@ -142,11 +142,7 @@ pub spec fn Fraction.is_shown_in_full(self, text: [u8]) -> Bool {
 pub fn Fraction.in_full(self) -> Text {
   claim @is_shown_in_full(result)
 
-  rounded = @percent()
-  exactly = @exact()
-  text = "{rounded} ({exactly})"
-  prove text[..rounded.size] == rounded and text[rounded.size + 2..text.size - 1] == exactly
-  text
+  "{@percent()} ({@exact()})"
 }
 
 fn divide(dividend: Nat, divisor: Nat) -> big.NatDivision {

@@ -62,7 +62,6 @@ fn inbreeding_rows(herd: Herd, depths: [Depth], standards: Standards) -> List<Li
   var rows = List<List<Text>>()
   for animal, figure in figures {
     invariant rows.size == animal
-    invariant every done, row in rows { shows_animal(row, herd, done, standards.generations) }
 
     Animal { name, sire, dam, .. } = herd.pedigree.animals[animal]
     var through = ""

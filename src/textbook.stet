@@ -75,8 +75,6 @@ pub proof fn is_symmetric(pedigree: Pedigree, one: Int, other: Int, bits: Int) {
   claim kinship(pedigree, one, other, bits) == kinship(pedigree, other, one, bits)
 
   if bits > 0 and one != other and is_known(pedigree, one) and is_known(pedigree, other) {
-    parents_are_older(pedigree, one)
-    parents_are_older(pedigree, other)
     is_symmetric(pedigree, sire(pedigree, one), other, bits - 1)
     is_symmetric(pedigree, dam(pedigree, one), other, bits - 1)
     is_symmetric(pedigree, one, sire(pedigree, other), bits - 1)
@@ -107,8 +105,6 @@ pub proof fn one_more_bit_doubles(pedigree: Pedigree, one: Int, other: Int, bits
   claim kinship(pedigree, one, other, bits + 1) == 2 * kinship(pedigree, one, other, bits)
 
   if is_known(pedigree, one) and is_known(pedigree, other) {
-    parents_are_older(pedigree, one)
-    parents_are_older(pedigree, other)
     one_more_bit_doubles(pedigree, sire(pedigree, one), dam(pedigree, other), bits - 1)
     one_more_bit_doubles(pedigree, sire(pedigree, one), other, bits - 1)
     one_more_bit_doubles(pedigree, dam(pedigree, one), other, bits - 1)

@@ -49,13 +49,7 @@ proof fn step_up(
       + (if dam(pedigree, calf) == ancestor { half } else { 0 })
 
   parents_are_older(pedigree, calf)
-  parents_are_older(pedigree, animal)
-  if animal == calf {
-    prove not is_among(through + [calf], sire(pedigree, calf))
-    prove not is_among(through + [calf], dam(pedigree, calf))
-    prove is_among(through + [calf], calf)
-  } else if is_known(pedigree, animal) {
-    prove is_among(through + [calf], animal) == is_among(through, animal)
+  if animal != calf and is_known(pedigree, animal) {
     step_up(pedigree, through, calf, sire(pedigree, animal), ancestor, bits - 1)
     step_up(pedigree, through, calf, dam(pedigree, animal), ancestor, bits - 1)
   }
@@ -74,7 +68,6 @@ proof fn halves_exactly(
     == 2 * descent(pedigree, through, animal, ancestor, bits - 1)
 
   if is_known(pedigree, animal) {
-    parents_are_older(pedigree, animal)
     halves_exactly(pedigree, through, sire(pedigree, animal), ancestor, bits - 1)
     halves_exactly(pedigree, through, dam(pedigree, animal), ancestor, bits - 1)
   }
@@ -102,29 +95,13 @@ proof fn step_down(
       + novelty(pedigree, one, novelty_bits) * descent(pedigree, line, other, one, descent_bits)
 
   parents_are_older(pedigree, one)
-  parents_are_older(pedigree, other)
   if one == other {
     kinship_with_itself(pedigree, one, bits)
     novelty_is_exact(pedigree, one, novelty_bits, descent_bits)
-  } else if generation(pedigree, other) <= generation(pedigree, one) {
-    ancestors_are_older(pedigree, line, other, one, descent_bits)
-  } else if is_known(pedigree, other) {
+  } else if generation(pedigree, other) > generation(pedigree, one) {
     step_down(pedigree, line, one, sire(pedigree, other), novelty_bits, descent_bits - 1)
     step_down(pedigree, line, one, dam(pedigree, other), novelty_bits, descent_bits - 1)
-    by_younger_parents(pedigree, one, other, bits)
-    by_younger_parents(pedigree, sire(pedigree, one), other, bits - 1)
-    by_younger_parents(pedigree, dam(pedigree, one), other, bits - 1)
-    prove descent(pedigree, line, other, one, descent_bits)
-      == descent(pedigree, line, sire(pedigree, other), one, descent_bits - 1)
-        + descent(pedigree, line, dam(pedigree, other), one, descent_bits - 1)
   }
-}
-
-proof fn by_younger_parents(pedigree: Pedigree, older: Int, younger: Int, bits: Int) {
-  require generation(pedigree, older) < generation(pedigree, younger)
-  claim kinship(pedigree, older, younger, bits)
-    == kinship(pedigree, older, sire(pedigree, younger), bits - 1)
-      + kinship(pedigree, older, dam(pedigree, younger), bits - 1)
 }
 
 proof fn kinship_with_itself(pedigree: Pedigree, animal: Int, bits: Int) {
@@ -136,9 +113,6 @@ proof fn kinship_with_itself(pedigree: Pedigree, animal: Int, bits: Int) {
 
   father = sire(pedigree, animal)
   mother = dam(pedigree, animal)
-  parents_are_older(pedigree, animal)
-  by_younger_parents(pedigree, father, animal, bits - 1)
-  by_younger_parents(pedigree, mother, animal, bits - 1)
   is_symmetric(pedigree, father, mother, bits - 2)
   one_more_bit_doubles(pedigree, father, mother, bits - 2)
 }
@@ -147,26 +121,7 @@ proof fn novelty_is_exact(pedigree: Pedigree, animal: Int, bits: Int, more: Int)
   require is_known(pedigree, animal), bits >= 2 * generation(pedigree, animal), more >= 0
   claim novelty(pedigree, animal, bits + more) == novelty(pedigree, animal, bits) * power(2, more)
 
-  parents_are_older(pedigree, animal)
   is_exact(pedigree, sire(pedigree, animal), sire(pedigree, animal), bits - 2, more)
   is_exact(pedigree, dam(pedigree, animal), dam(pedigree, animal), bits - 2, more)
   textbook.powers_multiply(bits - 1, more)
-}
-
-proof fn ancestors_are_older(
-  pedigree: Pedigree,
-  through: [Size],
-  animal: Int,
-  ancestor: Int,
-  bits: Int,
-) {
-  require animal != ancestor, generation(pedigree, animal) <= generation(pedigree, ancestor)
-  decreases bits + 1
-  claim descent(pedigree, through, animal, ancestor, bits) == 0
-
-  if bits >= 0 and is_known(pedigree, animal) {
-    parents_are_older(pedigree, animal)
-    ancestors_are_older(pedigree, through, sire(pedigree, animal), ancestor, bits - 1)
-    ancestors_are_older(pedigree, through, dam(pedigree, animal), ancestor, bits - 1)
-  }
 }
