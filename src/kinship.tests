@@ -133,6 +133,13 @@ test "a table for other animals, or of another shape, fails its check" {
   expect not kinships.check(pedigree, [1, 5, 3], [0, 4])
 }
 
+test "a table is checked to its last bit, far beyond 64" {
+  pedigree = full_sibling_line(200)
+  var kinships = table_of(pedigree, [399, 1], [398])
+  kinships.numerators[0][0] = plus_one(kinships.numerators[0][0])
+  expect not kinships.check(pedigree, [399, 1], [398])
+}
+
 test "inbreeding that's wrong or missing fails its check" {
   pedigree = full_sibling_line(200)
   var figures = inbreeding_of(pedigree, [4, 398])

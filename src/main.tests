@@ -197,6 +197,18 @@ test "plan says why cows are left out, and ends with 3" with scenarios {
   })
 }
 
+// Toro has one complete generation, Cria two and Mora none. A limit of 0 leaves either cow out.
+test "the warning is given if just the bull is shallow, or just the cow" with scenarios {
+  (cow, generations) = each(("Cria", 2), ("Mora", 1))
+  with_tool(() => {
+    write_file("bulls.csv", "id,capacity\nToro,1\n")
+    write_file("cows.csv", "id\n{cow}\n")
+    options = "--limit {each(0, 1)} --generations {generations}"
+    expect run_command("plan herd.csv --bulls bulls.csv --cows cows.csv {options}").stdout
+      .ends_with("on record, so the true figure may be higher.\n")
+  })
+}
+
 test "plan copes with no bulls, and with no cows" with scenarios {
   no_bulls = """
     Cows with a bull: 0 of 1
