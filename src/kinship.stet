@@ -73,7 +73,7 @@ pub fn inbreeding_of(pedigree: Pedigree, animals: [Size]) -> List<Fraction> {
 
   var calculator = Calculator.of(pedigree)
   figures = calculator.inbreeding(animals)
-  if not check_inbreeding(figures, pedigree, animals) { panic("Python's inbreeding is right") }
+  if not check_inbreeding(figures, pedigree, animals) { panic("Python's inbreeding is wrong") }
   figures
 }
 
@@ -89,7 +89,7 @@ fn Calculator.checked_table(edit self, pedigree: Pedigree, rows: [Size], columns
   claim result.is_for(pedigree, rows, columns)
 
   kinships = @table(rows, columns)
-  if not kinships.check(pedigree, rows, columns) { panic("Python's kinships are right") }
+  if not kinships.check(pedigree, rows, columns) { panic("Python's kinships are wrong") }
   kinships
 }
 
@@ -103,7 +103,7 @@ pub fn relationship(pedigree: Pedigree, one: Size, other: Size) -> Relationship 
   found = Relationship { kinship: both_ways.at(0, 1), shares: calculator.shares(one, other) }
   if not found.agrees_with(both_ways.at(1, 0)) { panic("Python's figures for one pair disagree") }
   if not found.names_those_behind(pedigree, one, other) {
-    panic("Python gives shares to the ancestors that a list's row would name")
+    panic("Python's shares aren't for the ancestors that a list's row would name")
   }
 
   found
