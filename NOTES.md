@@ -10,6 +10,9 @@
   complete generations of ancestors. The breeder can change both.
 - **Should a shallow pedigree count against a pairing?** Unknown parents are taken to be unrelated,
   so an animal with no records looks like an ideal mate. Such a pairing is made, and marked.
+- **Does every figure need a mark of its own?** The mark is on each shallow animal's depth, and the
+  report has a warning below its tables. A plan's mean, and the figure and shares in `kinship`, have
+  no other mark.
 
 ## Rules that must always hold
 1. No cow is paired with a bull whose kinship with her is above my limit.
