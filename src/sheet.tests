@@ -20,3 +20,9 @@ test "a missing column is named" {
 test "a row with too few cells is refused" {
   expect read("id,sire\nLuna,Toro\nSol\n", ["id", "sire"]) fails Mistake { line: 3, .. }
 }
+
+test "columns that aren't read may have the same name" {
+  others = each("Date,Weight,Date,Weight", "Notes,notes,a,b", " , ,a,b")
+  expect read("id,sire,{others}\nLuna,Toro,1,2,3,4\n", ["id", "sire"])
+    == [Row { line: 2, cells: ["Luna", "Toro"] }]
+}
