@@ -1,3 +1,5 @@
+import random
+
 test "columns are found by name, whatever their case and order" {
   expect read("Notes, SIRE ,Id\r\nlame, Toro ,Luna\r\n", ["id", "sire"])
     == [Row { line: 2, cells: ["Luna", "Toro"] }]
@@ -26,3 +28,41 @@ test "columns that aren't read may have the same name" {
   expect read("id,sire,{others}\nLuna,Toro,1,2,3,4\n", ["id", "sire"])
     == [Row { line: 2, cells: ["Luna", "Toro"] }]
 }
+
+// What a sheet may hold besides the cells that are read.
+const other_headings: List<Text> = ["Date", "date", "Weight", "", " ", "sire id"]
+const other_cells: List<Text> = ["", "400", "lame", "id"]
+
+test "a sheet gives its own cells and lines, whatever else it holds" (seed: u32) {
+  var rng = random.new(seed)
+  columns: List<Str> = copy ["id", "sex", "sire", "dam"][..1 + rng.below(4)]
+
+  // For each of the sheet's columns, which of those it is, if any.
+  var layout = List<Int?>.filled(rng.below(6), none)
+  for column in 0..columns.size { layout.push(column) }
+  rng.shuffle(edit layout)
+
+  var writer = csv.Writer.for_programs(each(',', ';', '\t', '|'))
+  writer.write_row(layout.map(column => if column is some(at) {
+    Text(columns[at])
+  } else {
+    pick(edit rng, other_headings)
+  }))
+
+  var text = writer.take_text(), rows = List<Row>()
+  for row in 0..rng.below(5) {
+    cells = columns.map(column => "{column} {row}")
+    rows.push(Row { line: text.count("\n") + 1, cells })
+    writer.write_row(layout.map(column => if column is some(at) {
+      copy cells[at]
+    } else {
+      pick(edit rng, other_cells)
+    }))
+
+    text += writer.take_text()
+  }
+
+  expect read(text, columns) == rows
+}
+
+fn pick(edit rng: random.Rng, texts: [Text]) -> Text { copy texts[rng.below(texts.size)] }
