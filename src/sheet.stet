@@ -16,21 +16,34 @@ pub fn read(text: Str, columns: [Str]) -> List<Row> {
 }
 
 fn read_rows(text: Str, columns: [Str]) -> List<Row> {
-  var reader = csv.named_reader(text, csv.guess_separator(text))
-  reader.rename_columns(name => unicode.name_key(name))
-  var positions = List<Int>()
-  for column in columns {
-    position = reader.names.find_where(name => name == column)
-      else fail Mistake { line: 1, message: "there's no column named {column}" }
-    positions.push(position)
+  var reader = csv.reader(text, csv.guess_separator(text))
+  headings: List<Text> = if reader.next() {
+    reader.row.map(cell => unicode.name_key(cell))
+  } else {
+    []
   }
+
+  positions = columns.map(column => position_of(column, headings, 1))
 
   var rows = List<Row>()
   while reader.next() {
+    if reader.row.size != headings.size {
+      fail csv.ParseError { line: reader.line, kind: :wrong_cell_count }
+    }
+
     if reader.row.all(cell => unicode.trim(cell).is_empty()) { continue }
     cells: List<Text> = positions.map(position => copy unicode.trim(reader.row[position]))
     rows.push(Row { line: reader.line, cells })
   }
 
   rows
+}
+
+fn position_of(column: Str, headings: [Text], line: Int) -> Size {
+  if headings.count(heading => heading == column) > 1 {
+    fail Mistake { line, message: "two columns are named {column}" }
+  }
+
+  headings.find_where(heading => heading == column)
+    else fail Mistake { line, message: "there's no column named {column}" }
 }

@@ -19,8 +19,19 @@ test "a missing column is named" {
   expect read("", ["id"]) fails Mistake { line: 1, .. }
 }
 
-test "a row with too few cells is refused" {
-  expect read("id,sire\nLuna,Toro\nSol\n", ["id", "sire"]) fails Mistake { line: 3, .. }
+test "a row with too few cells is refused, and so is one with too many" {
+  row = each("Sol", "Sol,Toro,hijo", "Sol,Toro,")
+  expect read("id,sire\nLuna,Toro\n{row}\n", ["id", "sire"]) fails Mistake {
+    line: 3,
+    message: "a row has a different number of cells than the header",
+  }
+}
+
+test "a column that's read can't be there twice" {
+  expect read("id,sire,Sire\nLuna,Toro,Viejo\n", ["id", "sire"]) fails Mistake {
+    line: 1,
+    message: "two columns are named sire",
+  }
 }
 
 test "columns that aren't read may have the same name" {
