@@ -40,6 +40,15 @@ test "columns that aren't read may have the same name" {
     == [Row { line: 2, cells: ["Luna", "Toro"] }]
 }
 
+test "a blank row is ignored above the header too, and whatever its length" {
+  text = each(",\nid,sire\nLuna,Toro\n", "id,sire\n  \nLuna,Toro\n", "id,sire\n,,,\nLuna,Toro\n")
+  expect read(text, ["id", "sire"]) == [Row { line: 3, cells: ["Luna", "Toro"] }]
+}
+
+test "a mistake in the header is reported on the header's line" {
+  expect read("\n\nid,{each("dam", "sire,sire")}\n", ["id", "sire"]) fails Mistake { line: 3, .. }
+}
+
 // What a sheet may hold besides the cells that are read.
 const other_headings: List<Text> = ["Date", "date", "Weight", "", " ", "sire id"]
 const other_cells: List<Text> = ["", "400", "lame", "id"]
