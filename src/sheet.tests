@@ -63,6 +63,7 @@ test "a sheet gives its own cells and lines, whatever else it holds" (seed: u32)
   rng.shuffle(edit layout)
 
   var writer = csv.Writer.for_programs(each(',', ';', '\t', '|'))
+  write_blank_rows(edit rng, edit writer)
   writer.write_row(layout.map(column => if column is some(at) {
     Text(columns[at])
   } else {
@@ -79,10 +80,17 @@ test "a sheet gives its own cells and lines, whatever else it holds" (seed: u32)
       pick(edit rng, other_cells)
     }))
 
+    write_blank_rows(edit rng, edit writer)
     text += writer.take_text()
   }
 
   expect read(text, columns) == rows
+}
+
+fn write_blank_rows(edit rng: random.Rng, edit writer: csv.Writer) {
+  while rng.chance(0.3) {
+    writer.write_row(List.filled_by(1 + rng.below(6), _ => pick(edit rng, ["", " ", "\u{a0}"])))
+  }
 }
 
 fn pick(edit rng: random.Rng, texts: [Text]) -> Text { copy texts[rng.below(texts.size)] }
