@@ -34,6 +34,7 @@
 - A bull or a cow that's listed twice, has the wrong sex or isn't in the pedigree is refused.
 - A bull's capacity may be 0. He's then never shown as a cow's least related bull.
 - Columns are found by name, and one that's read can't be there twice. Others are ignored.
+- Blank rows are ignored, even above the header. Any other row needs one cell for each heading.
 - Semicolons or tabs may stand in for commas.
 - A kinship option above 1 is refused, so `6.25` isn't taken for `6.25%`.
 - A percentage is rounded to three places for display. Every comparison uses the exact fraction.

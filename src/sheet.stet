@@ -17,26 +17,33 @@ pub fn read(text: Str, columns: [Str]) -> List<Row> {
 
 fn read_rows(text: Str, columns: [Str]) -> List<Row> {
   var reader = csv.reader(text, csv.guess_separator(text))
-  headings: List<Text> = if reader.next() {
-    reader.row.map(cell => unicode.name_key(cell))
-  } else {
-    []
-  }
-
-  positions = columns.map(column => position_of(column, headings, 1))
+  headings = read_headings(edit reader)
+  positions = columns.map(column => position_of(column, headings, reader.line))
 
   var rows = List<Row>()
-  while reader.next() {
+  while next_filled(edit reader) {
     if reader.row.size != headings.size {
       fail csv.ParseError { line: reader.line, kind: :wrong_cell_count }
     }
 
-    if reader.row.all(cell => unicode.trim(cell).is_empty()) { continue }
     cells: List<Text> = positions.map(position => copy unicode.trim(reader.row[position]))
     rows.push(Row { line: reader.line, cells })
   }
 
   rows
+}
+
+fn read_headings(edit reader: csv.Reader) -> List<Text> {
+  if next_filled(edit reader) { reader.row.map(cell => unicode.name_key(cell)) } else { [] }
+}
+
+// Moves to the next row that isn't blank, if there is one.
+fn next_filled(edit reader: csv.Reader) -> Bool {
+  while reader.next() {
+    if reader.row.any(cell => not unicode.trim(cell).is_empty()) { return true }
+  }
+
+  false
 }
 
 fn position_of(column: Str, headings: [Text], line: Int) -> Size {
