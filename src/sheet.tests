@@ -49,6 +49,21 @@ test "a mistake in the header is reported on the header's line" {
   expect read("\n\nid,{each("dam", "sire,sire")}\n", ["id", "sire"]) fails Mistake { line: 3, .. }
 }
 
+test "what's ignored can't be taken for the separator" {
+  text = each(
+    "id;sire;Pesos: marzo, julio, octubre, enero\nLuna;Toro;310, 355, 400, 420\n",
+    "id,sire,Weights; March; July; October\nLuna,Toro,310; 355; 400; 420\n",
+    " \nid|sire\nLuna|Toro\n",
+  )
+  expect read(text, ["id", "sire"]).map(row => copy row.cells) == [["Luna", "Toro"]]
+}
+
+// A spreadsheet that separates by semicolons puts no quotes around a comma.
+test "an id in a list of one column may hold any separator" {
+  id = each("Luna, la negra", "Luna;2", "Luna|2")
+  expect read("id\n{id}\n{id}b\n", ["id"]).map(row => copy row.cells[0]) == [Text(id), "{id}b"]
+}
+
 // What a sheet may hold besides the cells that are read.
 const other_headings: List<Text> = ["Date", "date", "Weight", "", " ", "sire id"]
 const other_cells: List<Text> = ["", "400", "lame", "id"]
