@@ -64,9 +64,14 @@ test "an id in a list of one column may hold any separator" {
   expect read("id\n{id}\n{id}b\n", ["id"]).map(row => copy row.cells[0]) == [Text(id), "{id}b"]
 }
 
+const awkward: List<Text> = [
+  "a, b, c, d, e, f", "a; b; c; d; e; f", "a\tb\tc\td\te\tf", "a|b|c|d|e|f", "sire, dam",
+  "52\" tall", "two\nlines",
+]
+
 // What a sheet may hold besides the cells that are read.
-const other_headings: List<Text> = ["Date", "date", "Weight", "", " ", "sire id"]
-const other_cells: List<Text> = ["", "400", "lame", "id"]
+const other_headings: List<Text> = ["Date", "date", "Weight", "", " ", "sire id"] + awkward
+const other_cells: List<Text> = ["", "400", "lame", "id"] + awkward
 
 test "a sheet gives its own cells and lines, whatever else it holds" (seed: u32) {
   var rng = random.new(seed)
@@ -87,7 +92,7 @@ test "a sheet gives its own cells and lines, whatever else it holds" (seed: u32)
 
   var text = writer.take_text(), rows = List<Row>()
   for row in 0..rng.below(5) {
-    cells = columns.map(column => "{column} {row}")
+    cells = columns.map(column => "{column} {pick(edit rng, other_cells)} {row}")
     rows.push(Row { line: text.count("\n") + 1, cells })
     writer.write_row(layout.map(column => if column is some(at) {
       copy cells[at]
