@@ -35,7 +35,7 @@
 - A bull's capacity may be 0. He's then never shown as a cow's least related bull.
 - Columns are found by name, and one that's read can't be there twice. Others are ignored.
 - Blank rows are ignored, even above the header. Any other row needs one cell for each heading.
-- Semicolons or tabs may stand in for commas.
+- Semicolons, tabs or bars may stand in for commas. The header alone decides which.
 - A kinship option above 1 is refused, so `6.25` isn't taken for `6.25%`.
 - A percentage is rounded to three places for display. Every comparison uses the exact fraction.
 - A list's row names the three nearest of the ancestors that have a share, and counts the rest.

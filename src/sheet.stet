@@ -16,7 +16,7 @@ pub fn read(text: Str, columns: [Str]) -> List<Row> {
 }
 
 fn read_rows(text: Str, columns: [Str]) -> List<Row> {
-  var reader = csv.reader(text, csv.guess_separator(text))
+  var reader = csv.reader(text, separator_of(text, columns))
   headings = read_headings(edit reader)
   positions = columns.map(column => position_of(column, headings, reader.line))
 
@@ -33,6 +33,19 @@ fn read_rows(text: Str, columns: [Str]) -> List<Row> {
   rows
 }
 
+// The first is in no file. It's for a header of one column, whose cells may hold any of the others.
+const separators: List<csv.Separator> = ['\0', ',', ';', '\t', '|']
+
+// The separator that finds the most of the columns in the header, and then the most headings. The
+// library's guess doesn't know the columns, so the ones that are ignored can mislead it.
+fn separator_of(text: Str, columns: [Str]) -> csv.Separator {
+  separators.max_by(separator => {
+    var reader = csv.reader(text, separator)
+    headings = read_headings(edit reader) catch _ { [] }  // Its quotes don't fit this one.
+    (columns.count(column => headings.any(heading => heading == column)), headings.size)
+  }) else never
+}
+
 fn read_headings(edit reader: csv.Reader) -> List<Text> {
   if next_filled(edit reader) { reader.row.map(cell => unicode.name_key(cell)) } else { [] }
 }
@@ -40,10 +53,21 @@ fn read_headings(edit reader: csv.Reader) -> List<Text> {
 // Moves to the next row that isn't blank, if there is one.
 fn next_filled(edit reader: csv.Reader) -> Bool {
   while reader.next() {
-    if reader.row.any(cell => not unicode.trim(cell).is_empty()) { return true }
+    if reader.row.any(cell => not is_blank(cell)) { return true }
   }
 
   false
+}
+
+// A blank row's separators are part of its cell if the header has just one column.
+fn is_blank(cell: Str) -> Bool {
+  for char in cell.chars {
+    if not char.is_space() and not separators.any(separator => Char(separator) == char) {
+      return false
+    }
+  }
+
+  true
 }
 
 fn position_of(column: Str, headings: [Text], line: Int) -> Size {

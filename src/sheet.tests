@@ -64,6 +64,10 @@ test "an id in a list of one column may hold any separator" {
   expect read("id\n{id}\n{id}b\n", ["id"]).map(row => copy row.cells[0]) == [Text(id), "{id}b"]
 }
 
+test "a row of separators is blank in a list of one column too" {
+  expect read("id\n{each(", ,", ";;")}\nLuna\n", ["id"]) == [Row { line: 3, cells: ["Luna"] }]
+}
+
 const awkward: List<Text> = [
   "a, b, c, d, e, f", "a; b; c; d; e; f", "a\tb\tc\td\te\tf", "a|b|c|d|e|f", "sire, dam",
   "52\" tall", "two\nlines",
