@@ -209,6 +209,20 @@ test "the warning is given if just the bull is shallow, or just the cow" with sc
   })
 }
 
+// Nothing is known of Pampa's parents, so he may be a close relative of Cria's.
+test "the figure at the top of a report is marked if it rests on a shallow pedigree"
+    with scenarios {
+  with_tool(() => {
+    write_file("bulls.csv", "id,capacity\nPampa,1\n")
+    write_file("cows.csv", "id\nCria\n")
+    (command, line) = each(
+      ("kinship herd.csv Cria Pampa", "Kinship of Cria and Pampa"),
+      ("plan herd.csv --bulls bulls.csv --cows cows.csv --limit 0", "Mean calf inbreeding"),
+    )
+    expect run_command("{command} --generations 2").stdout.contains("{line}: 0.000% (0) shallow\n")
+  })
+}
+
 test "plan copes with no bulls, and with no cows" with scenarios {
   no_bulls = """
     Cows with a bull: 0 of 1
