@@ -43,6 +43,11 @@ pub fn Setting.depth_cell(self, animal: Size) -> Text {
   if depth < @needed { "{depth} shallow" } else { "{depth}" }
 }
 
+// What follows a figure that rests on these animals' pedigrees.
+pub fn Setting.mark(self, animals: [Size]) -> Text {
+  if animals.any(animal => model_depth(@animals, animal) < @needed) { " shallow" } else { "" }
+}
+
 // The last section, if a report shows these animals.
 pub fn Setting.warning(self, shown: [Size]) -> List<List<Cells>> {
   if shown.all(animal => model_depth(@animals, animal) >= @needed) { return [] }

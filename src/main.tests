@@ -334,8 +334,9 @@ test "all that kinship prints matches the models" (seed: u32, a: u8, b: u8) with
     )
   }
 
+  figure = in_full(setting.kinship(one, other)) + setting.mark([one, other])
   sections: List<List<Cells>> = [
-    [["Kinship of A{one} and A{other}: {in_full(setting.kinship(one, other))}"]],
+    [["Kinship of A{one} and A{other}: {figure}"]],
     if shares.size > 1 { shares } else { [["They have no shared ancestor on record."]] },
     [
       ["Animal", "Depth"],
@@ -384,7 +385,7 @@ fn Drawn.report(self, mates: [Size?]) -> List<List<Cells>> {
   var served: List<Cells> = [["Cow", "Bull"] + figures]
   var left_out: List<Cells> = [["Left out", "Why", "Least related"] + figures]
   var bulls: List<Cells> = [["Bull", "Cows", "Capacity"]]
-  var shown = List<Size>(), available = List<Size>(), total = 0
+  var shown = List<Size>(), mated = List<Size>(), available = List<Size>(), total = 0
   for at, bull in @bulls {
     bulls.push([@setting.name(bull), "{mates.count(mate => mate == bull)}", "{@capacities[at]}"])
     if @capacities[at] > 0 { available.push(bull) }
@@ -393,6 +394,7 @@ fn Drawn.report(self, mates: [Size?]) -> List<List<Cells>> {
   for at, cow in @cows {
     if mates[at] is some(bull) {
       served.push([@setting.name(cow)] + @pairing_cells(cow, bull))
+      mated += [cow, bull]
       shown += [cow, bull]
       total += @setting.kinship(cow, bull)
     } else if available.min_by(bull => @setting.kinship(cow, bull)) is some(bull) {
@@ -415,7 +417,7 @@ fn Drawn.report(self, mates: [Size?]) -> List<List<Cells>> {
     ["Kinship limit: {in_full(@limit)}"],
   ]
   if calves > 0 {
-    summary.push(["Mean calf inbreeding: {in_full(total, calves)}"])
+    summary.push(["Mean calf inbreeding: {in_full(total, calves)}{@setting.mark(mated)}"])
   }
 
   [summary] + [served, left_out, bulls].filter(rows => rows.size > 1) + @setting.warning(shown)
