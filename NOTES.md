@@ -10,9 +10,6 @@
   complete generations of ancestors. The breeder can change both.
 - **Should a shallow pedigree count against a pairing?** Unknown parents are taken to be unrelated,
   so an animal with no records looks like an ideal mate. Such a pairing is made, and marked.
-- **Does every figure need a mark of its own?** The mark is on each shallow animal's depth, and the
-  report has a warning below its tables. A plan's mean, and the figure and shares in `kinship`, have
-  no other mark.
 
 ## Rules that must always hold
 1. No cow is paired with a bull whose kinship with her is above my limit.
@@ -38,6 +35,8 @@
 - Semicolons, tabs or bars may stand in for commas. The header alone decides which.
 - A kinship option above 1 is refused, so `6.25` isn't taken for `6.25%`.
 - A percentage is rounded to three places for display. Every comparison uses the exact fraction.
+- A row's shallow mark is on its depths. A plan's mean is marked if any served cow or her bull is
+  shallow. `kinship` marks its figure if either animal is, and that mark covers the shares.
 - A list's row names the three nearest of the ancestors that have a share, and counts the rest.
 - A cow that's left out for the limit has those ancestors named even if the kinship isn't close.
 - The same files always give the same plan. Between equally good bulls, a cow goes to the one with

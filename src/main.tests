@@ -104,7 +104,7 @@ test "parents with no row are pointed out, and can't control the terminal" with 
 
 test "kinship names the shared ancestors, with the largest share first" with scenarios {
   expected = """
-    Kinship of Cria and Toro: 31.250% (5/16)
+    Kinship of Cria and Toro: 31.250% (5/16) shallow
 
     Shared ancestor    Share  Exactly
     Toro             25.000%  1/4
@@ -119,7 +119,7 @@ test "kinship names the shared ancestors, with the largest share first" with sce
   with_tool(() => {
     expect run_command("kinship herd.csv cria TORO --generations 2") == printed(expected)
     expect run_command("kinship herd.csv Toro Cria").stdout
-      .starts_with("Kinship of Toro and Cria: 31.250% (5/16)\n")
+      .starts_with("Kinship of Toro and Cria: 31.250% (5/16) shallow\n")
   })
 }
 
@@ -149,7 +149,7 @@ test "plan assigns the cows that are listed" with scenarios {
   expected = """
     Cows with a bull: 3 of 3
     Kinship limit: 12.500% (1/8)
-    Mean calf inbreeding: 4.167% (1/24)
+    Mean calf inbreeding: 4.167% (1/24) shallow
 
     Cow    Bull   Calf inbreeding  Exactly  Cow depth  Bull depth  Close through
     Luna   Toro           12.500%  1/8      1          1           Viejo 2x2

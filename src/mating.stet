@@ -86,7 +86,7 @@ pub fn Mating.report(self, standards: Standards) -> Text {
   }
 
   report.sections([
-    @summary(),
+    @summary(depths),
     table_unless_empty(served, [:left, :left, :right]),
     table_unless_empty(left_out, [:left, :left, :left, :right]),
     table_unless_empty(@bull_rows(), [:left, :right, :right]),
@@ -175,20 +175,21 @@ fn Mating.pairing_cells(
   ]
 }
 
-fn Mating.summary(self) -> Text {
+fn Mating.summary(self, depths: [Depth]) -> Text {
   Season { kinships, limit, .. } = @plan.season
-  var total = Nat.zero(), served = 0
+  var total = Nat.zero(), served = 0, rests_on = List<Depth>()
   for cow, mate in @plan.mates {
     bull = mate else continue
     total = total.add(kinships.numerators[cow][bull])
     served += 1
+    rests_on.extend([depths[@cows[cow]], depths[@bulls[bull].animal]])
   }
 
   var text = line("Cows with a bull: {served} of {@cows.size}")
   text += line("Kinship limit: {limit.in_full()}")
   if served > 0 {
     mean = Fraction { numerator: total, denominator: kinships.denominator }.divided_by(served)
-    text += line("Mean calf inbreeding: {mean.in_full()}")
+    text += line("Mean calf inbreeding: {report.marked_figure(mean, rests_on)}")
   }
 
   text

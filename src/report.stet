@@ -95,7 +95,7 @@ pub fn kinship(herd: Herd, one: Size, other: Size, standards: Standards) -> Text
 
   headings: List<Text> = ["Animal", "Depth"]
   sections([
-    headline(herd, one, other, found.kinship),
+    headline(herd, one, other, found.kinship, depths),
     if found.shares.is_empty() {
       line("They have no shared ancestor on record.")
     } else {
@@ -107,10 +107,11 @@ pub fn kinship(herd: Herd, one: Size, other: Size, standards: Standards) -> Text
   ])
 }
 
-fn headline(herd: Herd, one: Size, other: Size, figure: Fraction) -> Text {
+fn headline(herd: Herd, one: Size, other: Size, figure: Fraction, depths: [Depth]) -> Text {
   proved require textbook.is_kinship(figure, herd.pedigree, one, other)
 
-  line("Kinship of {herd.name(one)} and {herd.name(other)}: {figure.in_full()}")
+  shown = marked_figure(figure, [depths[one], depths[other]])
+  line("Kinship of {herd.name(one)} and {herd.name(other)}: {shown}")
 }
 
 fn depth_rows(
@@ -146,6 +147,11 @@ pub fn ancestors_cell(herd: Herd, sire: Size, dam: Size) -> Text {
 
 pub fn depth_cell(found: Depth) -> Text {
   if found.is_shallow { "{found.generations} shallow" } else { "{found.generations}" }
+}
+
+// A figure that has no depth beside it, so it's marked itself if any that it rests on is shallow.
+pub fn marked_figure(figure: Fraction, rests_on: [Depth]) -> Text {
+  figure.in_full() + if rests_on.any(found => found.is_shallow) { " shallow" } else { "" }
 }
 
 pub fn shallow_warning(shown: [Depth], standards: Standards) -> Text {
