@@ -265,6 +265,42 @@ test "a loop is refused and shown" with scenarios {
   })
 }
 
+const runs_over = "a cell runs over more than one line: remove the line break or the stray quote"
+
+fn plan_for_toro(pedigree: Str) -> CommandResult {
+  write_file("herd.csv", pedigree)
+  write_file("bulls.csv", "id,capacity\nToro,5\n")
+  run_command("plan herd.csv --bulls bulls.csv --limit 1/16")
+}
+
+// Without Luna's row, nothing shows that Alba is Toro's granddaughter.
+test "ditto marks can't swallow a row of the pedigree" with scenarios {
+  dittoed = """
+    id,sex,sire,dam,notes
+    Toro,M,,,bought
+    Mora,F,,,"
+    Luna,F,Toro,Mora,"
+    Alba,F,,Luna,
+    """
+  with_tool(() => {
+    expect plan_for_toro(dittoed) == refused("herd.csv, line 3: {runs_over}")
+  })
+}
+
+test "ditto marks can't swallow a listed cow or bull" with scenarios {
+  (file, dittoed) = each(
+    ("cows.csv", "id;paddock\r\nMora;north\r\nLuna;\"\r\nCria;\"\r\n"),
+    ("bulls.csv", "id,capacity,owner\nViejo,1,us\nToro,1,\"\nPampa,1,\"\n"),
+  )
+  with_tool(() => {
+    write_file("bulls.csv", "id,capacity\nToro,5\n")
+    write_file("cows.csv", "id\nNegra\n")
+    write_file(file, dittoed)
+    expect run_command("plan herd.csv --bulls bulls.csv --limit 1/16 --cows cows.csv")
+      == refused("{file}, line 3: {runs_over}")
+  })
+}
+
 test "a file that can't be read ends the run with 2" with scenarios {
   with_tool(() => {
     expect run_command("inbreeding x")
