@@ -70,7 +70,7 @@ test "a row of separators is blank in a list of one column too" {
 
 const awkward: List<Text> = [
   "a, b, c, d, e, f", "a; b; c; d; e; f", "a\tb\tc\td\te\tf", "a|b|c|d|e|f", "sire, dam",
-  "52\" tall", "two\nlines",
+  "52\" tall", "\"",
 ]
 
 // What a sheet may hold besides the cells that are read.
@@ -109,6 +109,64 @@ test "a sheet gives its own cells and lines, whatever else it holds" (seed: u32)
   }
 
   expect read(text, columns) == rows
+}
+
+// Cells as they're typed by hand, where nothing makes the quotes pair up.
+const tidy_cells: List<Text> = ["", " ", "lame", `""`, `"lame, old"`, `"52"" tall"`]
+const stray_quotes: List<Text> = [`"`, `"`, `"`, `" `, `"lame`, `52"`, `a ""b"" c`]
+
+test "every line that isn't blank is a row of its own, or the sheet is refused" (seed: u32) {
+  var rng = random.new(seed)
+  separator = each(",", ";", "\t", "|")
+  ending = each("\n", "\r\n", "\r")
+  var text = "id{separator}notes\n", rows = List<Row>(), is_tidy = ending != "\r"
+  for line in 2..2 + rng.below(6) {
+    if rng.chance(0.8) {
+      is_stray = rng.chance(0.5)
+      note = pick(edit rng, if is_stray { stray_quotes } else { tidy_cells })
+      text.add("A{line}{separator}{note}")
+      rows.push(Row { line, cells: ["A{line}"] })
+      is_tidy = is_tidy and not is_stray
+    }
+
+    text.add(ending)
+  }
+
+  found = read("{text}\n", ["id"]) catch _ {
+    expect not is_tidy
+    return
+  }
+
+  expect found == rows
+}
+
+const runs_over = "a cell runs over more than one line: remove the line break or the stray quote"
+
+test "a line break in any cell is refused at the line where the cell begins" (seed: u32) {
+  var rng = random.new(seed)
+  var header = List.filled_by(rng.below(4), _ => pick(edit rng, other_headings))
+  header.insert(rng.below(header.size + 1), "id")
+  var rows: List<List<Text>> = [header]
+  for _ in 0..rng.below(4) { rows.push(header.map(_ => pick(edit rng, other_cells))) }
+  for _ in 0..rng.below(3) {
+    rows.insert(rng.below(rows.size + 1), List<Text>.filled(1 + rng.below(4), ""))
+  }
+
+  // The row may have too many cells as well.
+  broken = rng.below(rows.size)
+  edit row = rows[broken]
+  row.grow_by(rng.below(2), "")
+  edit cell = row[rng.below(row.size)]
+  cell.insert(rng.below(cell.size + 1), each("\n", "\r\n", "\r"))
+
+  var writer = csv.Writer.for_programs(each(',', ';', '\t', '|'))
+  for cells in rows { writer.write_row(cells) }
+  found = read(writer.take_text(), ["id"]) catch mistake {
+    expect mistake == Mistake { line: broken + 1, message: runs_over }
+    return
+  }
+
+  panic("the sheet was accepted, with {found.size} rows")
 }
 
 fn write_blank_rows(edit rng: random.Rng, edit writer: csv.Writer) {
