@@ -21,9 +21,6 @@
 - **Whose generations count, the calf's or its parents'?** Each animal's that's shown. So a calf of
   parents with depth 2 has depth 3 and no mark in `inbreeding`, while `plan` and `kinship` mark the
   same figure for its parents. The alternative is to count from the calf everywhere.
-- **Should a cell with a line break be refused?** It's accepted, since a spreadsheet's notes may have
-  several lines. But in a file that's typed by hand, two ditto marks (`"`) in a column make one cell
-  of all that's between them, so a cow's row can be lost with no warning.
 - **Are there other marks for an unknown parent?** One that isn't listed below, such as `--` or
   `desconocido`, is read as one founder. That makes his calves half siblings and adds to their
   depth. The only sign is his name among the parents that have no row.
@@ -37,6 +34,7 @@
 6. The ancestors named for a relationship, with any that a row only counts, are all of those behind
    it and no others, and their shares add up to it.
 7. A figure that rests on a shallow pedigree is always marked.
+8. Every line of my files that isn't blank is read as a row of its own, or the file is refused.
 
 ## Other rules
 - Ids are matched whatever their case and the spaces around them. Accents count.
@@ -48,9 +46,13 @@
 - A bull or a cow that's listed twice, has the wrong sex or isn't in the pedigree is refused.
 - A bull's capacity may be 0. He's then never shown as a cow's least related bull.
 - Columns are found by name, and one that's read can't be there twice. Others are ignored.
-- Blank rows are ignored, even above the header. Any other row needs one cell for each heading.
+- A row is blank if its cells hold only spaces and separators. Blank rows are ignored, even above the
+  header. Any other row needs one cell for each heading.
 - Semicolons, tabs or bars may stand in for commas. The header alone decides which.
 - A stray quote, or a line that ends in CR alone, is refused, even in a column that's ignored.
+- A line break is an LF or a CR. A cell that has one is refused at the line where it begins, even in
+  the header or a blank row, and before the row's wrong number of cells. A quote that's never closed
+  is reported as just that.
 - An option that's given twice takes its last value.
 - A kinship option above 1 is refused, so `6.25` isn't taken for `6.25%`.
 - A percentage is rounded to three places for display. Every comparison uses the exact fraction.

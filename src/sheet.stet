@@ -8,7 +8,7 @@ pub data Mistake { line: Int, message: Text }
 pub data Row { line: Int, cells: List<Text> }
 
 // Returns each row's cells, trimmed and in the order of `columns`, whose names are in lower case.
-// Other columns are ignored, and so are blank rows.
+// Other columns are ignored, and so are blank rows, but no cell anywhere may have a line break.
 pub fn read(text: Str, columns: [Str]) -> List<Row> {
   read_rows(text, columns) catch csv.ParseError(e) {
     fail Mistake { line: e.line, message: "{e.kind.message()}" }
@@ -41,7 +41,9 @@ const separators: List<csv.Separator> = ['\0', ',', ';', '\t', '|']
 fn separator_of(text: Str, columns: [Str]) -> csv.Separator {
   separators.max_by(separator => {
     var reader = csv.reader(text, separator)
-    headings = read_headings(edit reader) catch _ { [] }  // Its quotes don't fit this one.
+
+    // Quotes may fit only another separator, but a line break in them is a mistake with any.
+    headings = read_headings(edit reader) catch csv.ParseError(_) { [] }
     (columns.count(column => headings.any(heading => heading == column)), headings.size)
   }) else never
 }
@@ -52,11 +54,34 @@ fn read_headings(edit reader: csv.Reader) -> List<Text> {
 
 // Moves to the next row that isn't blank, if there is one.
 fn next_filled(edit reader: csv.Reader) -> Bool {
-  while reader.next() {
+  while next_line(edit reader) {
     if reader.row.any(cell => not is_blank(cell)) { return true }
   }
 
   false
+}
+
+// Moves to the next row, which has to be on one line. A note of two lines can't be told from two
+// ditto marks that have swallowed a row.
+fn next_line(edit reader: csv.Reader) -> Bool {
+  has_row = reader.next() catch e {
+    // A stray quote pairs up with the next one, and the reader then blames that one's line.
+    if e.line > reader.line { fail overrun_at(reader.line) }
+    fail e
+  }
+
+  if has_row and reader.row.any(cell => cell.has('\n') or cell.has('\r')) {
+    fail overrun_at(reader.line)
+  }
+
+  has_row
+}
+
+fn overrun_at(line: Int) -> Mistake {
+  Mistake {
+    line,
+    message: "a cell runs over more than one line: remove the line break or the stray quote",
+  }
 }
 
 // A blank row's separators are part of its cell if the header has just one column.

@@ -152,21 +152,39 @@ test "a line break in any cell is refused at the line where the cell begins" (se
     rows.insert(rng.below(rows.size + 1), List<Text>.filled(1 + rng.below(4), ""))
   }
 
-  // The row may have too many cells as well.
+  // The row may have too many cells as well, except in a list of one column, which isn't split.
   broken = rng.below(rows.size)
   edit row = rows[broken]
-  row.grow_by(rng.below(2), "")
+  if header.size == 1 { row.truncate(1) } else { row.grow_by(rng.below(2), "") }
   edit cell = row[rng.below(row.size)]
   cell.insert(rng.below(cell.size + 1), each("\n", "\r\n", "\r"))
 
   var writer = csv.Writer.for_programs(each(',', ';', '\t', '|'))
   for cells in rows { writer.write_row(cells) }
-  found = read(writer.take_text(), ["id"]) catch mistake {
-    expect mistake == Mistake { line: broken + 1, message: runs_over }
-    return
-  }
+  expect refusal(writer.take_text()) == Mistake { line: broken + 1, message: runs_over }
+}
 
-  panic("the sheet was accepted, with {found.size} rows")
+test "a ditto mark is refused at its own line, whatever quotes come after it" {
+  (later, message) =
+    each((`"lame, old"`, runs_over), (`" `, runs_over), ("", "a quote isn't closed"))
+  expect refusal("id,notes\n\nMora,\"\nLuna,\nAlba,{later}\n") == Mistake { line: 3, message }
+}
+
+test "in a list of one column, a quote beside a comma is a stray one" {
+  line_break = each("\n", "\r\n", "\r")
+  expect refusal("id\nMora,\"{line_break}Luna,\"\n")
+    == Mistake { line: 2, message: "an unquoted cell contains a quote" }
+  expect refusal("id\n\"Mora\rLuna\",\n")
+    == Mistake { line: 2, message: "there's text after a cell's closing quote" }
+}
+
+test "an earlier row's wrong number of cells comes before a line break" {
+  expect refusal("id,notes\nMora\nLuna,\"\nAlba,\"\n")?.line == 2
+}
+
+fn refusal(text: Str) -> Mistake? {
+  _ = read(text, ["id"]) catch mistake { return mistake }
+  none
 }
 
 fn write_blank_rows(edit rng: random.Rng, edit writer: csv.Writer) {
