@@ -301,6 +301,82 @@ test "ditto marks can't swallow a listed cow or bull" with scenarios {
   })
 }
 
+test "two calves of an unknown sire aren't half siblings" with scenarios {
+  expected = """
+    Cows with a bull: 1 of 1
+    Kinship limit: 6.250% (1/16)
+    Mean calf inbreeding: 0.000% (0) shallow
+
+    Cow   Bull  Calf inbreeding  Exactly  Cow depth  Bull depth  Close through
+    Luna  Toro           0.000%  0        0 shallow  0 shallow
+
+    Bull  Cows  Capacity
+    Toro     1         5
+
+    shallow: fewer than 3 complete generations on record, so the true figure may be higher.
+
+    These parents have no row, and are taken as founders: Mora, Negra
+    """
+  with_tool(() => {
+    expect plan_for_toro("id,sex,sire,dam\nToro,M,desconocido,Mora\nLuna,F,desconocido,Negra\n")
+      == printed(expected)
+  })
+}
+
+test "a mark for an unknown parent adds no depth, and can't be an id" with scenarios {
+  marked = """
+    id,sex,sire,dam
+    Toro,M,--,S/D
+    Luna,F,--, Desconocida\u{20}
+    Mora,F,nn,Sin Datos
+    Negra,F,??,sin dato
+    Overa,F,-?-,---
+    Alba,F,Toro,Luna
+    """
+  expected = """
+    Animal  Inbreeding  Exactly  Depth      Close through
+    Toro        0.000%  0        0 shallow
+    Luna        0.000%  0        0 shallow
+    Mora        0.000%  0        0 shallow
+    Negra       0.000%  0        0 shallow
+    Overa       0.000%  0        0 shallow
+    Alba        0.000%  0        1
+
+    shallow: fewer than 1 complete generation on record, so the true figure may be higher.
+    """
+  with_tool(() => {
+    write_file("herd.csv", marked)
+    expect run_command("inbreeding herd.csv --generations 1") == printed(expected)
+    write_file("herd.csv", "id,sex,sire,dam\nToro,M,,\ns/d,F,Toro,\n")
+    expect run_command("inbreeding herd.csv")
+      == refused(`herd.csv, line 3: "s/d" can't be an animal's id`)
+  })
+}
+
+test "a name that only contains a mark is a name, and a note may hold quotes" with scenarios {
+  tagged = """
+    id,sex,sire,dam,notes
+    Toro,M,NN-12,Ñ,"52"" tall, polled"
+    Luna,F,NN-12,407,\"\"\"\"
+    """
+  expected = """
+    Kinship of Toro and Luna: 12.500% (1/8)
+
+    Shared ancestor    Share  Exactly
+    NN-12            12.500%  1/8
+
+    Animal  Depth
+    Toro    1
+    Luna    1
+
+    These parents have no row, and are taken as founders: NN-12, Ñ, 407
+    """
+  with_tool(() => {
+    write_file("herd.csv", tagged)
+    expect run_command("kinship herd.csv Toro Luna --generations 1") == printed(expected)
+  })
+}
+
 test "a file that can't be read ends the run with 2" with scenarios {
   with_tool(() => {
     expect run_command("inbreeding x")
