@@ -1,7 +1,12 @@
 import random
-import ./samples { as_csv, tangled_pedigree }
+import ./samples { as_csv, tangled_pedigree, unknown_mark }
 
 fn read(rows: Str) -> Herd { Herd.read("id,sex,sire,dam\n{rows}") }
+
+fn refusal(rows: Str) -> Text {
+  _ = read(rows) catch e { return "{e.line}: {e.message}" }
+  "accepted"
+}
 
 test "a parent with no row is a founder" {
   herd = read("Luna,F,Toro,Mora\nToro,male,,\n")
@@ -23,6 +28,15 @@ test "the usual marks for an unknown parent aren't animals" {
   mark = each("", "0", "-", "?", "NA", "n/a", "Unknown")
   expect read("Luna,F,{mark},{mark}\n").pedigree.animals == [Animal { name: "Luna", sex: :female }]
   expect read("{mark},F,,\n") fails Mistake { line: 2, .. }
+}
+
+test "no mark for an unknown parent is an id, but a name may contain one" (seed: u32) {
+  var rng = random.new(seed)
+  mark = unknown_mark(edit rng)
+  expect refusal("{mark},F,,\n") == "2: \"{unicode.trim(mark)}\" can't be an animal's id"
+
+  name = each("{mark}-12", "La {mark}", "{mark}7{mark}")
+  expect read("{name},F,,\nLuna,F,,{name}\n").pedigree.animals[1].dam == 0
 }
 
 test "a loop is shown, from the first of its animals" {

@@ -2,7 +2,7 @@
 import random
 import server/scenarios { CommandResult, run_command, start_command, write_file }
 import ./expected { Cells, Setting, figure_cells, in_full, sections_of }
-import ./samples { as_csv, best_score, certain, model_share, tangled_pedigree }
+import ./samples { as_csv, best_score, certain, model_share, tangled_pedigree, unknown_mark }
 
 // Toro and Luna are half siblings by Viejo, and Cria is their calf.
 const records = """
@@ -569,5 +569,31 @@ test "the plan that's printed is the best within the limits, and the rest matche
     kinships = cows.map(cow => bulls.map(bull => setting.kinship(cow, bull)))
     expect (left_out, total) == best_score(kinships, edit room, limit)
     expect run.exit_code == if left_out == 0 { 0 } else { 3 }
+  })
+}
+
+test "a mark for an unknown parent gives exactly the report that a blank gives" (seed: u32)
+    with scenarios {
+  Drawn { setting, bulls, .. } = drawn_season(seed)
+  blank = as_csv(setting.animals)
+  var rng = random.new(seed), marked = ""
+  for line in blank.lines() {
+    cells =
+      line.split(',').map(cell => if cell.is_empty() { unknown_mark(edit rng) } else { Text(cell) })
+    marked.add("{cells.join(",")}\n")
+  }
+
+  command = each(
+    "inbreeding herd.csv",
+    "kinship herd.csv A0 A{setting.animals.size - 1}",
+    "plan herd.csv --bulls bulls.csv --limit 1/8",
+  )
+  with_tool(() => {
+    write_file("bulls.csv", "id,capacity\n" + bulls.map(bull => "A{bull},2\n").join(""))
+    write_file("herd.csv", blank)
+    expected = run_command(command)
+    expect expected.exit_code is 0 | 3
+    write_file("herd.csv", marked)
+    expect run_command(command) == expected
   })
 }

@@ -80,6 +80,28 @@ pub fn as_csv(animals: [Animal]) -> Text {
   text
 }
 
+// Any of README.md's marks for an unknown parent, in any case and with any spaces around it.
+pub fn unknown_mark(edit rng: random.Rng) -> Text {
+  words: List<Text> = [
+    "", "0", "NA", "n/a", "unknown", "desconocido", "desconocida", "s/d", "sin dato", "sin datos",
+    "NN",
+  ]
+  spaces: List<Text> = ["", "", " ", "  ", "\t", "\u{a0}"]
+  var mark = pick(edit rng, spaces)
+  if rng.chance(0.3) {
+    for _ in 0..=rng.below(8) { mark += pick(edit rng, ["-", "?"]) }
+  } else {
+    word = pick(edit rng, words)
+    for char in word.chars {
+      mark += pick(edit rng, ["{char}".lower_ascii(), "{char}".upper_ascii()])
+    }
+  }
+
+  mark + pick(edit rng, spaces)
+}
+
+pub fn pick(edit rng: random.Rng, texts: [Text]) -> Text { copy texts[rng.below(texts.size)] }
+
 // Every line of descent from `from` up to `ancestor`, each without the ancestor itself.
 pub fn lines_up(animals: [Animal], from: Size?, ancestor: Size) -> List<List<Size>> {
   animal = from else return []

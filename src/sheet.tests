@@ -1,4 +1,5 @@
 import random
+import ./samples { pick }
 
 test "columns are found by name, whatever their case and order" {
   expect read("Notes, SIRE ,Id\r\nlame, Toro ,Luna\r\n", ["id", "sire"])
@@ -192,5 +193,3 @@ fn write_blank_rows(edit rng: random.Rng, edit writer: csv.Writer) {
     writer.write_row(List.filled_by(1 + rng.below(6), _ => pick(edit rng, ["", " ", "\u{a0}"])))
   }
 }
-
-fn pick(edit rng: random.Rng, texts: [Text]) -> Text { copy texts[rng.below(texts.size)] }
