@@ -21,9 +21,6 @@
 - **Whose generations count, the calf's or its parents'?** Each animal's that's shown. So a calf of
   parents with depth 2 has depth 3 and no mark in `inbreeding`, while `plan` and `kinship` mark the
   same figure for its parents. The alternative is to count from the calf everywhere.
-- **Are there other marks for an unknown parent?** One that isn't listed below, such as `--` or
-  `desconocido`, is read as one founder. That makes his calves half siblings and adds to their
-  depth. The only sign is his name among the parents that have no row.
 
 ## Rules that must always hold
 1. No cow is paired with a bull whose kinship with her is above my limit.
@@ -35,10 +32,10 @@
    it and no others, and their shares add up to it.
 7. A figure that rests on a shallow pedigree is always marked.
 8. Every line of my files that isn't blank is read as a row of its own, or the file is refused.
+9. A mark for an unknown parent gives exactly the report that a blank gives.
 
 ## Other rules
 - Ids are matched whatever their case and the spaces around them. Accents count.
-- A parent written as `0`, `-`, `?`, `NA`, `n/a` or `unknown` is unknown, and those can't be ids.
 - A parent with no row is taken as a founder, and every report lists such names, since one may be a
   misspelling. It can be listed as a bull or a cow.
 - A sex may also be written `male` or `female`. A female sire, a male dam or a second row for one

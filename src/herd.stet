@@ -12,7 +12,13 @@ pub type Herd {
 }
 
 // How herd books write "not recorded". Reading one as a name would make all founders siblings.
-const unknown_marks: List<Text> = ["", "0", "-", "?", "na", "n/a", "unknown"]
+fn is_unknown_mark(key: Str) -> Bool {
+  unknown_words.has(key) or key.bytes.all(byte => byte is '-' | '?')  // That includes a blank.
+}
+
+const unknown_words: List<Text> = [
+  "0", "na", "n/a", "unknown", "desconocido", "desconocida", "s/d", "sin dato", "sin datos", "nn",
+]
 
 table sex_named(word: Str) -> Sex? {
   "m" or "male"   => :male
@@ -51,7 +57,7 @@ fn Roll.add_row(edit self, row: Row) {
   line = row.line
   name = row.cells[0]
   key = unicode.name_key(name)
-  if unknown_marks.has(key) {
+  if is_unknown_mark(key) {
     fail Mistake { line, message: "\"{name}\" can't be an animal's id" }
   }
 
@@ -66,7 +72,7 @@ fn Roll.add_row(edit self, row: Row) {
 // Adds the parent as a founder if it has no row.
 fn Roll.parent_named(edit self, name: Str, sex: Sex) -> Size? {
   key = unicode.name_key(name)
-  if unknown_marks.has(key) { return none }
+  if is_unknown_mark(key) { return none }
   if @positions.get(key) is some(position) { return position }
 
   position = @animals.size
