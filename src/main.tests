@@ -301,6 +301,14 @@ test "ditto marks can't swallow a listed cow or bull" with scenarios {
   })
 }
 
+// A spreadsheet exports a ditto mark as four quotes. This one makes Alba Toro's daughter.
+test "a ditto mark can't be a sire" with scenarios {
+  with_tool(() => {
+    expect plan_for_toro("id,sex,sire,dam\nToro,M,,\nLuna,F,Toro,Mora\nAlba,F,\"\"\"\",Negra\n")
+      == refused("herd.csv, line 4: the sire of Alba isn't a name")
+  })
+}
+
 test "two calves of an unknown sire aren't half siblings" with scenarios {
   expected = """
     Cows with a bull: 1 of 1
