@@ -1,5 +1,5 @@
 import random
-import ./samples { as_csv, tangled_pedigree, unknown_mark }
+import ./samples { as_csv, pick, tangled_pedigree, unknown_mark }
 
 fn read(rows: Str) -> Herd { Herd.read("id,sex,sire,dam\n{rows}") }
 
@@ -37,6 +37,56 @@ test "no mark for an unknown parent is an id, but a name may contain one" (seed:
 
   name = each("{mark}-12", "La {mark}", "{mark}7{mark}")
   expect read("{name},F,,\nLuna,F,,{name}\n").pedigree.animals[1].dam == 0
+}
+
+// Unicode files the last two, which look like ditto marks, under "modifier letters".
+const signs: List<Text> = [
+  "\"",
+  "'",
+  "”",
+  "“",
+  "»",
+  ",",
+  ";",
+  ".",
+  "*",
+  "=",
+  "/",
+  "_",
+  "—",
+  "¿",
+  "- -",
+  "🐄",
+  "\u{2033}",
+  "\u{3003}",
+  "\u{301}",
+  "\u{200b}",
+  "\u{2ba}",
+  "\u{2ee}",
+]
+
+const letters_and_digits: List<Text> = ["x", "Z", "7", "Ñ", "ǅ", "Ж", "ω", "牛", "ب", "٧", "७"]
+
+test "a cell names an animal exactly when it has a letter or a digit" (seed: u32) {
+  var rng = random.new(seed)
+  var parts = List.filled_by(1 + rng.below(3), _ => pick(edit rng, signs))
+  parts.push(pick(edit rng, ["", "-", "?"]))
+  is_named = each(false, true)
+  if is_named { parts.push(pick(edit rng, letters_and_digits)) }
+  rng.shuffle(edit parts)
+  typed = parts.join("")
+  cell = `"` + typed.replace(`"`, `""`) + `"`
+
+  (row, mistake) = each(
+    ("{cell},F,,", "3: \"{typed}\" can't be an animal's id"),
+    ("Alba,F,{cell},", Text("3: the sire of Alba isn't a name")),
+    ("Alba,F,Toro,{cell}", Text("3: the dam of Alba isn't a name")),
+  )
+  if is_named {
+    expect read("Toro,M,,\n{row}\n").find(typed) is not none
+  } else {
+    expect refusal("Toro,M,,\n{row}\n") == mistake
+  }
 }
 
 test "a loop is shown, from the first of its animals" {
