@@ -36,10 +36,13 @@
 
 ## Other rules
 - Ids are matched whatever their case and the spaces around them. Accents count.
+- Unicode's modifier letters, such as the quote-like `ʺ`, aren't enough to make a name.
 - A parent with no row is taken as a founder, and every report lists such names, since one may be a
   misspelling. It can be listed as a bull or a cow.
 - A sex may also be written `male` or `female`. A female sire, a male dam or a second row for one
-  animal is refused. Only the first mistake is reported, and a loop comes before a parent's wrong sex.
+  animal is refused.
+- Only the first mistake is reported. A loop comes before a parent that isn't a name or has the wrong
+  sex.
 - A bull or a cow that's listed twice, has the wrong sex or isn't in the pedigree is refused.
 - A bull's capacity may be 0. He's then never shown as a cow's least related bull.
 - Columns are found by name, and one that's read can't be there twice. Others are ignored.

@@ -20,6 +20,17 @@ const unknown_words: List<Text> = [
   "0", "na", "n/a", "unknown", "desconocido", "desconocida", "s/d", "sin dato", "sin datos", "nn",
 ]
 
+// A name needs a letter or a digit, so that a ditto mark can't become an animal. Unicode's modifier
+// letters don't count, since some are just quotes.
+fn is_name(cell: Str) -> Bool {
+  for char in cell.chars {
+    is_letter = unicode.is_letter(char) and unicode.category(char) != :modifier_letter
+    if is_letter or unicode.is_digit(char) { return true }
+  }
+
+  false
+}
+
 table sex_named(word: Str) -> Sex? {
   "m" or "male"   => :male
   "f" or "female" => :female
@@ -37,7 +48,7 @@ pub fn Herd.read(text: Str) -> Herd {
     roll.animals[child].dam = dam
   }
 
-  // Loops are looked for first, so that a wrong sex along one can't keep it from being shown.
+  // Loops are looked for first, so that a mistake in a parent can't keep one from being shown.
   sound = Pedigree(roll.animals) catch Loop(found) {
     fail Mistake { line: rows[found.line[0]].line, message: describe_loop(roll.animals, found) }
   }
@@ -57,7 +68,7 @@ fn Roll.add_row(edit self, row: Row) {
   line = row.line
   name = row.cells[0]
   key = unicode.name_key(name)
-  if is_unknown_mark(key) {
+  if is_unknown_mark(key) or not is_name(name) {
     fail Mistake { line, message: "\"{name}\" can't be an animal's id" }
   }
 
@@ -83,12 +94,18 @@ fn Roll.parent_named(edit self, name: Str, sex: Sex) -> Size? {
 
 fn check_parents(animals: [Animal], child: Size, line: Int) {
   Animal { name, sire, dam, .. } = animals[child]
-  if sire is some(parent) and animals[parent].sex != :male {
-    fail Mistake { line, message: "the sire of {name}, {animals[parent].name}, is a female" }
+  if sire is some(parent) { check_parent(animals[parent], :male, name, line) }
+  if dam is some(parent) { check_parent(animals[parent], :female, name, line) }
+}
+
+fn check_parent(parent: Animal, sex: Sex, child: Str, line: Int) {
+  role = if sex == :male { "sire" } else { "dam" }
+  if not is_name(parent.name) {
+    fail Mistake { line, message: "the {role} of {child} isn't a name" }
   }
 
-  if dam is some(parent) and animals[parent].sex != :female {
-    fail Mistake { line, message: "the dam of {name}, {animals[parent].name}, is a male" }
+  if parent.sex != sex {
+    fail Mistake { line, message: "the {role} of {child}, {parent.name}, is a {parent.sex.name}" }
   }
 }
 

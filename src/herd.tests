@@ -103,6 +103,15 @@ test "a loop is shown even if a sex along it is wrong" {
   }
 }
 
+test "a loop is shown even if a parent isn't a name" {
+  expect refusal("Alba,F,*,\nLuna,F,,Luna\n") == "3: Luna is its own ancestor: Luna -> dam Luna"
+}
+
+test "the first parent that isn't a name is reported, and not the sex that it seems to have" {
+  expect refusal("Alba,F,*,*\n") == "2: the sire of Alba isn't a name"
+  expect refusal("Alba,F,,*\nLuna,F,*,\n") == "2: the dam of Alba isn't a name"
+}
+
 test "records that contradict each other are refused" {
   expect read("Luna,F,,\nLUNA,F,,\n") fails Mistake { line: 3, message: "LUNA already has a row" }
   expect read("Luna,F,,\nSol,M,Luna,\n") fails Mistake {
