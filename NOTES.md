@@ -1,26 +1,7 @@
 # Notes
 
 ## Open questions
-- **Which cows are bred?** The spec lists parent records, bulls and capacities, but no list of cows.
-  So every female with a row in the pedigree is planned for, unless the breeder gives a list. Records
-  that still hold dead or sold cows need that list, or those cows take up the bulls' places. Old
-  founders look the least related, so they come first: in the sample, Mora and Overa displace Alba
-  and Brisa. The alternative is to require the list.
-- **What if the limit and the capacities leave no room for every cow?** The plan serves as many cows
-  as it can, and only then makes the calves as little inbred as it can. It names the cows left out.
-- **What is "close", and what is "too shallow"?** A kinship of 1/32 or more, and fewer than three
-  complete generations of ancestors. The breeder can change both.
-- **Should a shallow pedigree count against a pairing?** Unknown parents are taken to be unrelated,
-  so an animal with no records looks like an ideal mate. Such a pairing is made, and marked. A bull
-  with no records who's added to the sample gets every cow, even under a limit of 0. The alternative
-  is to use shallow bulls last, or not at all.
-- **Should a row name the nearest ancestors, or those with the largest shares?** It names the
-  nearest, by the shortest line on each side, even if those two lines meet sooner and add nothing.
-  So "Viejo 3x3" can stand for a share of 1/256 and not 1/32, and in a closed herd the largest share
-  is often among "and N more". `kinship` has the shares, but takes seconds a pair in such a herd.
-- **Whose generations count, the calf's or its parents'?** Each animal's that's shown. So a calf of
-  parents with depth 2 has depth 3 and no mark in `inbreeding`, while `plan` and `kinship` mark the
-  same figure for its parents. The alternative is to count from the calf everywhere.
+None.
 
 ## Rules that must always hold
 1. No cow is paired with a bull whose kinship with her is above my limit.
@@ -35,6 +16,14 @@
 9. A mark for an unknown parent gives exactly the report that a blank gives.
 
 ## Other rules
+- Without `--cows`, every female with a row is planned for, even one that's dead or sold.
+- A plan serves the most cows first, and only then makes the calves as little inbred as it can. It
+  exits with 3 if any cow is left out.
+- By default, a kinship of 1/32 or more is close, and fewer than three complete generations is shallow.
+- A shallow pedigree is marked, and doesn't count against a pairing. Unknown parents are taken to be
+  unrelated.
+- A depth is counted from the animal that's shown. So a calf can be unmarked in `inbreeding`, while
+  `plan` and `kinship` mark the same figure for its parents.
 - Ids are matched whatever their case and the spaces around them. Accents count.
 - Unicode's modifier letters, such as the quote-like `ʺ`, aren't enough to make a name.
 - A parent with no row is taken as a founder, and every report lists such names, since one may be a
@@ -59,6 +48,7 @@
 - A row's shallow mark is on its depths. A plan's mean is marked if any served cow or her bull is
   shallow. `kinship` marks its figure if either animal is, and that mark covers the shares.
 - A list's row names the three nearest of the ancestors that have a share, and counts the rest.
+  Nearest is by the shortest line on each side, whatever the share. `kinship` gives the shares.
 - A cow that's left out for the limit has those ancestors named even if the kinship isn't close.
 - The same files always give the same plan. Cows are placed in their list's order, and between
   equally good bulls each goes to the one with the most room at her turn. So the totals may be uneven.
