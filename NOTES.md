@@ -4,16 +4,21 @@
 None.
 
 ## Rules that must always hold
-1. No cow is paired with a bull whose kinship with her is above my limit.
+1. No cow is paired with a bull whose kinship with her is above my limit, whichever of her possible
+   sires and of his are the true ones. Doubts further back stay averaged.
 2. No bull is given more cows than he can serve.
 3. No other plan within those limits serves more cows, or as many with less inbred calves.
 4. Kinship is exact, and exactly the same in both directions.
-5. A pedigree that makes an animal its own ancestor is refused, and I'm shown the loop.
+5. A pedigree that makes an animal its own ancestor, in any way of naming the sires, is refused, and
+   I'm shown the loop.
 6. The ancestors named for a relationship, with any that a row only counts, are all of those behind
    it and no others, and their shares add up to it.
 7. A figure that rests on a shallow pedigree is always marked.
 8. Every line of my files that isn't blank is read as a row of its own, or the file is refused.
 9. A mark for an unknown parent gives exactly the report that a blank gives.
+10. Each kinship, inbreeding and share is exactly the average of those that I'd get by naming the
+    sires myself, in every possible way.
+11. A group of one bull gives the same figures and pairings as naming him.
 
 ## Other rules
 - Without `--cows`, every female with a row is planned for, even one that's dead or sold.
@@ -30,8 +35,12 @@ None.
   misspelling. It can be listed as a bull or a cow.
 - A sex may also be written `male` or `female`. A female sire, a male dam or a second row for one
   animal is refused.
-- Only the first mistake is reported. A loop comes before a parent that isn't a name or has the wrong
-  sex.
+- Only the first mistake is reported. A mistake in the groups' file comes before a loop, and a loop
+  before a parent that isn't a name, has the wrong sex or is a group given as a dam.
+- A group's bull may be a sire that has no row. One that only the groups' file names is refused.
+- A group's name given to `kinship`, or listed as a bull or a cow, is refused as not in the pedigree.
+- A groups' file with no rows is accepted, and the reports still have all that `--groups` adds.
+- An animal's sire is settled once, so its kinship with itself at worst is with the worst single bull.
 - A bull or a cow that's listed twice, has the wrong sex or isn't in the pedigree is refused.
 - A bull's capacity may be 0. He's then never shown as a cow's least related bull.
 - Columns are found by name, and one that's read can't be there twice. Others are ignored.
@@ -49,6 +58,9 @@ None.
   shallow. `kinship` marks its figure if either animal is, and that mark covers the shares.
 - A list's row names the three nearest of the ancestors that have a share, and counts the rest.
   Nearest is by the shortest line on each side, whatever the share. `kinship` gives the shares.
+- The two numbers of "2x3" may come from different ways of naming the sires.
+- A left-out cow's least related bull is the lowest at worst, and then the first listed, whatever the
+  averages.
 - A cow that's left out for the limit has those ancestors named even if the kinship isn't close.
 - The same files always give the same plan. Cows are placed in their list's order, and between
   equally good bulls each goes to the one with the most room at her turn. So the totals may be uneven.
