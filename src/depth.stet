@@ -1,67 +1,74 @@
 // How far back each animal's records go, and whether that's far enough to trust its figures.
-import ./pedigree { Animal, Pedigree }
+import ./pedigree { Pedigree }
+import ./textbook { generation, is_animal, is_group, parents }
 
-// Whether every ancestor of the animal is known, for this many generations back.
-pub spec fn is_complete(animals: [Animal], animal: Int, generations: Int) -> Bool {
+// Whether every ancestor is known for this many generations back, whichever bulls are the sires.
+pub spec fn is_complete(pedigree: Pedigree, entry: Int, generations: Int) -> Bool {
+  decreases generation(pedigree, entry)
+
   if generations <= 0 { return true }
-  if not 0 <= animal < animals.size { return false }
-  animals[animal].sire is some(sire)
-    and animals[animal].dam is some(dam)
-    and is_complete(animals, sire, generations - 1)
-    and is_complete(animals, dam, generations - 1)
+  if is_group(pedigree, entry) {
+    return every bull in parents(pedigree, entry) { is_complete(pedigree, bull, generations) }
+  }
+
+  is_animal(pedigree, entry)
+    and pedigree.animals[entry].sire is some(sire)
+    and pedigree.animals[entry].dam is some(dam)
+    and is_complete(pedigree, sire, generations - 1)
+    and is_complete(pedigree, dam, generations - 1)
 }
 
 // Whether exactly this many generations are complete.
-pub spec fn has_depth(animals: [Animal], animal: Int, depth: Int) -> Bool {
-  is_complete(animals, animal, depth) and not is_complete(animals, animal, depth + 1)
+pub spec fn has_depth(pedigree: Pedigree, animal: Int, depth: Int) -> Bool {
+  is_complete(pedigree, animal, depth) and not is_complete(pedigree, animal, depth + 1)
 }
 
 // How many complete generations an animal has, and whether that's fewer than the breeder asks for.
 pub data Depth { generations: Size, is_shallow: Bool }
 
 pub spec fn are_depths(found: [Depth], pedigree: Pedigree, needed: Size) -> Bool {
-  found.size == pedigree.animals.size and every animal, depth in found {
-    has_depth(pedigree.animals, animal, depth.generations)
-      and depth.is_shallow == not is_complete(pedigree.animals, animal, needed)
+  found.size == pedigree.parents.size and every animal, depth in found {
+    has_depth(pedigree, animal, depth.generations)
+      and depth.is_shallow == not is_complete(pedigree, animal, needed)
   }
 }
 
 pub fn depths(pedigree: Pedigree, needed: Size) -> List<Depth> {
-  claim result.size == pedigree.animals.size
-  claim every animal, depth in result { has_depth(pedigree.animals, animal, depth.generations) }
+  claim result.size == pedigree.parents.size
+  claim every animal, depth in result { has_depth(pedigree, animal, depth.generations) }
 
   // An animal is marked exactly when an ancestor is missing from the generations that are needed.
   claim every animal, depth in result {
-    depth.is_shallow == not is_complete(pedigree.animals, animal, needed)
+    depth.is_shallow == not is_complete(pedigree, animal, needed)
   }
 
   counts = complete_generations(pedigree)
   prove every animal in 0..counts.size {
-    (counts[animal] >= needed) == is_complete(pedigree.animals, animal, needed)
+    (counts[animal] >= needed) == is_complete(pedigree, animal, needed)
   } by {
-    complete_up_to_depth(pedigree.animals, animal, counts[animal], needed)
+    complete_up_to_depth(pedigree, animal, counts[animal], needed)
   }
 
   counts.map(generations => Depth { generations, is_shallow: generations < needed })
 }
 
 fn complete_generations(pedigree: Pedigree) -> List<Size> {
-  claim result.size == pedigree.animals.size
-  claim every animal in 0..result.size { has_depth(pedigree.animals, animal, result[animal]) }
+  claim result.size == pedigree.parents.size
+  claim every animal in 0..result.size { has_depth(pedigree, animal, result[animal]) }
 
-  var counts = List.filled(pedigree.animals.size, Size(0))
+  var counts = List.filled(pedigree.parents.size, Size(0))
   order = oldest_first(pedigree)
   for at, animal in order {
-    invariant every i in 0..at { has_depth(pedigree.animals, order[i], counts[order[i]]) }
+    invariant every i in 0..at { has_depth(pedigree, order[i], counts[order[i]]) }
 
-    Animal { sire, dam, .. } = pedigree.animals[animal]
-    var count: Size = 0
-    if sire is some(father) and dam is some(mother) {
-      count = 1 + min(counts[father], counts[mother])
-      proof complete_up_to_depth(pedigree.animals, father, counts[father], count - 1)
-      proof complete_up_to_depth(pedigree.animals, mother, counts[mother], count - 1)
+    // A group is as deep as its shallowest bull, and an animal one more than its shallower parent.
+    known = pedigree.parents[animal]
+    least = known.map(parent => counts[parent]).min() else 0
+    prove every parent in known { is_complete(pedigree, parent, least) } by {
+      complete_up_to_depth(pedigree, parent, counts[parent], least)
     }
 
+    count = if pedigree.is_group(animal) { least } else if known.size == 2 { least + 1 } else { 0 }
     counts[animal] = count
   }
 
@@ -69,32 +76,37 @@ fn complete_generations(pedigree: Pedigree) -> List<Size> {
 }
 
 fn oldest_first(pedigree: Pedigree) -> List<Size> {
-  claim every animal in 0..pedigree.animals.size { result.has(animal) }
-  claim every animal in result { animal < pedigree.animals.size }
+  claim every animal in 0..pedigree.parents.size { result.has(animal) }
+  claim every animal in result { animal < pedigree.parents.size }
   claim every j in 0..result.size {
     every i in 0..j {
       pedigree.generations[result[i]] <= pedigree.generations[result[j]]
     }
   }
 
-  all = List.filled_by(pedigree.animals.size, i => Size(i))
+  all = List.filled_by(pedigree.parents.size, i => Size(i))
   all.sorted_by(animal => pedigree.generations[animal])
 }
 
-proof fn complete_up_to_depth(animals: [Animal], animal: Int, depth: Int, generations: Int) {
-  require has_depth(animals, animal, depth)
-  claim is_complete(animals, animal, generations) == (generations <= depth)
+proof fn complete_up_to_depth(pedigree: Pedigree, animal: Int, depth: Int, generations: Int) {
+  require has_depth(pedigree, animal, depth)
+  claim is_complete(pedigree, animal, generations) == (generations <= depth)
 
-  fewer_are_complete(animals, animal, generations, depth)
+  fewer_are_complete(pedigree, animal, generations, depth)
 }
 
-proof fn fewer_are_complete(animals: [Animal], animal: Int, fewer: Int, more: Int) {
-  claim if fewer <= more and is_complete(animals, animal, more) {
-    is_complete(animals, animal, fewer)
+proof fn fewer_are_complete(pedigree: Pedigree, animal: Int, fewer: Int, more: Int) {
+  decreases generation(pedigree, animal)
+  claim if fewer <= more and is_complete(pedigree, animal, more) {
+    is_complete(pedigree, animal, fewer)
   }
 
-  if 0 < fewer and 0 <= animal < animals.size {
-    if animals[animal].sire is some(sire) { fewer_are_complete(animals, sire, fewer - 1, more - 1) }
-    if animals[animal].dam is some(dam) { fewer_are_complete(animals, dam, fewer - 1, more - 1) }
+  step = if is_group(pedigree, animal) { 0 } else { 1 }
+  prove every parent in parents(pedigree, animal) {
+    if fewer <= more and is_complete(pedigree, parent, more - step) {
+      is_complete(pedigree, parent, fewer - step)
+    }
+  } by {
+    fewer_are_complete(pedigree, parent, fewer - step, more - step)
   }
 }

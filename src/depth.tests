@@ -1,4 +1,5 @@
 import ./herd { Herd }
+import ./samples { everyone, grouped_pedigree, model_depth, namings }
 
 // The cow's sire has two complete generations, but her dam has only one.
 const lopsided = """
@@ -18,4 +19,14 @@ test "the shortest branch decides the depth" {
 
 test "nothing is shallow if no generations are needed" {
   expect depths(Herd.read(lopsided).pedigree, 0).all(found => not found.is_shallow)
+}
+
+test "an animal's depth is its least in any way of naming the sires" (seed: u32) {
+  pedigree = grouped_pedigree(seed)
+  ways = namings(pedigree.animals, pedigree.groups)
+  found = depths(pedigree, 2)
+  for animal in everyone(pedigree) {
+    expect ways.map(way => model_depth(way, animal)).min() == found[animal].generations
+    expect found[animal].is_shallow == ways.any(way => model_depth(way, animal) < 2)
+  }
 }

@@ -1,12 +1,12 @@
-// Lists some animals and all of their ancestors, in an order that a calculation can follow.
+// Lists some animals and all of their ancestors, in an order that a calculation can follow. The
+// ancestors include any group that's a sire, and all of its bulls.
 import ./pedigree { Pedigree }
-import ./textbook { dam, generation, sire }
+import ./textbook { generation, parents }
 
 // Whether the list has the known parents of every animal in it.
 pub spec fn has_all_parents(pedigree: Pedigree, animals: [Size]) -> Bool {
   every animal in animals {
-    (if pedigree.animals.get(animal)?.sire is some(parent) { animals.has(parent) })
-      and if pedigree.animals.get(animal)?.dam is some(parent) { animals.has(parent) }
+    every parent in parents(pedigree, animal) { animals.has(parent) }
   }
 }
 
@@ -32,16 +32,16 @@ fn with_ancestors(pedigree: Pedigree, animals: [Size]) -> Set<Size> {
     invariant every animal in animals { found.has(animal) }
     invariant every animal in found { waiting.has(animal) or is_followed(pedigree, found, animal) }
 
-    calf = pedigree.animals[waiting.pop() else never]
-    if calf.sire is some(parent) and found.add(parent) { waiting.push(parent) }
-    if calf.dam is some(parent) and found.add(parent) { waiting.push(parent) }
+    calf = waiting.pop() else never
+    for parent in pedigree.parents[calf] {
+      if found.add(parent) { waiting.push(parent) }
+    }
   }
 
   found
 }
 
 spec fn is_followed(pedigree: Pedigree, found: Set<Size>, animal: Int) -> Bool {
-  0 <= animal < pedigree.animals.size
-    and (if pedigree.animals[animal].sire is some(parent) { found.has(parent) })
-    and if pedigree.animals[animal].dam is some(parent) { found.has(parent) }
+  0 <= animal < pedigree.parents.size
+    and every parent in pedigree.parents[animal] { found.has(parent) }
 }

@@ -1,82 +1,116 @@
-// Who is descended from whom. An animal is known by its position in the pedigree's list.
+// Who is descended from whom. An *entry* is an animal or a group, and is known by its position. The
+// animals come first, and the groups are numbered on from them.
 
 pub type Sex = male | female
 
-// A parent is none if it's unknown.
+// A parent is none if it's unknown. A sire may be a group.
 pub data Animal { name: Text, sex: Sex, sire: Size? = none, dam: Size? = none }
 
-pub spec fn is_parent(animals: [Animal], parent: Int, child: Int) -> Bool {
-  0 <= child < animals.size
-    and ((animals[child].sire is some(sire) and sire == parent)
-      or (animals[child].dam is some(dam) and dam == parent))
+// Bulls that ran together. Each is as likely as the others to be the sire of any one of its calves.
+pub data Group { name: Text, bulls: List<Size> } where not bulls.is_empty()
+
+// A line of descent goes from a calf to its group, and on to any of the bulls. So those are the
+// group's parents here.
+pub spec fn parents_of(animals: [Animal], groups: [Group], entry: Int) -> [Size] {
+  if 0 <= entry < animals.size {
+    return known(animals[entry].sire) + known(animals[entry].dam)
+  }
+
+  if 0 <= entry - animals.size < groups.size { groups[entry - animals.size].bulls } else { [] }
 }
 
-// Whether each animal in `line` is a child of the next.
-pub spec fn is_line_of_descent(animals: [Animal], line: [Size]) -> Bool {
-  every i in 1..line.size { is_parent(animals, line[i], line[i - 1]) }
+spec fn known(parent: Size?) -> [Size] {
+  if parent is some(entry) { [entry] } else { [] }
 }
 
-// Whether `line` leads from an animal, through its ancestors, back to itself.
-pub spec fn is_loop(animals: [Animal], line: [Size]) -> Bool {
-  line.size >= 2 and line[0] == line[line.size - 1] and is_line_of_descent(animals, line)
+// Whether each entry in `line` is a child of the next.
+pub spec fn is_line_of_descent(animals: [Animal], groups: [Group], line: [Size]) -> Bool {
+  every i in 1..line.size { parents_of(animals, groups, line[i - 1]).has(line[i]) }
 }
 
-// A line of descent that begins and ends with the same animal.
+// Whether `line` leads from an entry, through its ancestors, back to itself.
+pub spec fn is_loop(animals: [Animal], groups: [Group], line: [Size]) -> Bool {
+  line.size >= 2 and line[0] == line[line.size - 1] and is_line_of_descent(animals, groups, line)
+}
+
+// A line of descent that begins and ends with the same entry.
 pub data Loop { line: List<Size> }
 
-// A founder's generation is 1, and any other animal's is above both of its parents'.
-pub type Pedigree { pub readonly animals: List<Animal>, pub readonly generations: List<Size> }
-  claim @generations.size == @animals.size
+// Each entry has its known parents and its generation. A founder's generation is 1, and any other
+// entry's is above all of its parents'.
+pub type Pedigree {
+  pub readonly animals: List<Animal>,
+  pub readonly groups: List<Group>,
+  pub readonly parents: List<List<Size>>,
+  pub readonly generations: List<Size>,
+}
+  claim are_parents(@animals, @groups, @parents)
+  claim @generations.size == @parents.size
   claim every generation in @generations { generation >= 1 }
-  claim every child in 0..@animals.size { follows_parents(@animals, @generations, child) }
+  claim every child in 0..@parents.size { follows_parents(@parents, @generations, child) }
 
-spec fn follows_parents(animals: [Animal], generations: [Size], child: Int) -> Bool {
-  is_placed_before(generations, animals[child].sire, generations[child])
-    and is_placed_before(generations, animals[child].dam, generations[child])
+spec fn are_parents(animals: [Animal], groups: [Group], parents: [List<Size>]) -> Bool {
+  parents.size == animals.size + groups.size
+    and every entry in 0..parents.size { parents[entry] == parents_of(animals, groups, entry) }
 }
 
-spec fn is_placed_before(generations: [Size], parent: Size?, generation: Int) -> Bool {
-  if parent is some(known) {
-    known < generations.size and 0 < generations[known] < generation
+spec fn follows_parents(parents: [List<Size>], generations: [Size], child: Int) -> Bool {
+  every parent in parents[child] {
+    parent < generations.size and 0 < generations[parent] < generations[child]
   }
 }
 
-pub fn Pedigree.new(take animals: List<Animal>) -> Pedigree {
-  claim if succeeds { result.animals == old animals }
+pub fn Pedigree.new(take animals: List<Animal>, take groups: List<Group> = []) -> Pedigree {
+  claim if succeeds {
+    result.animals == old animals and result.groups == old groups
+  }
 
   // The loop that's shown is really in the records, so a sound pedigree is never refused.
-  claim if fails Loop(found) { is_loop(old animals, found.line) }
+  claim if fails Loop(found) { is_loop(old animals, old groups, found.line) }
 
-  generations = number_generations(animals)
-  Pedigree { animals, generations }
+  parents = animals.map(animal => known_parents(animal)) + groups.map(group => copy group.bulls)
+  generations = number_generations(parents)
+  Pedigree { animals, groups, parents, generations }
 }
 
-// Climbs from each animal to its ancestors, and numbers each once its parents have their numbers.
+pub fn Pedigree.is_group(self, entry: Size) -> Bool { entry >= @animals.size }
+
+fn known_parents(animal: Animal) -> List<Size> {
+  claim result == known(animal.sire) + known(animal.dam)
+
+  match (animal.sire, animal.dam) {
+    (some(sire), some(dam)) => [sire, dam]
+    (some(only), none) | (none, some(only)) => [only]
+    (none, none) => []
+  }
+}
+
+// Climbs from each entry to its ancestors, and numbers each once its parents have their numbers.
 // It keeps its own stack, since the records decide how deep it goes.
-fn number_generations(animals: [Animal]) -> List<Size> {
+fn number_generations(parents: [List<Size>]) -> List<Size> {
   claim if succeeds {
-    result.size == animals.size
+    result.size == parents.size
       and (every generation in result { generation >= 1 })
-      and every child in 0..animals.size { follows_parents(animals, result, child) }
+      and every child in 0..parents.size { follows_parents(parents, result, child) }
   }
 
-  claim if fails Loop(found) { is_loop(animals, found.line) }
+  claim if fails Loop(Loop { line }) {
+    line.size >= 2 and line[0] == line[line.size - 1] and climbs(parents, line)
+  }
 
-  var generations = List.filled(animals.size, Size(0))  // 0 stands for "not numbered yet".
-  for start in 0..animals.size {
+  var generations = List.filled(parents.size, Size(0))  // 0 stands for "not numbered yet".
+  for start in 0..parents.size {
     var line: List<Size> = [start]
     while generations[start] == 0 {
-      invariant is_numbered_so_far(animals, generations)
-      invariant is_line_of_descent(animals, line)
+      invariant is_numbered_so_far(parents, generations)
+      invariant climbs(parents, line)
 
       child = line[line.size - 1]
-      Animal { sire, dam, .. } = animals[child]
-      waiting_for = unnumbered(generations, sire) else unnumbered(generations, dam)
-      if waiting_for is some(parent) {
+      if parents[child].first_where(parent => generations[parent] == 0) is some(parent) {
         if line.find(parent) is some(first) { fail Loop { line: line[first..] + [parent] } }
         line.push(parent)
       } else {
-        generations[child] = 1 + max(number_of(generations, sire), number_of(generations, dam))
+        generations[child] = 1 + (parents[child].map(parent => generations[parent]).max() else 0)
         _ = line.pop()
       }
     }
@@ -85,22 +119,20 @@ fn number_generations(animals: [Animal]) -> List<Size> {
   generations
 }
 
-spec fn is_numbered_so_far(animals: [Animal], generations: [Size]) -> Bool {
-  generations.size == animals.size and every child in 0..animals.size {
-    if generations[child] > 0 { follows_parents(animals, generations, child) }
+spec fn climbs(parents: [List<Size>], line: [Size]) -> Bool {
+  every i in 1..line.size {
+    line[i - 1] < parents.size and parents[line[i - 1]].has(line[i])
   }
 }
 
-fn unnumbered(generations: [Size], parent: Size?) -> Size? {
-  if parent is some(known) and generations[known] == 0 { known } else { none }
+spec fn is_numbered_so_far(parents: [List<Size>], generations: [Size]) -> Bool {
+  generations.size == parents.size and every child in 0..parents.size {
+    if generations[child] > 0 { follows_parents(parents, generations, child) }
+  }
 }
 
-fn number_of(numbers: [Size], parent: Size?) -> Size {
-  if parent is some(known) { numbers[known] } else { 0 }
-}
-
-// **Nobody is their own ancestor** in a Pedigree, since the generation falls at each step of a
-// line.
+// **Nobody is their own ancestor** in a Pedigree, whichever bulls are the sires, since the
+// generation falls at each step of a line.
 pub proof fn has_no_loop(pedigree: Pedigree, line: [Size]) {
-  claim not is_loop(pedigree.animals, line)
+  claim not is_loop(pedigree.animals, pedigree.groups, line)
 }

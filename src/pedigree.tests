@@ -21,3 +21,13 @@ test "a very long line doesn't overflow the stack" {
   animals = List.filled_by(20_000, i => animal(dam: if i < 19_999 { i + 1 } else { none }))
   expect Pedigree(animals).generations[0] == 20_000
 }
+
+test "a group comes after all of its bulls, and before its calves" {
+  animals = [animal(4), animal(), animal(1), animal()]
+  expect Pedigree(animals, [Group { name: "", bulls: [1, 2, 3] }]).generations == [4, 1, 2, 1, 3]
+}
+
+test "a loop may go through any one of a group's bulls" {
+  animals = [animal(3), animal(), animal(1, 0)]
+  expect Pedigree(animals, [Group { name: "", bulls: [1, 2] }]) fails Loop { line: [0, 3, 2, 0] }
+}

@@ -28,8 +28,8 @@ pub spec fn shows_kinship(percent: [u8], exactly: [u8], herd: Herd, one: Int, ot
 // generations that are needed.
 pub spec fn shows_depth(cell: [u8], herd: Herd, animal: Int, needed: Size) -> Bool {
   any generations: Size {
-    depth.has_depth(herd.pedigree.animals, animal, generations)
-      and if depth.is_complete(herd.pedigree.animals, animal, needed) {
+    depth.has_depth(herd.pedigree, animal, generations)
+      and if depth.is_complete(herd.pedigree, animal, needed) {
         cell == decimal(generations)
       } else {
         cell == decimal(generations) + " shallow"

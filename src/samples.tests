@@ -3,7 +3,7 @@ import big { Nat }
 import random
 import ./fraction { Fraction }
 import ./kinship { Table }
-import ./pedigree { Animal, Pedigree }
+import ./pedigree { Animal, Group, Pedigree }
 import ./season { Season }
 
 // A small closed herd, so that most animals are related in several ways. Some parents are unknown,
@@ -28,6 +28,48 @@ pub fn tangled_pedigree(seed: u32) -> Pedigree {
   }
 
   Pedigree(animals) catch _ { panic("parents are born before their calves") }
+}
+
+// The same herd, where some calves' sires are groups instead. Groups overlap, share their calves'
+// lines and may have just one bull. There are few enough ways of naming the sires to try them all.
+pub fn grouped_pedigree(seed: u32) -> Pedigree {
+  tangled = tangled_pedigree(seed)
+  var rng = random.new(seed ^ 0x5eed), animals = copy tangled.animals
+  var groups = List<Group>(), males = List<Size>(), ways = 1
+  for animal in everyone(tangled).sorted_by(animal => tangled.generations[animal]) {
+    if not males.is_empty() and rng.chance(0.6) {
+      if groups.is_empty() or rng.chance(0.5) {
+        rng.shuffle(edit males)
+        groups.push(Group { name: "G{groups.size}", bulls: males.first_items(1 + rng.below(4)) })
+      }
+
+      group = rng.below(groups.size)
+      if ways * groups[group].bulls.size <= 64 {
+        ways *= groups[group].bulls.size
+        animals[animal].sire = animals.size + group
+      }
+    }
+
+    if animals[animal].sex == :male { males.push(animal) }
+  }
+
+  Pedigree(animals, groups) catch _ { panic("a group's bulls are born before its calves") }
+}
+
+// The animals, in every way of naming one sire for each calf of a group.
+pub fn namings(animals: [Animal], groups: [Group]) -> List<List<Animal>> {
+  var ways: List<List<Animal>> = [copy animals]
+  for calf, animal in animals {
+    if animal.sire is some(sire) and sire >= animals.size {
+      ways = ways.flat_map(way => groups[sire - animals.size].bulls.map(bull => {
+        var named = copy way
+        named[calf].sire = bull
+        named
+      }))
+    }
+  }
+
+  ways
 }
 
 pub fn everyone(pedigree: Pedigree) -> List<Size> {

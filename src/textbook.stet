@@ -8,19 +8,28 @@ import ./pedigree { Pedigree }
 
 // An unknown parent is -1 here, and is of generation 0.
 pub spec fn sire(pedigree: Pedigree, animal: Int) -> Int {
-  if is_known(pedigree, animal) and pedigree.animals[animal].sire is some(him) { him } else { -1 }
+  if is_animal(pedigree, animal) and pedigree.animals[animal].sire is some(him) { him } else { -1 }
 }
 
 pub spec fn dam(pedigree: Pedigree, animal: Int) -> Int {
-  if is_known(pedigree, animal) and pedigree.animals[animal].dam is some(her) { her } else { -1 }
+  if is_animal(pedigree, animal) and pedigree.animals[animal].dam is some(her) { her } else { -1 }
 }
 
-pub spec fn generation(pedigree: Pedigree, animal: Int) -> Int {
-  if is_known(pedigree, animal) { pedigree.generations[animal] } else { 0 }
+// An animal's known parents, or a group's bulls.
+pub spec fn parents(pedigree: Pedigree, entry: Int) -> [Size] {
+  if is_known(pedigree, entry) { pedigree.parents[entry] } else { [] }
 }
 
-pub spec fn is_known(pedigree: Pedigree, animal: Int) -> Bool {
-  0 <= animal < pedigree.animals.size
+pub spec fn generation(pedigree: Pedigree, entry: Int) -> Int {
+  if is_known(pedigree, entry) { pedigree.generations[entry] } else { 0 }
+}
+
+pub spec fn is_known(pedigree: Pedigree, entry: Int) -> Bool { 0 <= entry < pedigree.parents.size }
+
+pub spec fn is_animal(pedigree: Pedigree, entry: Int) -> Bool { 0 <= entry < pedigree.animals.size }
+
+pub spec fn is_group(pedigree: Pedigree, entry: Int) -> Bool {
+  is_known(pedigree, entry) and not is_animal(pedigree, entry)
 }
 
 // An animal's kinship with itself is the mean of 1 and its parents' kinship. Two animals' kinship
