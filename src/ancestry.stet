@@ -6,7 +6,8 @@ import ./pedigree { Pedigree }
 // An ancestor, and how many generations back it is from each animal. An animal is 0 from itself.
 pub data Link { ancestor: Size, from_one: Size, from_other: Size }
 
-// Every ancestor that has a share in the two animals' kinship, with the nearest first.
+// Every ancestor that has a share in the two animals' kinship, in any way of naming the sires,
+// with the nearest first. `one` may be a group, which stands for any of its bulls.
 pub fn nearest_shared(pedigree: Pedigree, one: Size, other: Size) -> List<Link> {
   from_one = climb(pedigree, one)
   from_other = climb(pedigree, other)
@@ -24,34 +25,40 @@ pub fn nearest_shared(pedigree: Pedigree, one: Size, other: Size) -> List<Link> 
 // An ancestor's *gate* is the youngest animal that all of those lines pass through on their way to
 // it, as half siblings' lines pass through their sire on the way to his parents. By Menger's
 // theorem, two lines can reach an ancestor without touching exactly when it's its own gate. That's
-// so when it's reached from two different gates.
+// so when it's reached from two different gates. Lines don't touch in a group, so if one is reached
+// from two gates, then so is each of its bulls.
 fn meeting_points(pedigree: Pedigree, one: Size, other: Size) -> List<Size> {
   if one == other { return [one] }
 
   var gates = Map.of_pairs([(one, one), (other, other)]), found = Set<Size>()
   for animal in lineage.youngest_first(pedigree, [one, other]) {
     gate = gates.get(animal) else panic("a calf comes before its parents")
-    for known in [pedigree.animals[animal].sire, pedigree.animals[animal].dam] {
-      parent = known else continue
-      if gates.get_or_insert(parent, gate) != gate {
+    is_shared_group = pedigree.is_group(animal) and found.has(animal)
+    for parent in pedigree.parents[animal] {
+      if gates.get_or_insert(parent, gate) != gate or is_shared_group {
         gates[parent] = parent
         found.add(parent)
       }
     }
   }
 
-  found.keys()
+  found.keys().filter(entry => not pedigree.is_group(entry))
 }
 
-// The fewest generations from an animal to each ancestor.
+// The fewest generations from an animal to each ancestor. From a group to its bulls is no step.
 fn climb(pedigree: Pedigree, start: Size) -> Map<Size, Size> {
   var steps = Map<Size, Size>(), waiting = Deque<(Size, Size)>()
   waiting.push_back((start, 0))
   while waiting.pop_front() is some((animal, distance)) {
     if steps.has(animal) { continue }
     steps[animal] = distance
-    if pedigree.animals[animal].sire is some(sire) { waiting.push_back((sire, distance + 1)) }
-    if pedigree.animals[animal].dam is some(dam) { waiting.push_back((dam, distance + 1)) }
+    for parent in pedigree.parents[animal] {
+      if pedigree.is_group(animal) {
+        waiting.push_front((parent, distance))
+      } else {
+        waiting.push_back((parent, distance + 1))
+      }
+    }
   }
 
   steps

@@ -1,5 +1,7 @@
 import ./herd { Herd }
-import ./samples { everyone, lines_up, model_kinship, model_share, tangled_pedigree }
+import ./samples {
+  everyone, grouped_pedigree, lines_up, model_kinship, model_share, namings, tangled_pedigree,
+}
 
 const family = """
   id,sex,sire,dam
@@ -50,6 +52,23 @@ test "the ancestors named are exactly those with a share, and their shares add u
         expect lines_up(animals, one, link.ancestor).map(line => line.size).min() == link.from_one
         expect lines_up(animals, other, link.ancestor).map(line => line.size).min()
           == link.from_other
+      }
+    }
+  }
+}
+
+test "an ancestor is named if it has a share in any naming, with its shortest lines" (seed: u32) {
+  pedigree = grouped_pedigree(seed)
+  ways = namings(pedigree.animals, pedigree.groups)
+  other = Int(seed) % pedigree.animals.size
+  for one in everyone(pedigree) {
+    links = nearest_shared(pedigree, one, other)
+    expect links.map(link => link.ancestor).sorted() == everyone(pedigree)
+      .filter(ancestor => ways.any(way => model_share(way, one, other, ancestor) > 0))
+    for link in links {
+      for (from, steps) in [(one, link.from_one), (other, link.from_other)] {
+        expect ways.flat_map(way => lines_up(way, from, link.ancestor)).map(line => line.size).min()
+          == steps
       }
     }
   }

@@ -2,29 +2,41 @@
 //
 // Colleau's method gives one animal's kinships with a whole lineage, by one pass up its ancestors
 // and one down the lineage. It needs the inbreeding of those ancestors, so that's worked out first.
+// A group is one more step in each pass, however many calves it has.
 part proofs/colleau
 
-import big { Nat, power }
+import big { Nat }
 import ./fraction { Fraction }
 import ./lineage { has_all_parents }
 import ./pedigree { Pedigree }
 import ./textbook {
-  dam, generation, is_exact, is_kinship, is_known, is_symmetric, kinship, one_more_bit_doubles,
-  parents_are_older, sire,
+  branches, dam, generation, is_animal, is_exact, is_kinship, is_known, is_symmetric, kinship,
+  one_more_place, parents, parents_are_older, sire, unit, weight,
 }
 
-// Figures are whole numbers, in units of 1/2^bits. With `span` generations, the chance of descent
-// needs `span` bits and a novelty `2 * span + 2`, and a kinship has as many as their product.
+// Figures are whole numbers, in units of 1/base^places. With `span` generations, the chance of
+// descent needs `span` places and a novelty `2 * span + 2`, and a kinship has as many as their
+// product.
 pub type Reckoner {
   pub readonly pedigree: read Pedigree,
   span: Size,
-  pub readonly bits: Size,
+  pub readonly places: Size,
+  pub readonly unit: Nat,
+  descent_unit: Nat,
+  novelty_unit: Nat,
   inbreeding: Map<Size, Nat>,
+  with_themselves: Map<Size, Nat>,
 }
   claim every number in @pedigree.generations { number <= @span }
-  claim @bits == 3 * @span + 2
+  claim @places == 3 * @span + 2
+  claim @unit.value() == unit(@pedigree, @places)
+  claim @descent_unit.value() == unit(@pedigree, @span)
+  claim @novelty_unit.value() == unit(@pedigree, 2 * @span + 2)
   claim every animal, figure in @inbreeding {
-    figure.value() == kinship(@pedigree, sire(@pedigree, animal), dam(@pedigree, animal), @bits)
+    figure.value() == kinship(@pedigree, sire(@pedigree, animal), dam(@pedigree, animal), @places)
+  }
+  claim every entry, figure in @with_themselves {
+    figure.value() == kinship(@pedigree, entry, entry, 2 * @span + 2)
   }
 
 // Works out the inbreeding of these animals and their ancestors, for all of a sire's calves at
@@ -33,14 +45,24 @@ pub fn Reckoner.new(pedigree: Pedigree, animals: [Size]) -> Reckoner {
   claim result.pedigree == pedigree
 
   span = pedigree.generations.max() else 0
-  var reckoner = Reckoner { pedigree, span, bits: 3 * span + 2, inbreeding: Map() }
+  var reckoner = Reckoner {
+    pedigree,
+    span,
+    places: 3 * span + 2,
+    unit: pedigree.base.pow(3 * span + 2),
+    descent_unit: pedigree.base.pow(span),
+    novelty_unit: pedigree.base.pow(2 * span + 2),
+    inbreeding: Map(),
+    with_themselves: Map(),
+  }
+
   var calves_by_sire = Map<Size, List<Size>>()
   for animal in lineage.youngest_first(pedigree, animals) {
     invariant every father, calves in calves_by_sire {
       every calf in calves { sire(pedigree, calf) == father }
     }
 
-    if pedigree.animals[animal].sire is some(father) {
+    if not pedigree.is_group(animal) and pedigree.animals[animal].sire is some(father) {
       calves_by_sire.get_or_insert(father, []).push(animal)
     }
   }
@@ -57,19 +79,35 @@ fn Reckoner.learn(edit self, father: Size, calves: [Size]) {
   proved require every calf in calves { sire(@pedigree, calf) == father }
   claim @pedigree == old @pedigree
 
-  dams = calves.filter_map(calf => @pedigree.animals[calf].dam)
-  if dams.is_empty() { return }
-  kinships = @kinships(father, lineage.youngest_first(@pedigree, dams))
+  var mates = calves.filter_map(calf => @pedigree.animals[calf].dam)
+  if @pedigree.is_group(father) { mates.push(father) }
+  if mates.is_empty() { return }
+  kinships = @kinships(father, lineage.youngest_first(@pedigree, mates))
+  if @pedigree.is_group(father) {
+    @learn_with_itself(father, kinships.get(father) else panic("it's in its own lineage"))
+  }
+
   for calf in calves {
     mother = @pedigree.animals[calf].dam else continue
-    proof is_symmetric(@pedigree, father, mother, @bits)
-    @inbreeding[calf] = kinships.get(mother) else panic("the dams are in their own lineage")
+    figure = kinships.get(mother) else panic("the dams are in their own lineage")
+    proof is_symmetric(@pedigree, father, mother, @places)
+    @learn_with_itself(calf, @unit.add(figure).shr(1))
+    @inbreeding[calf] = figure
   }
+}
+
+fn Reckoner.learn_with_itself(edit self, entry: Size, figure: Nat) {
+  proved require figure.value() == kinship(@pedigree, entry, entry, @places)
+  claim @pedigree == old @pedigree and @places == old @places
+
+  proof is_exact(@pedigree, entry, entry, 2 * @span + 2, @span)
+  @with_themselves[entry] = quotient(figure, @descent_unit)
 }
 
 // The animal has to be one that the reckoner was made for, or an ancestor of one.
 pub fn Reckoner.inbreeding_of(self, animal: Size) -> Nat {
-  claim result.value() == kinship(@pedigree, sire(@pedigree, animal), dam(@pedigree, animal), @bits)
+  claim result.value()
+    == kinship(@pedigree, sire(@pedigree, animal), dam(@pedigree, animal), @places)
 
   record = @pedigree.animals[animal]
   if record.sire is none or record.dam is none { return Nat.zero() }
@@ -78,28 +116,17 @@ pub fn Reckoner.inbreeding_of(self, animal: Size) -> Nat {
 
 // The kinship of each animal in a lineage with `other`, whose parents' inbreeding has to be known.
 pub fn Reckoner.kinships(self, other: Size, youngest_first: [Size]) -> Map<Size, Nat> {
-  claim every one, figure in result { figure.value() == kinship(@pedigree, one, other, @bits) }
+  claim every one, figure in result { figure.value() == kinship(@pedigree, one, other, @places) }
 
   ancestors = lineage.youngest_first(@pedigree, [other])
   chances = chances_of_descent(@pedigree, other, ancestors, @span)
   var kinships = Map<Size, Nat>()
   for one in reverse youngest_first {
     invariant every done, figure in kinships {
-      figure.value() == kinship(@pedigree, done, other, @bits)
+      figure.value() == kinship(@pedigree, done, other, @places)
     }
 
-    record = @pedigree.animals[one]
-    var figure = mean_of_parents(kinships, record.sire, record.dam)
-
-    // The parents' figures are even, so nothing is lost in halving them.
-    prove figure.value()
-        == kinship(@pedigree, sire(@pedigree, one), other, @bits - 1)
-          + kinship(@pedigree, dam(@pedigree, one), other, @bits - 1) by {
-      parents_are_older(@pedigree, one)
-      one_more_bit_doubles(@pedigree, sire(@pedigree, one), other, @bits - 1)
-      one_more_bit_doubles(@pedigree, dam(@pedigree, one), other, @bits - 1)
-    }
-
+    var figure = mean_of_parents(@pedigree, kinships, one)
     if chances.get(one) is some(chance) { figure = figure.add(@novelty_of(one).mul(chance)) }
     proof step_down(@pedigree, ancestors, one, other, 2 * @span + 2, @span)
     kinships[one] = figure
@@ -111,55 +138,78 @@ pub fn Reckoner.kinships(self, other: Size, youngest_first: [Size]) -> Map<Size,
 // Whether a fraction equals a figure of the reckoner's. So it tells whether that's a pair's
 // kinship.
 pub fn Reckoner.is_same(self, figure: Nat, fraction: Fraction) -> Bool {
-  claim every one in -1..@pedigree.animals.size {
-    every other in -1..@pedigree.animals.size {
-      if figure.value() == kinship(@pedigree, one, other, @bits) {
+  claim every one in -1..@pedigree.parents.size {
+    every other in -1..@pedigree.parents.size {
+      if figure.value() == kinship(@pedigree, one, other, @places) {
         result == is_kinship(fraction, @pedigree, one, other)
       }
     }
   }
 
-  prove every one in -1..@pedigree.animals.size {
-    every other in -1..@pedigree.animals.size {
+  prove every one in -1..@pedigree.parents.size {
+    every other in -1..@pedigree.parents.size {
       is_kinship(fraction, @pedigree, one, other)
-        == (fraction.numerator.value() * power(2, @bits)
-          == kinship(@pedigree, one, other, @bits) * fraction.denominator.value())
+        == (fraction.numerator.value() * unit(@pedigree, @places)
+          == kinship(@pedigree, one, other, @places) * fraction.denominator.value())
     }
   } by {
-    textbook.any_units_will_do(fraction, @pedigree, one, other, @bits)
+    textbook.any_units_will_do(fraction, @pedigree, one, other, @places)
   }
 
-  fraction.numerator.shl(@bits).compare(figure.mul(fraction.denominator)) == 0
+  fraction.numerator.mul(@unit).compare(figure.mul(fraction.denominator)) == 0
 }
 
-fn mean_of_parents(figures: Map<Size, Nat>, father: Size?, mother: Size?) -> Nat {
-  match (father, mother) {
-    (some(him), some(her)) => of_parent(figures, him).add(of_parent(figures, her)).shr(1)
-    (some(only), none) | (none, some(only)) => of_parent(figures, only).shr(1)
-    (none, none) => Nat.zero()
+// An unknown parent's figure is 0.
+pub fn mean_of_parents(pedigree: Pedigree, figures: Map<Size, Nat>, entry: Size) -> Nat {
+  claim result.value()
+    == parents(pedigree, entry).sum(parent => figure_in(figures, parent))
+      / branches(pedigree, entry)
+  claim every parent in parents(pedigree, entry) { figures.has(parent) }
+
+  known = pedigree.parents[entry]
+  var total = Nat.zero()
+  for at, parent in known {
+    invariant total.value() == known[..at].sum(done => figure_in(figures, done))
+
+    total = total.add(figures.get(parent) else panic("parents come before their calves"))
   }
+
+  per_branch(pedigree, total, entry)
 }
 
-fn of_parent(figures: Map<Size, Nat>, parent: Size) -> read Nat {
-  figures.get(parent) else panic("parents come before their calves")
+fn per_branch(pedigree: Pedigree, total: Nat, entry: Size) -> Nat {
+  claim result.value() == total.value() / branches(pedigree, entry)
+
+  if not pedigree.is_group(entry) { return total.shr(1) }
+  quotient(total, Nat.from_u64(u64(pedigree.parents[entry].size)))
 }
 
-fn Reckoner.novelty_of(self, animal: Size) -> Nat {
-  claim result.value() == novelty(@pedigree, animal, 2 * @span + 2)
+fn quotient(dividend: Nat, divisor: Nat) -> Nat {
+  claim divisor.value() > 0 and result.value() == dividend.value() / divisor.value()
 
-  record = @pedigree.animals[animal]
+  (dividend.div_rem(divisor) else panic("it's a unit or a group's size")).quotient
+}
+
+fn Reckoner.novelty_of(self, entry: Size) -> Nat {
+  claim result.value() == novelty(@pedigree, entry, 2 * @span + 2)
+
+  if @pedigree.is_group(entry) { return Nat.zero() }
+  record = @pedigree.animals[entry]
   inherited = @with_itself(record.sire).add(@with_itself(record.dam))
-  Nat.from_u64(1).shl(2 * @span + 1).checked_sub(inherited) else panic("no kinship is above 1")
+  (@novelty_unit.shl(1).checked_sub(inherited) else panic("no kinship is above 1")).shr(2)
 }
 
-// A parent's kinship with itself, with `2 * span` bits.
+// A parent's kinship with itself, with as many places as a novelty.
 fn Reckoner.with_itself(self, parent: Size?) -> Nat {
-  claim result.value() == if parent is some(it) { kinship(@pedigree, it, it, 2 * @span) } else { 0 }
+  claim result.value()
+    == if parent is some(it) { kinship(@pedigree, it, it, 2 * @span + 2) } else { 0 }
 
-  animal = parent else return Nat.zero()
-  doubled = Nat.from_u64(1).shl(@bits).add(@inbreeding_of(animal))
-  proof is_exact(@pedigree, animal, animal, 2 * @span, @span + 3)
-  doubled.shr(@span + 3)
+  entry = parent else return Nat.zero()
+  if not @pedigree.is_group(entry) and @pedigree.parents[entry].size < 2 {
+    return @novelty_unit.shr(1)
+  }
+
+  @with_themselves.get(entry) else panic("its sire has had his turn")
 }
 
 // For the animal and each of its ancestors, the chance that a gene of the animal's came from it.
@@ -167,10 +217,10 @@ fn chances_of_descent(
   pedigree: Pedigree,
   animal: Size,
   ancestors: [Size],
-  bits: Size,
+  places: Size,
 ) -> Map<Size, Nat> {
-  require animal < pedigree.animals.size
-  proved require bits >= generation(pedigree, animal)
+  require animal < pedigree.parents.size
+  proved require places >= generation(pedigree, animal)
   proved require every j in 0..ancestors.size {
     every i in 0..j {
       ancestors[i] != ancestors[j]
@@ -178,42 +228,46 @@ fn chances_of_descent(
     }
   }
 
-  claim holds_descent(result, pedigree, ancestors, animal, bits)
+  claim holds_descent(result, pedigree, ancestors, animal, places)
 
   var chances = Map<Size, Nat>()
-  chances[animal] = Nat.from_u64(1).shl(bits)
+  chances[animal] = pedigree.base.pow(places)
   for at, calf in ancestors {
     // The chances so far are those by lines through the calves that are done.
-    invariant holds_descent(chances, pedigree, ancestors[..at], animal, bits)
+    invariant holds_descent(chances, pedigree, ancestors[..at], animal, places)
 
-    half = (chances.get(calf) else panic("calves come before their parents")).shr(1)
-    record = pedigree.animals[calf]
-    if record.sire is some(parent) { add_chance(edit chances, parent, half) }
-    if record.dam is some(parent) { add_chance(edit chances, parent, half) }
+    chance = chances.get(calf) else panic("calves come before their parents")
+    add_chances(edit chances, pedigree.parents[calf], per_branch(pedigree, chance, calf))
 
-    proof halves_exactly(pedigree, ancestors[..at], animal, calf, bits)
     prove ancestors[..at + 1] == ancestors[..at] + [calf]
-    prove every ancestor in 0..pedigree.animals.size {
-      chance_in(chances, ancestor) == descent(pedigree, ancestors[..at + 1], animal, ancestor, bits)
+    prove every ancestor in 0..pedigree.parents.size {
+      figure_in(chances, ancestor)
+        == descent(pedigree, ancestors[..at + 1], animal, ancestor, places)
     } by {
-      step_up(pedigree, ancestors[..at], calf, animal, ancestor, bits)
+      step_up(pedigree, ancestors[..at], calf, animal, ancestor, places)
     }
   }
 
   chances
 }
 
-fn add_chance(edit chances: Map<Size, Nat>, ancestor: Size, more: Nat) {
+fn add_chances(edit chances: Map<Size, Nat>, ancestors: [Size], more: Nat) {
   claim every animal: Size {
-    chance_in(chances, animal)
-      == chance_in(old chances, animal) + if animal == ancestor { more.value() } else { 0 }
+    figure_in(chances, animal)
+      == figure_in(old chances, animal) + ancestors.count_of(animal) * more.value()
   }
 
-  chances[ancestor] = if chances.get(ancestor) is some(known) { known.add(more) } else { copy more }
+  for ancestor in ancestors {
+    chances[ancestor] = if chances.get(ancestor) is some(known) {
+      known.add(more)
+    } else {
+      copy more
+    }
+  }
 }
 
-spec fn chance_in(chances: Map<Size, Nat>, ancestor: Size) -> Int {
-  if chances.get(ancestor) is some(chance) { chance.value() } else { 0 }
+pub spec fn figure_in(figures: Map<Size, Nat>, entry: Size) -> Int {
+  if figures.get(entry) is some(figure) { figure.value() } else { 0 }
 }
 
 spec fn holds_descent(
@@ -221,9 +275,9 @@ spec fn holds_descent(
   pedigree: Pedigree,
   through: [Size],
   animal: Int,
-  bits: Int,
+  places: Int,
 ) -> Bool {
-  every ancestor in 0..pedigree.animals.size {
-    chance_in(chances, ancestor) == descent(pedigree, through, animal, ancestor, bits)
+  every ancestor in 0..pedigree.parents.size {
+    figure_in(chances, ancestor) == descent(pedigree, through, animal, ancestor, places)
   }
 }

@@ -4,7 +4,7 @@ import ./fraction { Fraction }
 import ./samples { as_exact, everyone, model_inbreeding, model_kinship, tangled_pedigree }
 
 fn Reckoner.exact(self, figure: Nat) -> Text {
-  Fraction { numerator: figure, denominator: Nat.from_u64(1).shl(@bits) }.exact()
+  Fraction { numerator: figure, denominator: @unit }.exact()
 }
 
 test "one animal's inbreeding and kinships match the model's" (seed: u32) {

@@ -1,5 +1,9 @@
 """The Python side of kinship.stet. Animals are positions in the pedigree, and None is unknown.
 
+Groups are numbered on from the animals. A gene that comes from a group comes from each of its bulls
+with the same chance, and a group adds nothing of its own. That gives the average over all the ways
+of naming the sires, since no line of descent passes through one calf twice.
+
 Nothing here is recursive, since the records decide how deep a pedigree goes.
 """
 from collections import defaultdict
@@ -23,15 +27,17 @@ def over_one_denominator(fractions):
 
 
 class Calculator:
-    def __init__(self, animals, generations):
-        self._parents = [(animal.sire, animal.dam) for animal in animals]
+    def __init__(self, animals, groups, generations):
+        self._parents = [(animal.sire, animal.dam) for animal in animals] + [group.bulls for group in groups]
+        self._first_group = len(animals)
         self._generations = generations
         self._inbreeding = {}
+        self._within_group = {}
         self._novelties = {}
 
     @staticmethod
-    def load(animals, generations):
-        return Calculator(animals, generations)
+    def load(animals, groups, generations):
+        return Calculator(animals, groups, generations)
 
     def inbreeding(self, animals):
         self._learn_inbreeding(animals)
@@ -65,7 +71,8 @@ class Calculator:
         shares = []
         for ancestor in reversed(self._oldest_first(meetings)):
             first_meeting = meetings[ancestor]
-            if first_meeting:
+            # Lines that reach the same group only meet if they go on to the same bull.
+            if first_meeting and ancestor < self._first_group:
                 shares.append((first_meeting * self._self_kinship(ancestor), ancestor))
                 # Lines that have met here may meet again further back, which mustn't count twice.
                 for older, chance in self._descent(ancestor).items():
@@ -94,12 +101,17 @@ class Calculator:
         """For the animal and each ancestor, the chance that a gene of the animal's came through it."""
         chances = {animal: ONE}
         for ancestor in reversed(self._lineage([animal])):
-            half = chances[ancestor] * HALF
+            if ancestor < self._first_group:
+                part = chances[ancestor] * HALF
+            else:
+                part = chances[ancestor] / len(self._parents[ancestor])
             for parent in self._known_parents(ancestor):
-                chances[parent] = chances[parent] + half if parent in chances else half
+                chances[parent] = chances[parent] + part if parent in chances else part
         return chances
 
     def _self_kinship(self, animal):
+        if animal >= self._first_group:
+            return self._within_group[animal]
         return (1 + self._inbreeding[animal]) * HALF
 
     def _novelty(self, animal):
@@ -117,7 +129,13 @@ class Calculator:
         """
         descent = self._descent(animal)
         kinships = {}
+        first_group = self._first_group
         for other in lineage:
+            if other >= first_group:
+                bulls = self._parents[other]
+                if related := [kinships[bull] for bull in bulls if bull in kinships]:
+                    kinships[other] = sum(related) / len(bulls)
+                continue
             sire, dam = self._parents[other]
             if sire in kinships and dam in kinships:
                 kinships[other] = (kinships[sire] + kinships[dam]) * HALF
@@ -131,6 +149,11 @@ class Calculator:
         """Works out the inbreeding of the animals and their ancestors, for all of a sire's calves at once."""
         dams_by_sire = defaultdict(dict)
         for animal in self._lineage(animals):
+            if animal >= self._first_group:
+                if animal not in self._within_group:
+                    # Two of a group's calves are related as the group is with itself.
+                    dams_by_sire[animal][animal] = animal
+                continue
             sire, dam = self._parents[animal]
             if sire is None or dam is None:
                 self._inbreeding[animal] = ZERO
@@ -141,5 +164,7 @@ class Calculator:
         for sire in self._oldest_first(dams_by_sire):
             dams = dams_by_sire[sire]
             kinships = self._kinships(sire, self._lineage(dams.values()))
+            if sire in dams:
+                self._within_group[sire] = kinships[dams.pop(sire)]
             for calf, dam in dams.items():
                 self._inbreeding[calf] = kinships.get(dam, ZERO)

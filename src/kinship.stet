@@ -1,7 +1,8 @@
 // The kinship calculation, which kinship.py does with Python's fractions module.
 //
 // Two animals' kinship is the chance that a gene drawn from each is a copy of one ancestor's gene.
-// An animal's inbreeding is its parents' kinship. Unknown parents are taken to be unrelated.
+// An animal's inbreeding is its parents' kinship. Unknown parents are taken to be unrelated. Where
+// a sire is a group, each figure is the average over all the ways of naming the sires.
 //
 // Nothing is proved about the Python, so each figure is checked before another module gets it.
 import big { Nat }
@@ -9,7 +10,7 @@ import ./ancestry
 import ./colleau { Reckoner }
 import ./fraction { Fraction }
 import ./lineage
-import ./pedigree { Animal, Pedigree }
+import ./pedigree { Animal, Group, Pedigree }
 import ./textbook
 
 // Kinships by row and then by column. They share a denominator, so they add up as whole numbers.
@@ -54,7 +55,7 @@ pub foreign type Calculator
 
 // The calls have no time limit, since the program has nothing else to do while it waits.
 pub port Kinship {
-  Calculator.load(animals: [Animal], generations: [Size]) -> Calculator
+  Calculator.load(animals: [Animal], groups: [Group], generations: [Size]) -> Calculator
   Calculator.inbreeding(edit self, animals: [Size]) -> List<Fraction>
 
   // It takes a pass over the pedigree for each column, so make the shorter list the columns.
@@ -65,7 +66,7 @@ pub port Kinship {
 }
 
 fn Calculator.of(pedigree: Pedigree) -> Calculator {
-  Calculator.load(pedigree.animals, pedigree.generations)
+  Calculator.load(pedigree.animals, pedigree.groups, pedigree.generations)
 }
 
 pub fn inbreeding_of(pedigree: Pedigree, animals: [Size]) -> List<Fraction> {

@@ -1,7 +1,8 @@
 // These tests call the real Python.
 import big { Nat }
 import ./samples {
-  as_exact, everyone, model_inbreeding, model_kinship, model_share, tangled_pedigree,
+  as_exact, average, everyone, grouped_pedigree, model_inbreeding, model_kinship, model_share,
+  namings, tangled_pedigree,
 }
 
 // Each generation is a brother and a sister, out of the pair before.
@@ -86,6 +87,51 @@ test "each ancestor's share is what counting Wright's paths gives" (seed: u32, a
   found = relationship(pedigree, one, other)
   expect found.shares.map(share => (share.ancestor, share.kinship.exact())) == expected
   expect relationship(pedigree, other, one) == found
+}
+
+// These figures are Python's, and have passed the check. So both calculations are compared.
+test "each kinship and inbreeding is the average over all ways of naming the sires" (seed: u32) {
+  pedigree = grouped_pedigree(seed)
+  ways = namings(pedigree.animals, pedigree.groups)
+  animals = everyone(pedigree)
+  kinships = table_of(pedigree, animals, animals)
+  for one in animals {
+    expect inbreeding_of(pedigree, [one])[0].exact()
+      == as_exact(average(ways, way => model_inbreeding(way, one)))
+    for other in animals {
+      expect kinships.at(one, other).exact()
+        == as_exact(average(ways, way => model_kinship(way, one, other)))
+    }
+  }
+}
+
+test "each share is the average over all ways of naming the sires" (seed: u32, a: u8, b: u8) {
+  pedigree = grouped_pedigree(seed)
+  ways = namings(pedigree.animals, pedigree.groups)
+  one = Int(a) % pedigree.animals.size
+  other = Int(b) % pedigree.animals.size
+  expected = everyone(pedigree)
+    .map(ancestor => (ancestor, average(ways, way => model_share(way, one, other, ancestor))))
+    .filter(((_, share)) => share > 0)
+    .sorted_by(((_, share)) => -share)
+    .map(((ancestor, share)) => (ancestor, as_exact(share)))
+
+  found = relationship(pedigree, one, other)
+  expect found.shares.map(share => (share.ancestor, share.kinship.exact())) == expected
+  expect relationship(pedigree, other, one) == found
+}
+
+// Their least common multiple needs more than 64 bits.
+test "groups of every size up to 50 give exact figures" {
+  bulls = List.filled(50, Animal { name: "", sex: :male })
+  calves = List.filled_by(50, i => Animal { name: "", sex: :female, sire: 100 + i })
+  groups = List.filled_by(50, i => Group { name: "", bulls: List.filled_by(i + 1, b => Size(b)) })
+  pedigree = Pedigree(bulls + calves, groups)
+  kinships = table_of(pedigree, everyone(pedigree)[50..], [0, 99])
+  for row in 0..49 {
+    expect kinships.at(row, 0).exact() == "1/{4 * (row + 1)}"
+    expect kinships.at(row, 1).exact() == "1/400"
+  }
 }
 
 test "figures that disagree are noticed" {

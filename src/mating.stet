@@ -52,7 +52,7 @@ pub proof fn keeps_the_limit(mating: Mating, cow: Size, bull: Size, calf: Fracti
   table = mating.plan.season.kinships
   prove mating.plan.season.is_within_limit(cow, bull)
   prove table.has_kinship(cow, bull, pedigree, dam, sire)
-  textbook.is_symmetric(pedigree, sire, dam, textbook.enough_bits(pedigree, sire, dam))
+  textbook.is_symmetric(pedigree, sire, dam, textbook.enough_places(pedigree, sire, dam))
   prove calf.numerator.value() * table.denominator.value()
     == table.numerators[cow][bull].value() * calf.denominator.value()
 }

@@ -1,5 +1,6 @@
 // Who is descended from whom. An *entry* is an animal or a group, and is known by its position. The
 // animals come first, and the groups are numbered on from them.
+import big { Nat }
 
 pub type Sex = male | female
 
@@ -37,17 +38,24 @@ pub spec fn is_loop(animals: [Animal], groups: [Group], line: [Size]) -> Bool {
 pub data Loop { line: List<Size> }
 
 // Each entry has its known parents and its generation. A founder's generation is 1, and any other
-// entry's is above all of its parents'.
+// entry's is above all of its parents'. `base` is a multiple of 2 and of each group's size, so
+// every kinship is a whole number over some power of it.
 pub type Pedigree {
   pub readonly animals: List<Animal>,
   pub readonly groups: List<Group>,
   pub readonly parents: List<List<Size>>,
   pub readonly generations: List<Size>,
+  pub readonly base: Nat,
 }
+  claim is_base(@base.value(), @groups)
   claim are_parents(@animals, @groups, @parents)
   claim @generations.size == @parents.size
   claim every generation in @generations { generation >= 1 }
   claim every child in 0..@parents.size { follows_parents(@parents, @generations, child) }
+
+spec fn is_base(base: Int, groups: [Group]) -> Bool {
+  base > 0 and base % 2 == 0 and every group in groups { base % group.bulls.size == 0 }
+}
 
 spec fn are_parents(animals: [Animal], groups: [Group], parents: [List<Size>]) -> Bool {
   parents.size == animals.size + groups.size
@@ -70,7 +78,8 @@ pub fn Pedigree.new(take animals: List<Animal>, take groups: List<Group> = []) -
 
   parents = animals.map(animal => known_parents(animal)) + groups.map(group => copy group.bulls)
   generations = number_generations(parents)
-  Pedigree { animals, groups, parents, generations }
+  base = base_for(groups)
+  Pedigree { animals, groups, parents, generations, base }
 }
 
 pub fn Pedigree.is_group(self, entry: Size) -> Bool { entry >= @animals.size }
@@ -83,6 +92,27 @@ fn known_parents(animal: Animal) -> List<Size> {
     (some(only), none) | (none, some(only)) => [only]
     (none, none) => []
   }
+}
+
+// The least one, which keeps the figures short.
+fn base_for(groups: [Group]) -> Nat {
+  claim is_base(result.value(), groups)
+
+  var base = Nat.from_u64(2)
+  for at, group in groups {
+    invariant is_base(base.value(), groups[..at])
+
+    step = copy base
+    while not divides(group.bulls.size, base) { base = base.add(step) }
+  }
+
+  base
+}
+
+fn divides(size: Size, number: Nat) -> Bool {
+  claim result == (size > 0 and number.value() % size == 0)
+
+  number.div_rem(Nat.from_u64(u64(size))) is some(division) and division.remainder.is_zero()
 }
 
 // Climbs from each entry to its ancestors, and numbers each once its parents have their numbers.

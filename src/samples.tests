@@ -76,8 +76,15 @@ pub fn everyone(pedigree: Pedigree) -> List<Size> {
   List.filled_by(pedigree.animals.size, i => Size(i))
 }
 
-// The models count in units of 1/certain, which is fine enough for any of those pedigrees.
-pub const certain = 1 << 40
+// The models count in units of 1/certain, which is fine enough for any of those pedigrees, and for
+// an average over their namings.
+pub const certain = 27 << 36
+
+pub fn average(ways: [List<Animal>], figure: fn([Animal]) -> Int) -> Int {
+  total = ways.sum(way => figure(way))
+  if total % ways.size != 0 { panic("the units are fine enough") }
+  total / ways.size
+}
 
 pub fn as_exact(units: Int) -> Text { Fraction(u64(units), certain).exact() }
 

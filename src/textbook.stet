@@ -1,7 +1,8 @@
 // What kinship is, as the textbooks define it. Only claims use this module, and none of it runs.
 //
-// Every kinship is a whole number over a power of two. So the definition counts in units of
-// 1/2^bits, where taking the mean of two figures is adding them up with one bit less.
+// Every kinship is a whole number over a power of the pedigree's base, which is 2 if it has no
+// groups. So the definition counts in units of 1/base^places, where taking the mean of some figures
+// is adding them up with one place less, and multiplying by the base over their number.
 import big
 import ./fraction { Fraction }
 import ./pedigree { Pedigree }
@@ -32,33 +33,56 @@ pub spec fn is_group(pedigree: Pedigree, entry: Int) -> Bool {
   is_known(pedigree, entry) and not is_animal(pedigree, entry)
 }
 
-// An animal's kinship with itself is the mean of 1 and its parents' kinship. Two animals' kinship
-// is the mean of the older one's kinships with the younger one's parents.
-pub spec fn kinship(pedigree: Pedigree, one: Int, other: Int, bits: Int) -> Int {
-  decreases bits
+// A kinship of 1.
+pub spec fn unit(pedigree: Pedigree, places: Int) -> Int {
+  claim result > 0
 
-  if bits <= 0 or not is_known(pedigree, one) or not is_known(pedigree, other) { return 0 }
-  if one == other {
-    big.power(2, bits - 1) + kinship(pedigree, sire(pedigree, one), dam(pedigree, one), bits - 1)
+  big.power(pedigree.base.value(), places)
+}
+
+// How many ways a gene can have come to an entry.
+pub spec fn branches(pedigree: Pedigree, entry: Int) -> Int {
+  claim result > 0
+
+  if is_group(pedigree, entry) { parents(pedigree, entry).size } else { 2 }
+}
+
+// The chance of each of those ways, with one place.
+pub spec fn weight(pedigree: Pedigree, entry: Int) -> Int {
+  claim result > 0 and result * branches(pedigree, entry) == pedigree.base.value()
+
+  pedigree.base.value() / branches(pedigree, entry)
+}
+
+// An animal's kinship with itself is the mean of 1 and its parents' kinship. Two animals' kinship
+// is the mean of the older one's kinships with the younger one's parents. A group's kinships are
+// the mean of its bulls', even with itself, since each calf has its own draw.
+pub spec fn kinship(pedigree: Pedigree, one: Int, other: Int, places: Int) -> Int {
+  decreases places
+
+  if places <= 0 or not is_known(pedigree, one) or not is_known(pedigree, other) { return 0 }
+  if one == other and is_animal(pedigree, one) {
+    inbreeding = kinship(pedigree, sire(pedigree, one), dam(pedigree, one), places - 1)
+    weight(pedigree, one) * (unit(pedigree, places - 1) + inbreeding)
   } else if generation(pedigree, one) >= generation(pedigree, other) {
-    kinship(pedigree, sire(pedigree, one), other, bits - 1)
-      + kinship(pedigree, dam(pedigree, one), other, bits - 1)
+    weight(pedigree, one)
+      * parents(pedigree, one).sum(parent => kinship(pedigree, parent, other, places - 1))
   } else {
-    kinship(pedigree, one, sire(pedigree, other), bits - 1)
-      + kinship(pedigree, one, dam(pedigree, other), bits - 1)
+    weight(pedigree, other)
+      * parents(pedigree, other).sum(parent => kinship(pedigree, one, parent, places - 1))
   }
 }
 
-// With this many bits, nothing is rounded.
-pub spec fn enough_bits(pedigree: Pedigree, one: Int, other: Int) -> Int {
+// With this many places, nothing is rounded.
+pub spec fn enough_places(pedigree: Pedigree, one: Int, other: Int) -> Int {
   generation(pedigree, one) + generation(pedigree, other)
 }
 
 // Whether the figure is exactly the two animals' kinship.
 pub spec fn is_kinship(figure: Fraction, pedigree: Pedigree, one: Int, other: Int) -> Bool {
-  bits = enough_bits(pedigree, one, other)
-  figure.numerator.value() * big.power(2, bits)
-    == kinship(pedigree, one, other, bits) * figure.denominator.value()
+  places = enough_places(pedigree, one, other)
+  figure.numerator.value() * unit(pedigree, places)
+    == kinship(pedigree, one, other, places) * figure.denominator.value()
 }
 
 // Whether the figure is exactly the animal's inbreeding.
@@ -67,28 +91,21 @@ pub spec fn is_inbreeding(figure: Fraction, pedigree: Pedigree, animal: Int) -> 
 }
 
 // **Kinship is exact.** Counting in finer units gives the same fraction.
-pub proof fn is_exact(pedigree: Pedigree, one: Int, other: Int, bits: Int, more: Int) {
-  require bits >= enough_bits(pedigree, one, other), more >= 0
-  claim kinship(pedigree, one, other, bits + more)
-    == kinship(pedigree, one, other, bits) * big.power(2, more)
+pub proof fn is_exact(pedigree: Pedigree, one: Int, other: Int, places: Int, more: Int) {
+  require places >= enough_places(pedigree, one, other), more >= 0
+  claim kinship(pedigree, one, other, places + more)
+    == kinship(pedigree, one, other, places) * unit(pedigree, more)
 
   if more > 0 {
-    is_exact(pedigree, one, other, bits, more - 1)
-    one_more_bit_doubles(pedigree, one, other, bits + more - 1)
+    is_exact(pedigree, one, other, places, more - 1)
+    one_more_place(pedigree, one, other, places + more - 1)
   }
 }
 
 // **Kinship is the same in both directions.**
-pub proof fn is_symmetric(pedigree: Pedigree, one: Int, other: Int, bits: Int) {
-  decreases bits
-  claim kinship(pedigree, one, other, bits) == kinship(pedigree, other, one, bits)
-
-  if bits > 0 and one != other and is_known(pedigree, one) and is_known(pedigree, other) {
-    is_symmetric(pedigree, sire(pedigree, one), other, bits - 1)
-    is_symmetric(pedigree, dam(pedigree, one), other, bits - 1)
-    is_symmetric(pedigree, one, sire(pedigree, other), bits - 1)
-    is_symmetric(pedigree, one, dam(pedigree, other), bits - 1)
-  }
+pub proof fn is_symmetric(pedigree: Pedigree, one: Int, other: Int, places: Int) {
+  decreases places
+  claim kinship(pedigree, one, other, places) == kinship(pedigree, other, one, places)
 }
 
 pub proof fn any_units_will_do(
@@ -96,42 +113,39 @@ pub proof fn any_units_will_do(
   pedigree: Pedigree,
   one: Int,
   other: Int,
-  bits: Int,
+  places: Int,
 ) {
-  require bits >= enough_bits(pedigree, one, other)
+  require places >= enough_places(pedigree, one, other)
   claim is_kinship(figure, pedigree, one, other)
-    == (figure.numerator.value() * big.power(2, bits)
-      == kinship(pedigree, one, other, bits) * figure.denominator.value())
+    == (figure.numerator.value() * unit(pedigree, places)
+      == kinship(pedigree, one, other, places) * figure.denominator.value())
 
-  enough = enough_bits(pedigree, one, other)
-  is_exact(pedigree, one, other, enough, bits - enough)
-  powers_multiply(enough, bits - enough)
+  enough = enough_places(pedigree, one, other)
+  is_exact(pedigree, one, other, enough, places - enough)
+  units_multiply(pedigree, enough, places - enough)
 }
 
-pub proof fn one_more_bit_doubles(pedigree: Pedigree, one: Int, other: Int, bits: Int) {
-  require bits >= enough_bits(pedigree, one, other)
-  decreases bits
-  claim kinship(pedigree, one, other, bits + 1) == 2 * kinship(pedigree, one, other, bits)
+pub proof fn one_more_place(pedigree: Pedigree, one: Int, other: Int, places: Int) {
+  require places >= enough_places(pedigree, one, other)
+  decreases places
+  claim kinship(pedigree, one, other, places + 1)
+    == pedigree.base.value() * kinship(pedigree, one, other, places)
+}
 
-  if is_known(pedigree, one) and is_known(pedigree, other) {
-    one_more_bit_doubles(pedigree, sire(pedigree, one), dam(pedigree, other), bits - 1)
-    one_more_bit_doubles(pedigree, sire(pedigree, one), other, bits - 1)
-    one_more_bit_doubles(pedigree, dam(pedigree, one), other, bits - 1)
-    one_more_bit_doubles(pedigree, one, sire(pedigree, other), bits - 1)
-    one_more_bit_doubles(pedigree, one, dam(pedigree, other), bits - 1)
+pub proof fn parents_are_older(pedigree: Pedigree, entry: Int) {
+  claim every parent in parents(pedigree, entry) {
+    is_known(pedigree, parent) and generation(pedigree, parent) < generation(pedigree, entry)
+  }
+
+  claim if is_known(pedigree, entry) {
+    0 <= generation(pedigree, sire(pedigree, entry)) < generation(pedigree, entry)
+      and 0 <= generation(pedigree, dam(pedigree, entry)) < generation(pedigree, entry)
   }
 }
 
-pub proof fn parents_are_older(pedigree: Pedigree, animal: Int) {
-  claim if is_known(pedigree, animal) {
-    0 <= generation(pedigree, sire(pedigree, animal)) < generation(pedigree, animal)
-      and 0 <= generation(pedigree, dam(pedigree, animal)) < generation(pedigree, animal)
-  }
-}
+pub proof fn units_multiply(pedigree: Pedigree, places: Int, more: Int) {
+  require places >= 0, more >= 0
+  claim unit(pedigree, places + more) == unit(pedigree, places) * unit(pedigree, more)
 
-pub proof fn powers_multiply(bits: Int, more: Int) {
-  require bits >= 0, more >= 0
-  claim big.power(2, bits + more) == big.power(2, bits) * big.power(2, more)
-
-  if more > 0 { powers_multiply(bits, more - 1) }
+  if more > 0 { units_multiply(pedigree, places, more - 1) }
 }
