@@ -1,15 +1,19 @@
 // Turns the breeder's parent records into a pedigree, and finds its animals by name.
 import unicode
-import ./pedigree { Animal, Loop, Pedigree, Sex }
+import ./pedigree { Animal, Group, Loop, Pedigree, Sex }
 import ./sheet { Mistake, Row }
 
 // The animals that have rows come first, in the file's order. After them come the parents that
-// have no row of their own.
+// have no row of their own. A group isn't an animal, so it can't be found by name.
 pub type Herd {
   pub readonly pedigree: Pedigree,
   pub readonly row_count: Size,
+  pub readonly has_groups_file: Bool,
   positions: Map<Text, Size>,
 }
+
+// A mistake in the groups' file, which can only be checked along with the pedigree.
+pub data InGroups { mistake: Mistake }
 
 // How herd books write "not recorded". Reading one as a name would make all founders siblings.
 fn is_unknown_mark(key: Str) -> Bool {
@@ -37,32 +41,66 @@ table sex_named(word: Str) -> Sex? {
   else            => none
 }
 
-pub fn Herd.read(text: Str) -> Herd {
+pub fn read_groups(text: Str) -> List<Row> { sheet.read(text, ["group", "bull"]) }
+
+pub fn Herd.read(text: Str, group_rows: List<Row>? = none) -> Herd {
   rows = sheet.read(text, ["id", "sex", "sire", "dam"])
   var roll = Roll {}
   for row in rows { roll.add_row(row) }
+
+  members = group_rows else []
+  group_keys = Set.of(members.map(row => unicode.name_key(row.cells[0])))
   for child, row in rows {
-    sire = roll.parent_named(row.cells[2], :male)
-    dam = roll.parent_named(row.cells[3], :female)
+    sire = roll.parent_named(row.cells[2], :male, group_keys)
+    dam = roll.parent_named(row.cells[3], :female, group_keys)
     roll.animals[child].sire = sire
     roll.animals[child].dam = dam
   }
 
-  // Loops are looked for first, so that a mistake in a parent can't keep one from being shown.
-  sound = Pedigree(roll.animals) catch Loop(found) {
-    fail Mistake { line: rows[found.line[0]].line, message: describe_loop(roll.animals, found) }
+  // Groups are numbered on from the animals, so their calves have to wait until those are all
+  // known.
+  for row in members {
+    roll.add_member(row) catch mistake { fail InGroups { mistake } }
   }
 
-  for child, row in rows { check_parents(sound.animals, child, row.line) }
-  Herd { pedigree: sound, row_count: rows.size, positions: roll.positions }
+  for child, row in rows {
+    if roll.group_named(row.cells[2]) is some(group) { roll.animals[child].sire = group }
+  }
+
+  // Loops are looked for first, so that a mistake in a parent can't keep one from being shown.
+  sound = Pedigree(roll.animals, roll.groups) catch Loop(found) {
+    fail loop_mistake(roll.animals, rows, found)
+  }
+
+  for child, row in rows {
+    check_parents(sound.animals, child, row.line)
+    if roll.group_named(row.cells[3]) is not none {
+      fail Mistake {
+        line: row.line,
+        message: "the dam of {row.cells[0]}, {row.cells[3]}, is a group of bulls",
+      }
+    }
+  }
+
+  Herd {
+    pedigree: sound,
+    row_count: rows.size,
+    has_groups_file: group_rows is not none,
+    positions: roll.positions,
+  }
 }
 
 pub fn Herd.find(self, name: Str) -> Size? { @positions.get(unicode.name_key(name)) }
 
 pub fn Herd.name(self, animal: Size) -> Str { @pedigree.animals[animal].name }
 
-// The animals that have been read so far.
-type Roll { animals: List<Animal> = [], positions: Map<Text, Size> = Map() }
+// The animals and groups that have been read so far, and where each is in its list.
+type Roll {
+  animals: List<Animal> = [],
+  positions: Map<Text, Size> = Map(),
+  groups: List<Group> = [],
+  group_positions: Map<Text, Size> = Map(),
+}
 
 fn Roll.add_row(edit self, row: Row) {
   line = row.line
@@ -80,11 +118,12 @@ fn Roll.add_row(edit self, row: Row) {
   @animals.push(Animal { name, sex })
 }
 
-// Adds the parent as a founder if it has no row.
-fn Roll.parent_named(edit self, name: Str, sex: Sex) -> Size? {
+// Adds the parent as a founder if it has no row. Returns none if it's unknown or a group.
+fn Roll.parent_named(edit self, name: Str, sex: Sex, group_keys: Set<Text>) -> Size? {
   key = unicode.name_key(name)
   if is_unknown_mark(key) { return none }
   if @positions.get(key) is some(position) { return position }
+  if group_keys.has(key) { return none }
 
   position = @animals.size
   @positions[key] = position
@@ -92,9 +131,50 @@ fn Roll.parent_named(edit self, name: Str, sex: Sex) -> Size? {
   position
 }
 
+// Adds a row of the groups' file, once all the animals are known.
+fn Roll.add_member(edit self, row: Row) {
+  line = row.line
+  name = row.cells[0]
+  key = unicode.name_key(name)
+  if is_unknown_mark(key) or not is_name(name) {
+    fail Mistake { line, message: "\"{name}\" can't be a group's name" }
+  }
+
+  if @positions.has(key) {
+    fail Mistake { line, message: "{name} has a row in the pedigree, so it can't be a group" }
+  }
+
+  bull_name = row.cells[1]
+  if bull_name.is_empty() { fail Mistake { line, message: "the bull is blank" } }
+  bull = @positions.get(unicode.name_key(bull_name))
+    else fail Mistake { line, message: "{bull_name} isn't an animal in the pedigree" }
+  if @animals[bull].sex != :male { fail Mistake { line, message: "{bull_name} isn't a male" } }
+
+  if @group_positions.get(key) is some(group) {
+    edit bulls = @groups[group].bulls
+    if bulls.has(bull) {
+      fail Mistake { line, message: "{bull_name} is listed twice in {name}" }
+    }
+
+    bulls.push(bull)
+  } else {
+    @group_positions[key] = @groups.size
+    @groups.push(Group { name, bulls: [bull] })
+  }
+}
+
+// The group's position in the pedigree.
+fn Roll.group_named(self, name: Str) -> Size? {
+  if @groups.is_empty() { return none }
+  @animals.size + try @group_positions.get(unicode.name_key(name))
+}
+
 fn check_parents(animals: [Animal], child: Size, line: Int) {
   Animal { name, sire, dam, .. } = animals[child]
-  if sire is some(parent) { check_parent(animals[parent], :male, name, line) }
+  if sire is some(parent) and animals.get(parent) is some(bull) {
+    check_parent(bull, :male, name, line)
+  }
+
   if dam is some(parent) { check_parent(animals[parent], :female, name, line) }
 }
 
@@ -109,14 +189,17 @@ fn check_parent(parent: Animal, sex: Sex, child: Str, line: Int) {
   }
 }
 
-fn describe_loop(animals: [Animal], found: Loop) -> Text {
-  first = animals[found.line[0]].name
-  var text = "{first} is its own ancestor: {first}"
-  for step in 1..found.line.size {
-    parent = found.line[step]
-    role = if animals[found.line[step - 1]].sire == parent { "sire" } else { "dam" }
-    text.add(" -> {role} {animals[parent].name}")
+// A group isn't shown, and makes the step to its bull a "possible sire".
+fn loop_mistake(animals: [Animal], rows: [Row], found: Loop) -> Mistake {
+  around = found.line[..found.line.size - 1].filter(entry => entry < animals.size)
+  first = animals[around[0]].name
+  var message = "{first} is its own ancestor: {first}"
+  for step, child in around {
+    parent = around[(step + 1) % around.size]
+    Animal { sire, dam, .. } = animals[child]
+    role = if sire == parent { "sire" } else if dam == parent { "dam" } else { "possible sire" }
+    message.add(" -> {role} {animals[parent].name}")
   }
 
-  text
+  Mistake { line: rows[around[0]].line, message }
 }

@@ -1,10 +1,12 @@
 import random
-import ./samples { as_csv, pick, tangled_pedigree, unknown_mark }
+import ./samples {
+  as_csv, grouped_pedigree, groups_csv, namings, pick, tangled_pedigree, unknown_mark,
+}
 
 fn read(rows: Str) -> Herd { Herd.read("id,sex,sire,dam\n{rows}") }
 
 fn refusal(rows: Str) -> Text {
-  _ = read(rows) catch e { return "{e.line}: {e.message}" }
+  _ = read(rows) catch Mistake(e) { return "{e.line}: {e.message}" }
   "accepted"
 }
 
@@ -162,7 +164,7 @@ test "a file is read as written, or else refused with a loop that's in it" (seed
   var has_loop = false
   for animal in 0..animals.size { has_loop = has_loop or is_own_ancestor(animals, animal) }
 
-  herd = Herd.read(as_csv(animals)) catch mistake {
+  herd = Herd.read(as_csv(animals)) catch Mistake(mistake) {
     expect has_loop
 
     // The message's steps start at the animal of its line, and follow the file back to it.
@@ -183,4 +185,100 @@ test "a file is read as written, or else refused with a loop that's in it" (seed
   }
 
   expect not has_loop and herd.pedigree.animals == animals
+}
+
+fn read_grouped(rows: Str, members: Str) -> Herd {
+  Herd.read("id,sex,sire,dam\n{rows}", read_groups("group,bull\n{members}"))
+}
+
+fn grouped_refusal(rows: Str, members: Str) -> Text {
+  _ = read_grouped(rows, members) catch e {
+    return match e {
+      Mistake(mistake) => "{mistake.line}: {mistake.message}"
+      InGroups(InGroups { mistake }) => "groups {mistake.line}: {mistake.message}"
+    }
+  }
+
+  "accepted"
+}
+
+const paddock = "Toro,M,Viejo,\nPampa,M,,\nLuna,F,Norte,Mora\n"
+
+test "a group is matched like an id, and is neither an animal nor a founder" {
+  herd = read_grouped(paddock, " NORTE ,toro\nSur,Toro\nnorte,Viejo\n")
+  expect herd.pedigree.animals.map(animal => copy animal.name)
+    == ["Toro", "Pampa", "Luna", "Viejo", "Mora"]
+  expect herd.pedigree.groups.map(group => copy group.bulls) == [[0, 3], [0]]
+  expect herd.pedigree.animals[2].sire == 5 and herd.find("Norte") is none
+}
+
+test "a mistake in the groups is refused, even in one that no calf uses" {
+  cases: List<(Text, Text)> = [
+    (",Toro", `"" can't be a group's name`),
+    ("s/d,Toro", `"s/d" can't be a group's name`),
+    ("*,Toro", `"*" can't be a group's name`),
+    ("pampa,Toro", "pampa has a row in the pedigree, so it can't be a group"),
+    ("Sur,", "the bull is blank"),
+    ("Sur,Indio", "Indio isn't an animal in the pedigree"),
+    ("Sur,NN", "NN isn't an animal in the pedigree"),
+    ("Sur,Norte", "Norte isn't an animal in the pedigree"),
+    ("Sur,Mora", "Mora isn't a male"),
+    ("Norte,Luna", "Luna isn't a male"),
+    ("norte,TORO", "TORO is listed twice in norte"),
+  ]
+  for (row, message) in cases {
+    expect grouped_refusal(paddock, "Norte,Toro\n{row}\n?,?\n") == "groups 3: {message}"
+  }
+}
+
+test "a group can't be a dam, though a loop is shown first" {
+  expect grouped_refusal("Toro,M,Sol,Norte\n", "Norte,Toro\n")
+    == "2: the dam of Toro, Norte, is a group of bulls"
+  expect grouped_refusal("Luna,F,,Norte\nToro,M,Norte,\n", "Norte,Toro\n")
+    == "3: Toro is its own ancestor: Toro -> possible sire Toro"
+}
+
+test "a loop that's entered at a group is shown from the bull" {
+  rows = "Cria,F,Norte,\nToro,M,,\nLuna,F,Norte,\nRayo,M,Toro,Luna\n"
+  expect grouped_refusal(rows, "Norte,Toro\nNorte,Rayo\n")
+    == "5: Rayo is its own ancestor: Rayo -> dam Luna -> possible sire Rayo"
+}
+
+test "groups are read as written, or refused if any naming has a loop" (seed: u32) {
+  // Putting another bull in a group may or may not close a loop.
+  drawn = grouped_pedigree(seed)
+  animals = drawn.animals
+  var rng = random.new(~seed), groups = copy drawn.groups
+  bull = rng.below(animals.size)
+  if animals[bull].sex == :male and groups.last() is some(last) and not last.bulls.has(bull) {
+    groups[groups.size - 1] = Group { ..last, bulls: last.bulls + [bull] }
+  }
+
+  has_loop = namings(animals, groups).any(way => is_own_ancestor(way, bull))
+  rows = read_groups(groups_csv(animals, groups))
+  herd = Herd.read(as_csv(animals, groups), rows) catch Mistake(mistake) {
+    expect has_loop
+    start = mistake.line - 2
+    steps = mistake.message.split_text(" -> ").list()
+    expect steps[0] == "A{start} is its own ancestor: A{start}" and steps.size >= 2
+    var animal = start
+    for step in steps[1..] {
+      (role, number) = step.cut('A')
+      parent = number?.to_int() else panic("a step names an animal")
+      Animal { sire, dam, .. } = animals[animal]
+      expect match role {
+        "sire " => sire == parent
+        "dam " => dam == parent
+        "possible sire " => sire is some(group) and groups[group - animals.size].bulls.has(parent)
+        else => false
+      }
+
+      animal = parent
+    }
+
+    expect animal == start
+    return
+  }
+
+  expect not has_loop and herd.pedigree.animals == animals and herd.pedigree.groups == groups
 }

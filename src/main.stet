@@ -3,7 +3,7 @@ import cli
 import io
 import system
 import ./fraction { Fraction }
-import ./herd { Herd }
+import ./herd { Herd, InGroups, read_groups }
 import ./mating { Mating }
 import ./report { Standards }
 import ./roster
@@ -21,6 +21,7 @@ claim before Mating.new(_, _, _, limit) {
 data Options {
   close: Threshold = default_close,  // name the ancestors behind a kinship of this or more
   generations: Size = 3,             // mark a pedigree with fewer complete generations as shallow
+  groups: cli.File?,                 // a CSV file with the columns group and bull
   command: Command,
 }
 
@@ -36,7 +37,10 @@ data Planning {
 }
 
 Options is cli.Cli {
-  close as "--close KINSHIP", generations as "--generations N", command as "COMMAND"
+  close as "--close KINSHIP",
+  generations as "--generations N",
+  groups as "--groups FILE",
+  command as "COMMAND"
 }
 
 Planning is cli.Cli {
@@ -72,14 +76,21 @@ table Exit      | code: u8 {
 type Failure { exit: Exit, message: Text }
 
 // Reads a file and parses it, and names the file in any failure.
-fn load<T: Owned>(file: cli.File, parse: fn(Str) -> T fails Mistake) -> T {
+fn load<T: Owned>(file: cli.File, parse: fn(Str) -> T fails Mistake | Failure) -> T {
   text = io.read_text(file.path()) catch e { fail Failure { exit: :cannot_run, message: "{e}" } }
-  parse(text) catch e {
-    fail Failure { exit: :refused, message: "{file}, line {e.line}: {e.message}" }
-  }
+  parse(text) catch Mistake(e) { fail refusal(file, e) }
 }
 
-fn load_herd(file: cli.File) -> Herd { load(file, text => Herd.read(text)) }
+fn refusal(file: cli.File, mistake: Mistake) -> Failure {
+  Failure { exit: :refused, message: "{file}, line {mistake.line}: {mistake.message}" }
+}
+
+fn load_herd(pedigree: cli.File, groups: cli.File?) -> Herd {
+  rows = if groups is some(file) { some(load(file, text => read_groups(text))) } else { none }
+  load(pedigree, text => Herd.read(text, rows) catch InGroups(e) {
+    fail refusal(groups else panic("the rows came from it"), e.mistake)
+  })
+}
 
 fn find(herd: Herd, name: Str) -> Size {
   herd.find(name) else fail Failure { exit: :refused, message: "{name} isn't in the pedigree" }
@@ -107,12 +118,14 @@ fn plan(herd: Herd, planning: Planning, standards: Standards) -> Exit {
 fn run(options: Options) -> Exit {
   standards = Standards { close: options.close.kinship, generations: options.generations }
   match options.command {
-    :inbreeding(pedigree) => print(report.inbreeding(load_herd(pedigree), standards))
+    :inbreeding(pedigree) =>
+      print(report.inbreeding(load_herd(pedigree, options.groups), standards))
     :kinship(pedigree, animal, other) => {
-      herd = load_herd(pedigree)
+      herd = load_herd(pedigree, options.groups)
       print(report.kinship(herd, find(herd, animal), find(herd, other), standards))
     }
-    :plan(pedigree, planning) => return plan(load_herd(pedigree), planning, standards)
+    :plan(pedigree, planning) =>
+      return plan(load_herd(pedigree, options.groups), planning, standards)
   }
 
   :done

@@ -605,3 +605,82 @@ test "a mark for an unknown parent gives exactly the report that a blank gives" 
     expect run_command(command) == expected
   })
 }
+
+test "inbreeding is averaged over a group's bulls" with scenarios {
+  pedigree = """
+    id,sex,sire,dam
+    Toro,M,,
+    Indio,M,,
+    Mora,F,,
+    Negra,F,,
+    Pampa,M,Toro,Negra
+    Luna,F,Toro,Mora
+    Alba,F,Norte,Luna
+    Brisa,F,Sur,Luna
+    """
+  expected = """
+    Animal  Inbreeding  Exactly  Depth      Close through
+    Toro        0.000%  0        0 shallow
+    Indio       0.000%  0        0 shallow
+    Mora        0.000%  0        0 shallow
+    Negra       0.000%  0        0 shallow
+    Pampa       0.000%  0        1 shallow
+    Luna        0.000%  0        1 shallow
+    Alba       12.500%  1/8      1 shallow  Toro 1x2
+    Brisa      12.500%  1/8      2          Toro 2x2
+
+    shallow: fewer than 2 complete generations on record, so the true figure may be higher.
+
+    Figures are averages over the possible sires.
+    """
+  with_tool(() => {
+    write_file("herd.csv", pedigree)
+    write_file("groups.csv", "group,bull\nNorte,Toro\nNorte,Pampa\nNorte,Indio\nSur,Pampa\n")
+    expect run_command("inbreeding herd.csv --groups groups.csv --generations 2")
+      == printed(expected)
+  })
+}
+
+test "a loop through a possible sire is refused and shown" with scenarios {
+  pedigree = """
+    id,sex,sire,dam
+    Toro,M,,
+    Luna,F,Norte,Mora
+    Rayo,M,Toro,Luna
+    """
+  with_tool(() => {
+    write_file("herd.csv", pedigree)
+    write_file("groups.csv", "group,bull\nNorte,Toro\nNorte,Rayo\n")
+    expect run_command("inbreeding herd.csv --groups groups.csv") == refused(
+      "herd.csv, line 3: Luna is its own ancestor: Luna -> possible sire Rayo -> dam Luna"
+    )
+  })
+}
+
+test "a mistake in the groups names their file" with scenarios {
+  pedigree = """
+    id,sex,sire,dam
+    Toro,M,,
+    Pampa,M,,
+    Luna,F,Norte,Mora
+    """
+  with_tool(() => {
+    write_file("herd.csv", pedigree)
+    write_file("groups.csv", "group,bull\nNorte,Toro\nSur,Toro\nNorte,Pampa\n NORTE ,toro\n")
+    expect run_command("inbreeding herd.csv --groups groups.csv")
+      == refused("groups.csv, line 5: toro is listed twice in NORTE")
+  })
+}
+
+test "the groups' file is read like the others, and a group isn't an animal" with scenarios {
+  with_tool(() => {
+    command = "kinship herd.csv Toro Norte --groups groups.csv"
+    expect run_command(command).exit_code == 2
+    write_file("groups.csv", "group,id\nNorte,Toro\n")
+    expect run_command(command) == refused("groups.csv, line 1: there's no column named bull")
+    write_file("groups.csv", "Bull;notes;GROUP\nToro;\";Norte\nPampa;\";Norte\n")
+    expect run_command(command) == refused("groups.csv, line 2: {runs_over}")
+    write_file("groups.csv", "Bull;notes;GROUP\r\n;;\r\nToro;;Norte\r\n")
+    expect run_command(command) == refused("Norte isn't in the pedigree")
+  })
+}

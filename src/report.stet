@@ -48,6 +48,7 @@ pub fn inbreeding(herd: Herd, standards: Standards) -> Text {
     unicode.format_table([headings] + inbreeding_rows(herd, depths, standards), [:left, :right]),
     shallow_warning(depths[..herd.row_count], standards),
     unrecorded_parents(herd),
+    averages_note(herd),
   ])
 }
 
@@ -104,6 +105,7 @@ pub fn kinship(herd: Herd, one: Size, other: Size, standards: Standards) -> Text
     unicode.format_table([headings] + depth_rows(herd, [one, other], depths, standards), []),
     shallow_warning([depths[one], depths[other]], standards),
     unrecorded_parents(herd),
+    averages_note(herd),
   ])
 }
 
@@ -167,6 +169,10 @@ pub fn unrecorded_parents(herd: Herd) -> Text {
   names = herd.pedigree.animals[herd.row_count..].map(animal => copy animal.name)
   if names.is_empty() { return "" }
   line("These parents have no row, and are taken as founders: {names.join(", ")}")
+}
+
+pub fn averages_note(herd: Herd) -> Text {
+  if herd.has_groups_file { line("Figures are averages over the possible sires.") } else { "" }
 }
 
 pub fn sections(parts: [Text]) -> Text { parts.filter(part => not part.is_empty()).join("\n") }

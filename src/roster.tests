@@ -3,7 +3,7 @@ fn herd() -> Herd {
 }
 
 fn refusal(rows: Str) -> Text {
-  _ = read_bulls(herd(), "id,capacity\n{rows}") catch e { return "{e.line}: {e.message}" }
+  _ = read_bulls(herd(), "id,capacity\n{rows}") catch Mistake(e) { return "{e.line}: {e.message}" }
   "accepted"
 }
 

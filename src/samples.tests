@@ -114,19 +114,22 @@ pub fn model_depth(animals: [Animal], animal: Size?) -> Int {
 }
 
 // The animals as a breeder's file would have them.
-pub fn as_csv(animals: [Animal]) -> Text {
+pub fn as_csv(animals: [Animal], groups: [Group] = []) -> Text {
+  names = animals.map(animal => copy animal.name) + groups.map(group => copy group.name)
   var text = "id,sex,sire,dam\n"
   for animal in animals {
-    parents = [animal.sire, animal.dam].map(parent => if parent is some(at) {
-      copy animals[at].name
-    } else {
-      ""
-    })
+    parents =
+      [animal.sire, animal.dam].map(parent => if parent is some(at) { copy names[at] } else { "" })
 
     text.add("{animal.name},{animal.sex.name},{parents.join(",")}\n")
   }
 
   text
+}
+
+pub fn groups_csv(animals: [Animal], groups: [Group]) -> Text {
+  rows = groups.flat_map(group => group.bulls.map(bull => "{group.name},{animals[bull].name}\n"))
+  "group,bull\n" + rows.join("")
 }
 
 // Any of README.md's marks for an unknown parent, in any case and with any spaces around it.
