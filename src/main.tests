@@ -684,3 +684,102 @@ test "the groups' file is read like the others, and a group isn't an animal" wit
     expect run_command(command) == refused("Norte isn't in the pedigree")
   })
 }
+
+test "a daughter of one of three bulls has a kinship of 1/12 with each, and 1/4 at worst"
+    with scenarios {
+  pedigree = """
+    id,sex,sire,dam
+    Toro,M,,
+    Pampa,M,,
+    Indio,M,,
+    Luna,F,Norte,Mora
+    """
+  expected = """
+    Kinship of Luna and Toro: 8.333% (1/12) shallow
+    At worst: 25.000% (1/4) shallow
+
+    Shared ancestor   Share  Exactly
+    Toro             8.333%  1/12
+
+    Animal  Depth
+    Luna    1
+    Toro    0 shallow
+
+    shallow: fewer than 1 complete generation on record, so the true figure may be higher.
+
+    These parents have no row, and are taken as founders: Mora
+
+    Figures are averages over the possible sires.
+    """
+  with_tool(() => {
+    write_file("herd.csv", pedigree)
+    write_file("groups.csv", "group,bull\nNorte,Toro\nNorte,Pampa\nNorte,Indio\n")
+    expect run_command("kinship herd.csv Luna Toro --groups groups.csv --generations 1")
+      == printed(expected)
+  })
+}
+
+test "two calves of one group have their sires drawn separately" with scenarios {
+  pedigree = """
+    id,sex,sire,dam
+    Toro,M,,
+    Pampa,M,,
+    Indio,M,,
+    Mora,F,,
+    Negra,F,,
+    Luna,F,Norte,Mora
+    Rayo,M,Norte,Negra
+    """
+  expected = """
+    Kinship of Rayo and Luna: 6.250% (1/16)
+    At worst: 12.500% (1/8)
+
+    Shared ancestor   Share  Exactly
+    Toro             3.125%  1/32
+    Pampa            3.125%  1/32
+
+    Animal  Depth
+    Rayo    1
+    Luna    1
+
+    Figures are averages over the possible sires.
+    """
+  with_tool(() => {
+    write_file("herd.csv", pedigree)
+    write_file("groups.csv", "group,bull\nNorte,Toro\nNorte,Pampa\nSur,Pampa\nSur,Indio\n")
+    expect run_command("kinship herd.csv Rayo Luna --groups groups.csv --generations 1")
+      == printed(expected)
+  })
+}
+
+test "a dam's settled sire is also behind her son" with scenarios {
+  pedigree = """
+    id,sex,sire,dam
+    Toro,M,,
+    Pampa,M,,
+    Indio,M,,
+    Mora,F,,
+    Luna,F,Norte,Mora
+    Rayo,M,Sur,Luna
+    """
+  expected = """
+    Kinship of Luna and Rayo: 28.125% (9/32)
+    At worst: 37.500% (3/8)
+
+    Shared ancestor    Share  Exactly
+    Luna             25.000%  1/4
+    Pampa             3.125%  1/32
+
+    Animal  Depth
+    Luna    1
+    Rayo    1
+
+    Figures are averages over the possible sires.
+    """
+  with_tool(() => {
+    write_file("herd.csv", pedigree)
+    write_file("groups.csv", "group,bull\nNorte,Toro\nNorte,Pampa\nSur,Pampa\nSur,Indio\n")
+    expect run_command("kinship herd.csv Luna Rayo --groups groups.csv --generations 1")
+      == printed(expected)
+  })
+}

@@ -8,6 +8,7 @@ import ./herd { Herd }
 import ./kinship { inbreeding_of, relationship }
 import ./pedigree { Animal }
 import ./textbook
+import ./worst { worst_table }
 
 // The breeder's choice of what to point out.
 pub data Standards { close: Fraction, generations: Size }
@@ -96,7 +97,7 @@ pub fn kinship(herd: Herd, one: Size, other: Size, standards: Standards) -> Text
 
   headings: List<Text> = ["Animal", "Depth"]
   sections([
-    headline(herd, one, other, found.kinship, depths),
+    headline(herd, one, other, found.kinship, depths) + worst_line(herd, one, other, depths),
     if found.shares.is_empty() {
       line("They have no shared ancestor on record.")
     } else {
@@ -114,6 +115,12 @@ fn headline(herd: Herd, one: Size, other: Size, figure: Fraction, depths: [Depth
 
   shown = marked_figure(figure, [depths[one], depths[other]])
   line("Kinship of {herd.name(one)} and {herd.name(other)}: {shown}")
+}
+
+fn worst_line(herd: Herd, one: Size, other: Size, depths: [Depth]) -> Text {
+  if not herd.has_groups_file { return "" }
+  figure = worst_table(herd.pedigree, [one], [other]).at(0, 0)
+  line("At worst: {marked_figure(figure, [depths[one], depths[other]])}")
 }
 
 fn depth_rows(

@@ -106,6 +106,16 @@ pub fn model_inbreeding(animals: [Animal], animal: Size) -> Int {
   model_kinship(animals, animals[animal].sire, animals[animal].dam)
 }
 
+// Sorts the ways of naming the sires by the two animals' own, and takes the highest average.
+pub fn model_worst(ways: [List<Animal>], one: Size, other: Size) -> Int {
+  var highest = 0
+  for _, alike in ways.group_by(way => (way[one].sire, way[other].sire)) {
+    highest = max(highest, average(alike, way => model_kinship(way, one, other)))
+  }
+
+  highest
+}
+
 // How many generations of ancestors are all known, which is -1 for an animal that isn't known
 // itself.
 pub fn model_depth(animals: [Animal], animal: Size?) -> Int {

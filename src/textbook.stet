@@ -90,6 +90,97 @@ pub spec fn is_inbreeding(figure: Fraction, pedigree: Pedigree, animal: Int) -> 
   is_kinship(figure, pedigree, sire(pedigree, animal), dam(pedigree, animal))
 }
 
+pub spec fn or_unknown(parent: Size?) -> Int {
+  if parent is some(entry) { entry } else { -1 }
+}
+
+// The bulls of the animal's group, or else just the sire that's on record, known or not.
+pub spec fn possible_sires(pedigree: Pedigree, animal: Int) -> [Size?] {
+  claim result.size > 0
+
+  if not is_animal(pedigree, animal) { return [none] }
+  if not is_group(pedigree, sire(pedigree, animal)) { return [pedigree.animals[animal].sire] }
+  parents(pedigree, sire(pedigree, animal)).map(bull => some(bull))
+}
+
+// A calf's kinship with another, by the same rules, once its sire is settled as `father`.
+pub spec fn with_sire(pedigree: Pedigree, calf: Int, father: Int, other: Int, places: Int) -> Int {
+  decreases places
+
+  if places <= 0 or not is_known(pedigree, other) { return 0 }
+  mother = dam(pedigree, calf)
+  if other == calf {
+    weight(pedigree, calf)
+      * (unit(pedigree, places - 1) + kinship(pedigree, mother, father, places - 1))
+  } else if generation(pedigree, calf) >= generation(pedigree, other) {
+    weight(pedigree, calf) * (
+      kinship(pedigree, other, father, places - 1) + kinship(pedigree, other, mother, places - 1)
+    )
+  } else {
+    weight(pedigree, other) * parents(pedigree, other)
+      .sum(parent => with_sire(pedigree, calf, father, parent, places - 1))
+  }
+}
+
+// Two animals' kinship once each one's own sire is settled. One animal has only one sire.
+pub spec fn with_sires(
+  pedigree: Pedigree,
+  one: Int,
+  ones_sire: Int,
+  other: Int,
+  others_sire: Int,
+  places: Int,
+) -> Int {
+  if one == other {
+    with_sire(pedigree, other, others_sire, other, places)
+  } else if generation(pedigree, one) >= generation(pedigree, other) {
+    weight(pedigree, one) * (
+      with_sire(pedigree, other, others_sire, ones_sire, places - 1)
+        + with_sire(pedigree, other, others_sire, dam(pedigree, one), places - 1)
+    )
+  } else {
+    weight(pedigree, other) * (
+      with_sire(pedigree, one, ones_sire, others_sire, places - 1)
+        + with_sire(pedigree, one, ones_sire, dam(pedigree, other), places - 1)
+    )
+  }
+}
+
+// Whether the figure is exactly the two animals' kinship at worst: no choice of their own sires
+// gives more, and one gives as much.
+pub spec fn is_worst(figure: Fraction, pedigree: Pedigree, one: Int, other: Int) -> Bool {
+  places = enough_places(pedigree, one, other)
+  is_highest(
+    figure.numerator.value() * unit(pedigree, places),
+    figure.denominator.value(),
+    pedigree,
+    one,
+    other,
+    places,
+  )
+}
+
+// The same for top/bottom, in the definition's units.
+pub spec fn is_highest(
+  top: Int,
+  bottom: Int,
+  pedigree: Pedigree,
+  one: Int,
+  other: Int,
+  places: Int,
+) -> Bool {
+  (every hers in possible_sires(pedigree, one) {
+    every his in possible_sires(pedigree, other) {
+      with_sires(pedigree, one, or_unknown(hers), other, or_unknown(his), places) * bottom <= top
+    }
+  })
+    and any hers in possible_sires(pedigree, one) {
+      any his in possible_sires(pedigree, other) {
+        with_sires(pedigree, one, or_unknown(hers), other, or_unknown(his), places) * bottom == top
+      }
+    }
+}
+
 // **Kinship is exact.** Counting in finer units gives the same fraction.
 pub proof fn is_exact(pedigree: Pedigree, one: Int, other: Int, places: Int, more: Int) {
   require places >= enough_places(pedigree, one, other), more >= 0
