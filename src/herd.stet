@@ -11,6 +11,7 @@ pub type Herd {
   pub readonly has_groups_file: Bool,
   positions: Map<Text, Size>,
 }
+  claim @has_groups_file or @pedigree.groups.is_empty()
 
 // A mistake in the groups' file, which can only be checked along with the pedigree.
 pub data InGroups { mistake: Mistake }

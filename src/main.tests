@@ -783,3 +783,119 @@ test "a dam's settled sire is also behind her son" with scenarios {
       == printed(expected)
   })
 }
+
+// Luna's average with either bull is within the limit, but each may be her sire.
+test "the limit applies to the kinship at worst" with scenarios {
+  pedigree = """
+    id,sex,sire,dam
+    Toro,M,,
+    Pampa,M,,
+    Indio,M,,
+    Bayo,M,,
+    Moro,M,,
+    Mora,F,,
+    Negra,F,,
+    Luna,F,Norte,Mora
+    Perla,F,Toro,Negra
+    Alba,F,Pampa,Luna
+    """
+  expected = """
+    Cows with a bull: 2 of 3
+    Kinship limit: 6.250% (1/16)
+    Mean calf inbreeding: 1.250% (1/80)
+
+    Cow    Bull   Calf inbreeding  Exactly  At worst  Cow depth  Bull depth  Close through
+    Perla  Pampa           0.000%  0          0.000%  1          0
+    Alba   Toro            2.500%  1/40       2.500%  1          0
+
+    Left out  Why             Least related  Calf inbreeding  Exactly  At worst  Cow depth  Bull depth  Close through
+    Luna      over the limit  Toro                    5.000%  1/20      25.000%  1          0           Toro 1x2
+
+    Bull   Cows  Capacity
+    Toro      1         3
+    Pampa     1         3
+
+    Figures are averages over the possible sires.
+    """
+  with_tool(() => {
+    write_file("herd.csv", pedigree)
+    write_file(
+      "groups.csv",
+      "group,bull\nNorte,Toro\nNorte,Pampa\nNorte,Indio\nNorte,Bayo\nNorte,Moro\n",
+    )
+    write_file("bulls.csv", "id,capacity\nToro,3\nPampa,3\n")
+    write_file("cows.csv", "id\nLuna\nPerla\nAlba\n")
+    expect run_command(
+      "plan herd.csv --bulls bulls.csv --cows cows.csv --limit 1/16 --groups groups.csv --generations 0"
+    ) == CommandResult { ..printed(expected), exit_code: 3 }
+  })
+}
+
+test "doubts further back stay averaged in a plan" with scenarios {
+  pedigree = """
+    id,sex,sire,dam
+    Toro,M,,
+    Pampa,M,,
+    Indio,M,,
+    Bayo,M,,
+    Moro,M,,
+    Gaucho,M,,
+    Zaino,M,,
+    Mora,F,,
+    Negra,F,,
+    Luna,F,Norte,Mora
+    Alba,F,Bayo,Luna
+    Rayo,M,Sur,Negra
+    Perla,F,Rayo,Luna
+    """
+  expected = """
+    Cows with a bull: 2 of 2
+    Kinship limit: 12.500% (1/8)
+    Mean calf inbreeding: 3.646% (7/192) shallow
+
+    Cow    Bull  Calf inbreeding  Exactly  At worst  Cow depth  Bull depth  Close through
+    Alba   Rayo           3.125%  1/32      12.500%  1          1           Bayo 2x2
+    Perla  Toro           4.167%  1/24       4.167%  2          0 shallow   Toro 1x3
+
+    Bull  Cows  Capacity
+    Toro     1         2
+    Rayo     1         2
+
+    shallow: fewer than 1 complete generation on record, so the true figure may be higher.
+
+    Figures are averages over the possible sires.
+    """
+  with_tool(() => {
+    write_file("herd.csv", pedigree)
+    write_file(
+      "groups.csv",
+      "group,bull\nNorte,Toro\nNorte,Pampa\nNorte,Indio\nSur,Moro\nSur,Bayo\nSur,Gaucho\nSur,Zaino\n",
+    )
+    write_file("bulls.csv", "id,capacity\nToro,2\nRayo,2\n")
+    write_file("cows.csv", "id\nAlba\nPerla\n")
+    expect run_command(
+      "plan herd.csv --bulls bulls.csv --cows cows.csv --limit 1/8 --groups groups.csv --generations 1"
+    ) == printed(expected)
+  })
+}
+
+// Luna's average is lower with Toro, who may be her sire, than with her two half brothers.
+test "the least related bull is the lowest at worst, and then the first listed" with scenarios {
+  pedigree = """
+    id,sex,sire,dam
+    Toro,M,,
+    Pampa,M,,
+    Indio,M,,
+    Luna,F,Norte,Mora
+    Rayo,M,,Mora
+    Bayo,M,,Mora
+    """
+  with_tool(() => {
+    write_file("herd.csv", pedigree)
+    write_file("groups.csv", "group,bull\nNorte,Toro\nNorte,Pampa\nNorte,Indio\n")
+    write_file("bulls.csv", "id,capacity\nToro,1\nBayo,1\nRayo,1\n")
+    run = run_command("plan herd.csv --bulls bulls.csv --limit 1/10 --groups groups.csv")
+    expect sections_of(run.stdout)[1][1][..6]
+      == ["Luna", "over the limit", "Bayo", "12.500%", "1/8", "12.500%"]
+  })
+}

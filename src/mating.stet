@@ -12,12 +12,17 @@ import ./report {
 import ./roster { Bull }
 import ./season { Season, count_cows }
 import ./textbook
+import ./worst { are_worst, worst_table }
 
 // The plan's cows and bulls are positions in these two lists. The claims tie it to the animals.
 pub type Mating { herd: read Herd, cows: [Size], bulls: [Bull], plan: Plan }
   claim roster.are_cows(@herd, @cows) and roster.are_bulls(@herd, @bulls)
   claim @plan.season.kinships.is_for(@herd.pedigree, @cows, @bulls.map(bull => bull.animal))
   claim @plan.season.capacities == @bulls.map(bull => bull.capacity)
+  claim (@plan.season.worst is not none) == @herd.has_groups_file
+  claim if @plan.season.worst is some(table) {
+    are_worst(table, @herd.pedigree, @cows, @bulls.map(bull => bull.animal))
+  }
 
 pub fn Mating.new(herd: Herd, cows: [Size], bulls: [Bull], limit: Fraction) -> Mating {
   proved require roster.are_cows(herd, cows) and roster.are_bulls(herd, bulls)
@@ -27,8 +32,10 @@ pub fn Mating.new(herd: Herd, cows: [Size], bulls: [Bull], limit: Fraction) -> M
   claim result.plan.season.limit == limit
   claim result.plan.season.capacities == bulls.map(bull => bull.capacity)
 
-  kinships = table_of(herd.pedigree, cows, bulls.map(bull => bull.animal))
-  season = Season(kinships, bulls.map(bull => bull.capacity), limit)
+  sires = bulls.map(bull => bull.animal)
+  kinships = table_of(herd.pedigree, cows, sires)
+  worst = if herd.has_groups_file { some(worst_table(herd.pedigree, cows, sires)) } else { none }
+  season = Season(kinships, bulls.map(bull => bull.capacity), limit, worst)
   Mating { herd, cows, bulls, plan: Plan.best(season) }
 }
 
@@ -70,7 +77,15 @@ pub fn Mating.serves_every_cow(self) -> Bool { @plan.mates.all(mate => mate is n
 
 pub fn Mating.report(self, standards: Standards) -> Text {
   depths = depth.depths(@herd.pedigree, standards.generations)
-  figures: List<Text> = ["Calf inbreeding", "Exactly", "Cow depth", "Bull depth", "Close through"]
+  var figures: List<Text> = [
+    "Calf inbreeding", "Exactly", "Cow depth", "Bull depth", "Close through",
+  ]
+  var alignments: List<unicode.Align> = [:left, :left, :right]
+  if @herd.has_groups_file {
+    figures.insert(2, "At worst")
+    alignments.extend([:left, :right])
+  }
+
   var served: List<List<Text>> = [["Cow", "Bull"] + figures]
   var left_out: List<List<Text>> = [["Left out", "Why", "Least related"] + figures]
   var shown = List<Depth>()
@@ -87,8 +102,8 @@ pub fn Mating.report(self, standards: Standards) -> Text {
 
   report.sections([
     @summary(depths),
-    table_unless_empty(served, [:left, :left, :right]),
-    table_unless_empty(left_out, [:left, :left, :left, :right]),
+    table_unless_empty(served, alignments),
+    table_unless_empty(left_out, [unicode.Align.left] + alignments),
     table_unless_empty(@bull_rows(), [:left, :right, :right]),
     report.shallow_warning(shown, standards),
     report.unrecorded_parents(@herd),
@@ -96,15 +111,27 @@ pub fn Mating.report(self, standards: Standards) -> Text {
   ])
 }
 
-// Whether the cells name the bull, and give his kinship with the cow, her mark and then his.
+// Whether the cells name the bull, and give his kinship with the cow, the same at worst if there
+// are groups, her mark and then his.
 spec fn Mating.shows_pairing(self, cells: [Text], cow: Int, bull: Int, needed: Size) -> Bool {
-  if not (cells.size == 6 and 0 <= cow < @cows.size and 0 <= bull < @bulls.size) { return false }
+  depths_at = if @herd.has_groups_file { 4 } else { 3 }
+  if not (cells.size == depths_at + 3 and 0 <= cow < @cows.size and 0 <= bull < @bulls.size) {
+    return false
+  }
+
   sire = @bulls[bull].animal
   dam = @cows[cow]
   shows_name(cells[0], @herd, sire)
     and shows_kinship(cells[1], cells[2], @herd, dam, sire)
-    and shows_depth(cells[3], @herd, dam, needed)
-    and shows_depth(cells[4], @herd, sire, needed)
+    and (if @herd.has_groups_file { shows_worst(cells[3], @herd, dam, sire) })
+    and shows_depth(cells[depths_at], @herd, dam, needed)
+    and shows_depth(cells[depths_at + 1], @herd, sire, needed)
+}
+
+spec fn shows_worst(percent: [u8], herd: Herd, cow: Int, bull: Int) -> Bool {
+  any figure: Fraction {
+    textbook.is_worst(figure, herd.pedigree, cow, bull) and figure.is_rounded_as(percent)
+  }
 }
 
 fn Mating.served_row(
@@ -117,7 +144,8 @@ fn Mating.served_row(
   require cow < @cows.size
   proved require @plan.mates[cow] == bull
   proved require are_depths(depths, @herd.pedigree, standards.generations)
-  claim result.size == 7 and shows_name(result[0], @herd, @cows[cow])
+  claim result.size == (if @herd.has_groups_file { 8 } else { 7 })
+    and shows_name(result[0], @herd, @cows[cow])
   claim @shows_pairing(result[1..], cow, bull, standards.generations)
 
   name: Text = @herd.name(@cows[cow])
@@ -139,9 +167,9 @@ fn Mating.left_out_row(self, cow: Size, depths: [Depth], standards: Standards) -
   [name, why] + @pairing_cells(cow, bull, depths, standards)
 }
 
-// The cow's least related bull, of those that can serve any cows.
+// The cow's least related bull at worst, of those that can serve any cows.
 fn Mating.least_related(self, cow: Size) -> Size? {
-  row = @plan.season.kinships.numerators[cow]
+  row = @plan.season.at_worst().numerators[cow]
   var best: Size? = none
   for bull, kinship in row {
     if @bulls[bull].capacity == 0 { continue }
@@ -166,7 +194,7 @@ fn Mating.pairing_cells(
   dam = @cows[cow]
   kinship = @plan.season.kinships.at(cow, bull)
   is_close = standards.is_close(kinship) or not @plan.season.allows(cow, bull)
-  [
+  var cells: List<Text> = [
     @herd.name(sire),
     kinship.percent(),
     kinship.exact(),
@@ -174,6 +202,8 @@ fn Mating.pairing_cells(
     depth_cell(depths[sire]),
     if is_close { ancestors_cell(@herd, sire, dam) } else { "" },
   ]
+  if @plan.season.worst is some(table) { cells.insert(3, table.at(cow, bull).percent()) }
+  cells
 }
 
 fn Mating.summary(self, depths: [Depth]) -> Text {

@@ -5,47 +5,76 @@ import ./fraction { Fraction }
 import ./kinship { Table }
 
 // `kinships` has a row for each cow and a column for each bull. `ceiling` is the largest numerator
-// there that's within the limit.
+// there that's within the limit. If there are groups, those kinships are averages, and `worst` has
+// the same pairs at worst, with a ceiling of its own.
 pub type Season {
   pub readonly kinships: Table,
+  pub readonly worst: Table?,
   pub readonly capacities: List<Size>,
   pub readonly limit: Fraction,
   pub readonly ceiling: Nat,
+  worst_ceiling: Nat,
 }
   claim every row in @kinships.numerators { row.size == @capacities.size }
   claim @limit.denominator.value() > 0
   claim @ceiling.value()
     == @limit.numerator.value() * @kinships.denominator.value() / @limit.denominator.value()
+  claim if @worst is some(table) {
+    @worst_ceiling.value()
+      == @limit.numerator.value() * table.denominator.value() / @limit.denominator.value()
+  }
 
 pub fn Season.new(
   take kinships: Table,
   take capacities: List<Size>,
   take limit: Fraction,
+  take worst: Table? = none,
 ) -> Season {
   require kinships.numerators.all(row => row.size == capacities.size)
   claim result.kinships == old kinships and result.capacities == old capacities
-  claim result.limit == old limit
+  claim result.limit == old limit and result.worst == old worst
 
-  division = limit.numerator.mul(kinships.denominator).div_rem(limit.denominator)
+  ceiling = ceiling_in(kinships, limit)
+  worst_ceiling = if worst is some(table) { ceiling_in(table, limit) } else { copy ceiling }
+  Season { kinships, worst, capacities, limit, ceiling, worst_ceiling }
+}
+
+fn ceiling_in(table: Table, limit: Fraction) -> Nat {
+  division = limit.numerator.mul(table.denominator).div_rem(limit.denominator)
     else panic("a denominator isn't 0")
-  Season { kinships, capacities, limit, ceiling: division.quotient }
+  division.quotient
 }
 
 pub fn Season.cow_count(self) -> Size { @kinships.numerators.size }
 
 pub fn Season.bull_count(self) -> Size { @capacities.size }
 
+// With no groups, a kinship is its own worst.
+pub fn Season.at_worst(self) -> read Table {
+  if @worst is some(table) { table } else { @kinships }
+}
+
 // A pair's kinship, in units of the table's denominator.
 pub spec fn Season.kinship(self, cow: Int, bull: Int) -> Int {
   claim result >= 0
 
-  is_listed = 0 <= cow < @kinships.numerators.size and 0 <= bull < @kinships.numerators[cow].size
-  if is_listed { @kinships.numerators[cow][bull].value() } else { 0 }
+  cell(@kinships, cow, bull)
 }
 
+spec fn cell(table: Table, cow: Int, bull: Int) -> Int {
+  is_listed = 0 <= cow < table.numerators.size and 0 <= bull < table.numerators[cow].size
+  if is_listed { table.numerators[cow][bull].value() } else { 0 }
+}
+
+// An average is never above the worst, so where there's a worst, that's what decides.
 pub spec fn Season.is_within_limit(self, cow: Int, bull: Int) -> Bool {
-  @kinship(cow, bull) * @limit.denominator.value()
-    <= @limit.numerator.value() * @kinships.denominator.value()
+  is_at_most(@kinships, cow, bull, @limit)
+    and if @worst is some(table) { is_at_most(table, cow, bull, @limit) }
+}
+
+spec fn is_at_most(table: Table, cow: Int, bull: Int, limit: Fraction) -> Bool {
+  cell(table, cow, bull) * limit.denominator.value()
+    <= limit.numerator.value() * table.denominator.value()
 }
 
 pub spec fn load(mates: [Size?], bull: Int) -> Int {
@@ -64,6 +93,10 @@ pub spec fn Season.is_respected_by(self, mates: [Size?]) -> Bool {
 pub fn Season.allows(self, cow: Size, bull: Size) -> Bool {
   require cow < @cow_count(), bull < @bull_count()
   claim result == @is_within_limit(cow, bull)
+
+  if @worst is some(table) and table.numerators[cow][bull].compare(@worst_ceiling) > 0 {
+    return false
+  }
 
   @kinships.numerators[cow][bull].compare(@ceiling) <= 0
 }
