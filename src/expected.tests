@@ -1,6 +1,8 @@
 // What the reports should say of a drawn pedigree, worked out from the models alone.
-import ./pedigree { Animal }
-import ./samples { certain, lines_up, model_depth, model_kinship, model_share }
+import ./pedigree { Animal, Group }
+import ./samples {
+  average, certain, lines_up, model_depth, model_kinship, model_share, model_worst,
+}
 
 pub type Cells = List<Text>
 
@@ -27,48 +29,84 @@ pub fn in_full(units: Int, count: Int = 1) -> Text {
   "{cells[0]} ({cells[1]})"
 }
 
-// A pedigree, and the options --generations and --close.
-pub data Setting { animals: List<Animal>, needed: Int, close: Int }
+// A pedigree, every way of naming its sires, and the options --groups, --generations and --close.
+pub data Setting {
+  animals: List<Animal>,
+  ways: List<List<Animal>>,
+  groups: List<Group>?,
+  needed: Int,
+  close: Int,
+}
 
-pub fn Setting.options(self) -> Text { "--generations {@needed} --close {@close}/{certain}" }
+pub fn Setting.options(self) -> Text {
+  groups = if @groups is none { "" } else { " --groups groups.csv" }
+  "--generations {@needed} --close {@close}/{certain}{groups}"
+}
+
+// Nothing, unless --groups is given.
+pub fn Setting.if_grouped<T: Copy>(self, item: T) -> List<T> {
+  if @groups is none { [] } else { [copy item] }
+}
 
 pub fn Setting.name(self, animal: Size) -> Text { @animals[animal].name }
 
 pub fn Setting.kinship(self, one: Size?, other: Size?) -> Int {
-  model_kinship(@animals, one, other)
+  average(@ways, way => model_kinship(way, one, other))
+}
+
+pub fn Setting.inbreeding(self, animal: Size) -> Int {
+  average(@ways, way => model_kinship(way, way[animal].sire, way[animal].dam))
+}
+
+pub fn Setting.share(self, one: Size, other: Size, ancestor: Size) -> Int {
+  average(@ways, way => model_share(way, one, other, ancestor))
+}
+
+pub fn Setting.worst(self, one: Size, other: Size) -> Int { model_worst(@ways, one, other) }
+
+fn Setting.depth(self, animal: Size) -> Int {
+  @ways.map(way => model_depth(way, animal)).min() else panic("there's always a way")
 }
 
 pub fn Setting.depth_cell(self, animal: Size) -> Text {
-  depth = model_depth(@animals, animal)
+  depth = @depth(animal)
   if depth < @needed { "{depth} shallow" } else { "{depth}" }
 }
 
 // What follows a figure that rests on these animals' pedigrees.
 pub fn Setting.mark(self, animals: [Size]) -> Text {
-  if animals.any(animal => model_depth(@animals, animal) < @needed) { " shallow" } else { "" }
+  if animals.any(animal => @depth(animal) < @needed) { " shallow" } else { "" }
 }
 
-// The last section, if a report shows these animals.
-pub fn Setting.warning(self, shown: [Size]) -> List<List<Cells>> {
-  if shown.all(animal => model_depth(@animals, animal) >= @needed) { return [] }
+// The last sections, if a report shows these animals.
+pub fn Setting.foot(self, shown: [Size]) -> List<List<Cells>> {
+  note: List<Cells> = [["Figures are averages over the possible sires."]]
+  @warning(shown) + @if_grouped(note)
+}
+
+fn Setting.warning(self, shown: [Size]) -> List<List<Cells>> {
+  if shown.all(animal => @depth(animal) >= @needed) { return [] }
   needed = if @needed == 1 { "1 complete generation" } else { "{@needed} complete generations" }
   [[["shallow: fewer than {needed} on record, so the true figure may be higher."]]]
 }
 
 // The ancestors that have a share, in the pedigree's order.
-pub fn Setting.behind(self, one: Size, other: Size) -> List<Size> {
+pub fn Setting.behind(self, ones: [Size], other: Size) -> List<Size> {
   List
     .filled_by(@animals.size, i => Size(i))
-    .filter(ancestor => model_share(@animals, one, other, ancestor) > 0)
+    .filter(ancestor => ones.any(one => @share(one, other, ancestor) > 0))
 }
 
-// A row has no last cell if there's nobody to name.
-pub fn Setting.ancestors_cell(self, sire: Size, dam: Size) -> Cells {
-  nearest = @behind(sire, dam)
-    .sorted_by(ancestor => @behind_calf(sire, ancestor) + @behind_calf(dam, ancestor))
-    .map(
-      ancestor => "{@name(ancestor)} {@behind_calf(sire, ancestor)}x{@behind_calf(dam, ancestor)}"
-    )
+pub fn Setting.possible_sires(self, calf: Size) -> List<Size> {
+  Set.of(@ways.filter_map(way => way[calf].sire)).keys()
+}
+
+// For a calf of any of these sires. A row has no last cell if there's nobody to name.
+pub fn Setting.ancestors_cell(self, sires: [Size], dam: Size) -> Cells {
+  nearest = @behind(sires, dam)
+    .map(ancestor => (ancestor, @behind_calf(sires, ancestor), @behind_calf([dam], ancestor)))
+    .sorted_by(((_, by_sire, by_dam)) => by_sire + by_dam)
+    .map(((ancestor, by_sire, by_dam)) => "{@name(ancestor)} {by_sire}x{by_dam}")
   match nearest.size {
     0 => []
     1..=3 => [nearest.join(", ")]
@@ -76,6 +114,7 @@ pub fn Setting.ancestors_cell(self, sire: Size, dam: Size) -> Cells {
   }
 }
 
-fn Setting.behind_calf(self, parent: Size, ancestor: Size) -> Int {
-  1 + (lines_up(@animals, parent, ancestor).map(line => line.size).min() else panic("it's shared"))
+fn Setting.behind_calf(self, parents: [Size], ancestor: Size) -> Int {
+  lines = @ways.flat_map(way => parents.flat_map(parent => lines_up(way, parent, ancestor)))
+  1 + (lines.map(line => line.size).min() else panic("it's shared"))
 }

@@ -2,7 +2,11 @@
 import random
 import server/scenarios { CommandResult, run_command, start_command, write_file }
 import ./expected { Cells, Setting, figure_cells, in_full, sections_of }
-import ./samples { as_csv, best_score, certain, model_share, tangled_pedigree, unknown_mark }
+import ./pedigree { Group }
+import ./samples {
+  as_csv, best_score, certain, grouped_pedigree, groups_csv, namings, tangled_pedigree,
+  unknown_mark,
+}
 
 // Toro and Luna are half siblings by Viejo, and Cria is their calf.
 const records = """
@@ -407,29 +411,34 @@ test "damaged records are read or refused, and never crash" (position: u16, new_
   _ = Herd.read(input.utf8_lossy()) catch _ { return }
 }
 
-fn drawn_setting(seed: u32) -> Setting {
+fn drawn_setting(seed: u32, is_grouped: Bool) -> Setting {
   var rng = random.new(seed)
+  pedigree = if is_grouped { grouped_pedigree(seed) } else { tangled_pedigree(seed) }
   Setting {
-    animals: tangled_pedigree(seed).animals,
+    animals: pedigree.animals,
+    ways: namings(pedigree.animals, pedigree.groups),
+    groups: if is_grouped { pedigree.groups } else { none },
     needed: rng.below(4),
     close: rng.below(5) * certain / 16,
   }
 }
 
 fn run_on(setting: Setting, command: Str) -> CommandResult {
-  write_file("herd.csv", as_csv(setting.animals))
+  groups = setting.groups else []
+  write_file("herd.csv", as_csv(setting.animals, groups))
+  write_file("groups.csv", groups_csv(setting.animals, groups))
   run_command("{command} {setting.options()}")
 }
 
 test "all that inbreeding prints matches the models" (seed: u32) with scenarios {
-  setting = drawn_setting(seed)
+  setting = drawn_setting(seed, each(false, true))
   var rows: List<Cells> = [["Animal", "Inbreeding", "Exactly", "Depth", "Close through"]]
   var shown = List<Size>()
   for at, animal in setting.animals {
-    figure = setting.kinship(animal.sire, animal.dam)
+    figure = setting.inbreeding(at)
     var row = [setting.name(at)] + figure_cells(figure) + [setting.depth_cell(at)]
-    if animal.sire is some(sire) and animal.dam is some(dam) and figure >= setting.close {
-      row += setting.ancestors_cell(sire, dam)
+    if animal.dam is some(dam) and figure >= setting.close {
+      row += setting.ancestors_cell(setting.possible_sires(at), dam)
     }
 
     rows.push(row)
@@ -438,25 +447,25 @@ test "all that inbreeding prints matches the models" (seed: u32) with scenarios 
 
   with_tool(() => {
     run = run_on(setting, "inbreeding herd.csv")
-    expect run.exit_code == 0 and sections_of(run.stdout) == [rows] + setting.warning(shown)
+    expect run.exit_code == 0 and sections_of(run.stdout) == [rows] + setting.foot(shown)
   })
 }
 
 test "all that kinship prints matches the models" (seed: u32, a: u8, b: u8) with scenarios {
-  setting = drawn_setting(seed)
+  setting = drawn_setting(seed, each(false, true))
   one = Int(a) % setting.animals.size
   other = Int(b) % setting.animals.size
   var shares: List<Cells> = [["Shared ancestor", "Share", "Exactly"]]
-  for ancestor in setting.behind(one, other)
-      .sorted_by(ancestor => -model_share(setting.animals, one, other, ancestor)) {
-    shares.push(
-      [setting.name(ancestor)] + figure_cells(model_share(setting.animals, one, other, ancestor))
-    )
+  for ancestor in setting.behind([one], other)
+      .sorted_by(ancestor => -setting.share(one, other, ancestor)) {
+    shares.push([setting.name(ancestor)] + figure_cells(setting.share(one, other, ancestor)))
   }
 
   figure = in_full(setting.kinship(one, other)) + setting.mark([one, other])
+  headline: Cells = ["Kinship of A{one} and A{other}: {figure}"]
+  worst: Cells = ["At worst: {in_full(setting.worst(one, other))}{setting.mark([one, other])}"]
   sections: List<List<Cells>> = [
-    [["Kinship of A{one} and A{other}: {figure}"]],
+    [headline] + setting.if_grouped(worst),
     if shares.size > 1 { shares } else { [["They have no shared ancestor on record."]] },
     [
       ["Animal", "Depth"],
@@ -466,8 +475,7 @@ test "all that kinship prints matches the models" (seed: u32, a: u8, b: u8) with
   ]
   with_tool(() => {
     run = run_on(setting, "kinship herd.csv A{one} A{other}")
-    expect run.exit_code == 0
-      and sections_of(run.stdout) == sections + setting.warning([one, other])
+    expect run.exit_code == 0 and sections_of(run.stdout) == sections + setting.foot([one, other])
   })
 }
 
@@ -480,8 +488,8 @@ type Drawn {
   limit: Int,
 }
 
-fn drawn_season(seed: u32) -> Drawn {
-  setting = drawn_setting(seed)
+fn drawn_season(seed: u32, is_grouped: Bool) -> Drawn {
+  setting = drawn_setting(seed, is_grouped)
   var rng = random.new(~seed)
   var animals = List.filled_by(setting.animals.size, i => Size(i))
   rng.shuffle(edit animals)
@@ -493,15 +501,19 @@ fn drawn_season(seed: u32) -> Drawn {
 
 fn Drawn.pairing_cells(self, cow: Size, bull: Size) -> Cells {
   figure = @setting.kinship(cow, bull)
-  var cells = [@setting.name(bull)] + figure_cells(figure)
+  worst = @setting.worst(cow, bull)
+  var cells =
+    [@setting.name(bull)] + figure_cells(figure) + @setting.if_grouped(figure_cells(worst)[0])
   cells += [@setting.depth_cell(cow), @setting.depth_cell(bull)]
-  if figure >= @setting.close or figure > @limit { cells += @setting.ancestors_cell(bull, cow) }
+  if figure >= @setting.close or worst > @limit { cells += @setting.ancestors_cell([bull], cow) }
   cells
 }
 
 // The whole report of a plan that has these mates.
 fn Drawn.report(self, mates: [Size?]) -> List<List<Cells>> {
-  figures: Cells = ["Calf inbreeding", "Exactly", "Cow depth", "Bull depth", "Close through"]
+  var figures: Cells = ["Calf inbreeding", "Exactly"]
+  figures += @setting.if_grouped(Text("At worst"))
+  figures += ["Cow depth", "Bull depth", "Close through"]
   var served: List<Cells> = [["Cow", "Bull"] + figures]
   var left_out: List<Cells> = [["Left out", "Why", "Least related"] + figures]
   var bulls: List<Cells> = [["Bull", "Cows", "Capacity"]]
@@ -517,8 +529,8 @@ fn Drawn.report(self, mates: [Size?]) -> List<List<Cells>> {
       mated += [cow, bull]
       shown += [cow, bull]
       total += @setting.kinship(cow, bull)
-    } else if available.min_by(bull => @setting.kinship(cow, bull)) is some(bull) {
-      why: Text = if @setting.kinship(cow, bull) > @limit {
+    } else if available.min_by(bull => @setting.worst(cow, bull)) is some(bull) {
+      why: Text = if @setting.worst(cow, bull) > @limit {
         "over the limit"
       } else {
         "her bulls are full"
@@ -540,14 +552,14 @@ fn Drawn.report(self, mates: [Size?]) -> List<List<Cells>> {
     summary.push(["Mean calf inbreeding: {in_full(total, calves)}{@setting.mark(mated)}"])
   }
 
-  [summary] + [served, left_out, bulls].filter(rows => rows.size > 1) + @setting.warning(shown)
+  [summary] + [served, left_out, bulls].filter(rows => rows.size > 1) + @setting.foot(shown)
 }
 
 // Several plans may be equally good, so the pairs are taken from the report, and then judged.
 test "the plan that's printed is the best within the limits, and the rest matches the models" (
   seed: u32,
 ) with scenarios {
-  drawn = drawn_season(seed)
+  drawn = drawn_season(seed, each(false, true))
   Drawn { setting, cows, bulls, capacities, limit } = drawn
   with_tool(() => {
     write_file("cows.csv", "id\n" + cows.map(cow => "A{cow}\n").join(""))
@@ -570,11 +582,15 @@ test "the plan that's printed is the best within the limits, and the rest matche
       if mates[at] is none { left_out += 1 }
       total += setting.kinship(cow, mates[at])
       expect setting.kinship(cow, mates[at]) <= limit
+      if mates[at] is some(bull) { expect setting.worst(cow, bull) <= limit }
     }
 
     for at, bull in bulls { expect mates.count(mate => mate == bull) <= capacities[at] }
     var room = copy capacities
-    kinships = cows.map(cow => bulls.map(bull => setting.kinship(cow, bull)))
+    kinships = cows.map(cow => bulls.map(bull => {
+      if setting.worst(cow, bull) > limit { limit + 1 } else { setting.kinship(cow, bull) }
+    }))
+
     expect (left_out, total) == best_score(kinships, edit room, limit)
     expect run.exit_code == if left_out == 0 { 0 } else { 3 }
   })
@@ -582,7 +598,7 @@ test "the plan that's printed is the best within the limits, and the rest matche
 
 test "a mark for an unknown parent gives exactly the report that a blank gives" (seed: u32)
     with scenarios {
-  Drawn { setting, bulls, .. } = drawn_season(seed)
+  Drawn { setting, bulls, .. } = drawn_season(seed, false)
   blank = as_csv(setting.animals)
   var rng = random.new(seed), marked = ""
   for line in blank.lines() {
@@ -897,5 +913,45 @@ test "the least related bull is the lowest at worst, and then the first listed" 
     run = run_command("plan herd.csv --bulls bulls.csv --limit 1/10 --groups groups.csv")
     expect sections_of(run.stdout)[1][1][..6]
       == ["Luna", "over the limit", "Bayo", "12.500%", "1/8", "12.500%"]
+  })
+}
+
+// What's left of a report without the lines and the column that --groups adds.
+fn without_additions(report: Str) -> List<List<Cells>> {
+  sections = sections_of(report)
+  sections[..sections.size - 1].map(section => {
+    column = section[0].find_where(heading => heading == "At worst")
+    section
+      .filter(row => not row[0].starts_with("At worst: "))
+      .map(row => if column is some(at) and at < row.size {
+        row[..at] + row[at + 1..]
+      } else {
+        copy row
+      })
+  })
+}
+
+test "a group of one bull gives the same figures and pairings as naming him" (seed: u32)
+    with scenarios {
+  Drawn { setting, bulls, .. } = drawn_season(seed, false)
+  var rng = random.new(seed), animals = copy setting.animals, groups = List<Group>()
+  for edit animal in animals {
+    if animal.sire is some(sire) and rng.chance(0.7) {
+      animal.sire = setting.animals.size + groups.size
+      groups.push(Group { name: "G{groups.size}", bulls: [sire] })
+    }
+  }
+
+  command = each(
+    "inbreeding herd.csv",
+    "kinship herd.csv A0 A{animals.size - 1}",
+    "plan herd.csv --bulls bulls.csv --limit 1/8",
+  )
+  with_tool(() => {
+    write_file("bulls.csv", "id,capacity\n" + bulls.map(bull => "A{bull},2\n").join(""))
+    named = run_on(setting, command)
+    grouped = run_on(Setting { ..setting, animals, groups }, command)
+    expect named.exit_code is 0 | 3 and grouped.exit_code == named.exit_code
+    expect without_additions(grouped.stdout) == sections_of(named.stdout)
   })
 }
