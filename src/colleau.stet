@@ -23,7 +23,7 @@ pub type Reckoner {
   pub readonly places: Size,
   pub readonly unit: Nat,
   descent_unit: Nat,
-  novelty_unit: Nat,
+  novelty_half: Nat,
   inbreeding: Map<Size, Nat>,
   with_themselves: Map<Size, Nat>,
 }
@@ -31,7 +31,7 @@ pub type Reckoner {
   claim @places == 3 * @span + 2
   claim @unit.value() == unit(@pedigree, @places)
   claim @descent_unit.value() == unit(@pedigree, @span)
-  claim @novelty_unit.value() == unit(@pedigree, 2 * @span + 2)
+  claim 2 * @novelty_half.value() == unit(@pedigree, 2 * @span + 2)
   claim every animal, figure in @inbreeding {
     figure.value() == kinship(@pedigree, sire(@pedigree, animal), dam(@pedigree, animal), @places)
   }
@@ -51,7 +51,7 @@ pub fn Reckoner.new(pedigree: Pedigree, animals: [Size]) -> Reckoner {
     places: 3 * span + 2,
     unit: pedigree.base.pow(3 * span + 2),
     descent_unit: pedigree.base.pow(span),
-    novelty_unit: pedigree.base.pow(2 * span + 2),
+    novelty_half: pedigree.base.pow(2 * span + 2).shr(1),
     inbreeding: Map(),
     with_themselves: Map(),
   }
@@ -166,15 +166,32 @@ pub fn mean_of_parents(pedigree: Pedigree, figures: Map<Size, Nat>, entry: Size)
       / branches(pedigree, entry)
   claim every parent in parents(pedigree, entry) { figures.has(parent) }
 
-  known = pedigree.parents[entry]
-  var total = Nat.zero()
-  for at, parent in known {
-    invariant total.value() == known[..at].sum(done => figure_in(figures, done))
+  // Reading the record is quicker than following it to the list of parents.
+  record = pedigree.animals.get(entry) else return mean_of_bulls(figures, pedigree.parents[entry])
+  match (record.sire, record.dam) {
+    (some(him), some(her)) => of_parent(figures, him).add(of_parent(figures, her)).shr(1)
+    (some(only), none) | (none, some(only)) => of_parent(figures, only).shr(1)
+    (none, none) => Nat.zero()
+  }
+}
 
-    total = total.add(figures.get(parent) else panic("parents come before their calves"))
+fn mean_of_bulls(figures: Map<Size, Nat>, bulls: [Size]) -> Nat {
+  claim bulls.size > 0
+    and result.value() == bulls.sum(bull => figure_in(figures, bull)) / bulls.size
+  claim every bull in bulls { figures.has(bull) }
+
+  var total = Nat.zero()
+  for at, bull in bulls {
+    invariant total.value() == bulls[..at].sum(done => figure_in(figures, done))
+
+    total = total.add(of_parent(figures, bull))
   }
 
-  per_branch(pedigree, total, entry)
+  quotient(total, Nat.from_u64(u64(bulls.size)))
+}
+
+fn of_parent(figures: Map<Size, Nat>, parent: Size) -> read Nat {
+  figures.get(parent) else panic("parents come before their calves")
 }
 
 fn per_branch(pedigree: Pedigree, total: Nat, entry: Size) -> Nat {
@@ -196,7 +213,7 @@ fn Reckoner.novelty_of(self, entry: Size) -> Nat {
   if @pedigree.is_group(entry) { return Nat.zero() }
   record = @pedigree.animals[entry]
   inherited = @with_itself(record.sire).add(@with_itself(record.dam))
-  (@novelty_unit.shl(1).checked_sub(inherited) else panic("no kinship is above 1")).shr(2)
+  @novelty_half.checked_sub(inherited.shr(2)) else panic("no kinship is above 1")
 }
 
 // A parent's kinship with itself, with as many places as a novelty.
@@ -205,8 +222,8 @@ fn Reckoner.with_itself(self, parent: Size?) -> Nat {
     == if parent is some(it) { kinship(@pedigree, it, it, 2 * @span + 2) } else { 0 }
 
   entry = parent else return Nat.zero()
-  if not @pedigree.is_group(entry) and @pedigree.parents[entry].size < 2 {
-    return @novelty_unit.shr(1)
+  if @pedigree.animals.get(entry) is some(record) and (record.sire is none or record.dam is none) {
+    return @novelty_half
   }
 
   @with_themselves.get(entry) else panic("its sire has had his turn")

@@ -26,6 +26,10 @@ def over_one_denominator(fractions):
     return [f.numerator * (denominator // f.denominator) for f in fractions], denominator
 
 
+def mean_of(kinships, bulls):
+    return sum((kinships[bull] for bull in bulls if bull in kinships), ZERO) / len(bulls)
+
+
 class Calculator:
     def __init__(self, animals, groups, generations):
         self._parents = [(animal.sire, animal.dam) for animal in animals] + [group.bulls for group in groups]
@@ -101,12 +105,14 @@ class Calculator:
         """For the animal and each ancestor, the chance that a gene of the animal's came through it."""
         chances = {animal: ONE}
         for ancestor in reversed(self._lineage([animal])):
-            if ancestor < self._first_group:
-                part = chances[ancestor] * HALF
-            else:
-                part = chances[ancestor] / len(self._parents[ancestor])
-            for parent in self._known_parents(ancestor):
-                chances[parent] = chances[parent] + part if parent in chances else part
+            parents = self._parents[ancestor]
+            if parents == (None, None):
+                continue
+            chance = chances[ancestor]
+            part = chance * HALF if ancestor < self._first_group else chance / len(parents)
+            for parent in parents:
+                if parent is not None:
+                    chances[parent] = chances[parent] + part if parent in chances else part
         return chances
 
     def _self_kinship(self, animal):
@@ -129,14 +135,13 @@ class Calculator:
         """
         descent = self._descent(animal)
         kinships = {}
-        first_group = self._first_group
+        parents, first_group = self._parents, self._first_group
         for other in lineage:
             if other >= first_group:
-                bulls = self._parents[other]
-                if related := [kinships[bull] for bull in bulls if bull in kinships]:
-                    kinships[other] = sum(related) / len(bulls)
+                if mean := mean_of(kinships, parents[other]):
+                    kinships[other] = mean
                 continue
-            sire, dam = self._parents[other]
+            sire, dam = parents[other]
             if sire in kinships and dam in kinships:
                 kinships[other] = (kinships[sire] + kinships[dam]) * HALF
             elif sire in kinships or dam in kinships:
