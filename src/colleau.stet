@@ -9,9 +9,11 @@ import big { Nat }
 import ./fraction { Fraction }
 import ./lineage { has_all_parents }
 import ./pedigree { Pedigree }
+import ./sums
 import ./textbook {
-  branches, dam, generation, is_animal, is_exact, is_kinship, is_known, is_symmetric, kinship,
-  one_more_place, parents, parents_are_older, sire, unit, weight,
+  branches, by_sire_and_dam, by_younger, dam, generation, is_animal, is_exact, is_kinship, is_known,
+  is_symmetric, kinship, one_more_place, parents, parents_are_older, sire, through_parents, unit,
+  weight,
 }
 
 // Figures are whole numbers, in units of 1/base^places. With `span` generations, the chance of
@@ -91,6 +93,7 @@ fn Reckoner.learn(edit self, father: Size, calves: [Size]) {
     mother = @pedigree.animals[calf].dam else continue
     figure = kinships.get(mother) else panic("the dams are in their own lineage")
     proof is_symmetric(@pedigree, father, mother, @places)
+    proof textbook.with_itself_by_halving(@pedigree, calf, @places)
     @learn_with_itself(calf, @unit.add(figure).shr(1))
     @inbreeding[calf] = figure
   }
@@ -127,6 +130,15 @@ pub fn Reckoner.kinships(self, other: Size, youngest_first: [Size]) -> Map<Size,
     }
 
     var figure = mean_of_parents(@pedigree, kinships, one)
+    prove figure.value() == through_parents(@pedigree, one, other, @places - 1) by {
+      sum_same(
+        parents(@pedigree, one),
+        parent => figure_in(kinships, parent),
+        parent => kinship(@pedigree, parent, other, @places),
+      )
+      textbook.parents_divide_exactly(@pedigree, one, other, @places - 1)
+    }
+
     if chances.get(one) is some(chance) { figure = figure.add(@novelty_of(one).mul(chance)) }
     proof step_down(@pedigree, ancestors, one, other, 2 * @span + 2, @span)
     kinships[one] = figure
@@ -164,7 +176,8 @@ pub fn mean_of_parents(pedigree: Pedigree, figures: Map<Size, Nat>, entry: Size)
   claim result.value()
     == parents(pedigree, entry).sum(parent => figure_in(figures, parent))
       / branches(pedigree, entry)
-  claim every parent in parents(pedigree, entry) { figures.has(parent) }
+  claim is_known(pedigree, entry)
+    and every parent in parents(pedigree, entry) { figures.has(parent) }
 
   // Reading the record is quicker than following it to the list of parents.
   record = pedigree.animals.get(entry) else return mean_of_bulls(figures, pedigree.parents[entry])
@@ -212,8 +225,9 @@ fn Reckoner.novelty_of(self, entry: Size) -> Nat {
 
   if @pedigree.is_group(entry) { return Nat.zero() }
   record = @pedigree.animals[entry]
-  inherited = @with_itself(record.sire).add(@with_itself(record.dam))
-  @novelty_half.checked_sub(inherited.shr(2)) else panic("no kinship is above 1")
+  from_parents = @with_itself(record.sire).add(@with_itself(record.dam))
+  proof novelty_by_halving(@pedigree, entry, 2 * @span + 2)
+  @novelty_half.checked_sub(from_parents.shr(2)) else panic("no kinship is above 1")
 }
 
 // A parent's kinship with itself, with as many places as a novelty.
@@ -254,8 +268,20 @@ fn chances_of_descent(
     invariant holds_descent(chances, pedigree, ancestors[..at], animal, places)
 
     chance = chances.get(calf) else panic("calves come before their parents")
-    add_chances(edit chances, pedigree.parents[calf], per_branch(pedigree, chance, calf))
+    share = per_branch(pedigree, chance, calf)
+    prove share.value()
+        == weight(pedigree, calf)
+          * descent(pedigree, ancestors[..at], animal, calf, places - 1) by {
+      divides_exactly(pedigree, ancestors[..at], animal, calf, places)
+      prove chance.value() == descent(pedigree, ancestors[..at], animal, calf, places)
+      sums.divides_back(
+        chance.value(),
+        branches(pedigree, calf),
+        weight(pedigree, calf) * descent(pedigree, ancestors[..at], animal, calf, places - 1),
+      )
+    }
 
+    add_chances(edit chances, pedigree.parents[calf], share)
     prove ancestors[..at + 1] == ancestors[..at] + [calf]
     prove every ancestor in 0..pedigree.parents.size {
       figure_in(chances, ancestor)

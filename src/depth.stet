@@ -61,18 +61,35 @@ fn complete_generations(pedigree: Pedigree) -> List<Size> {
   for at, animal in order {
     invariant every i in 0..at { has_depth(pedigree, order[i], counts[order[i]]) }
 
-    // A group is as deep as its shallowest bull, and an animal one more than its shallower parent.
-    known = pedigree.parents[animal]
-    least = known.map(parent => counts[parent]).min() else 0
-    prove every parent in known { is_complete(pedigree, parent, least) } by {
-      complete_up_to_depth(pedigree, parent, counts[parent], least)
+    prove every parent in pedigree.parents[animal] {
+      has_depth(pedigree, parent, counts[parent])
+    } by {
+      prove order.find(parent) is some(done) and done < at
     }
 
-    count = if pedigree.is_group(animal) { least } else if known.size == 2 { least + 1 } else { 0 }
-    counts[animal] = count
+    counts[animal] = count_from_parents(pedigree, counts, animal)
   }
 
   counts
+}
+
+// A group is as deep as its shallowest bull, and an animal one more than its shallower parent.
+fn count_from_parents(pedigree: Pedigree, counts: [Size], entry: Size) -> Size {
+  require entry < pedigree.parents.size, counts.size == pedigree.parents.size
+  proved require every parent in pedigree.parents[entry] {
+    has_depth(pedigree, parent, counts[parent])
+  }
+
+  claim has_depth(pedigree, entry, result)
+
+  known = pedigree.parents[entry]
+  shallowest = known.min_by(parent => counts[parent]) else return 0
+  least = counts[shallowest]
+  prove every parent in known { is_complete(pedigree, parent, least) } by {
+    complete_up_to_depth(pedigree, parent, counts[parent], least)
+  }
+
+  if pedigree.is_group(entry) { least } else if known.size == 2 { least + 1 } else { 0 }
 }
 
 fn oldest_first(pedigree: Pedigree) -> List<Size> {

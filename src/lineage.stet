@@ -33,7 +33,13 @@ fn with_ancestors(pedigree: Pedigree, animals: [Size]) -> Set<Size> {
     invariant every animal in found { waiting.has(animal) or is_followed(pedigree, found, animal) }
 
     calf = waiting.pop() else never
-    for parent in pedigree.parents[calf] {
+    for at, parent in pedigree.parents[calf] {
+      invariant every animal in animals { found.has(animal) }
+      invariant every done in pedigree.parents[calf][..at] { found.has(done) }
+      invariant every animal in found {
+        animal == calf or waiting.has(animal) or is_followed(pedigree, found, animal)
+      }
+
       if found.add(parent) { waiting.push(parent) }
     }
   }

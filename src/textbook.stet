@@ -3,9 +3,13 @@
 // Every kinship is a whole number over a power of the pedigree's base, which is 2 if it has no
 // groups. So the definition counts in units of 1/base^places, where taking the mean of some figures
 // is adding them up with one place less, and multiplying by the base over their number.
+part proofs/textbook, proofs/settled
+
 import big
 import ./fraction { Fraction }
+import ./lineage
 import ./pedigree { Pedigree }
+import ./sums
 
 // An unknown parent is -1 here, and is of generation 0.
 pub spec fn sire(pedigree: Pedigree, animal: Int) -> Int {
@@ -58,19 +62,26 @@ pub spec fn weight(pedigree: Pedigree, entry: Int) -> Int {
 // is the mean of the older one's kinships with the younger one's parents. A group's kinships are
 // the mean of its bulls', even with itself, since each calf has its own draw.
 pub spec fn kinship(pedigree: Pedigree, one: Int, other: Int, places: Int) -> Int {
-  decreases places
+  decreases (places, 0)
 
   if places <= 0 or not is_known(pedigree, one) or not is_known(pedigree, other) { return 0 }
   if one == other and is_animal(pedigree, one) {
     inbreeding = kinship(pedigree, sire(pedigree, one), dam(pedigree, one), places - 1)
     weight(pedigree, one) * (unit(pedigree, places - 1) + inbreeding)
   } else if generation(pedigree, one) >= generation(pedigree, other) {
-    weight(pedigree, one)
-      * parents(pedigree, one).sum(parent => kinship(pedigree, parent, other, places - 1))
+    weight(pedigree, one) * total(pedigree, parents(pedigree, one), other, places - 1)
   } else {
-    weight(pedigree, other)
-      * parents(pedigree, other).sum(parent => kinship(pedigree, one, parent, places - 1))
+    weight(pedigree, other) * total(pedigree, parents(pedigree, other), one, places - 1)
   }
+}
+
+// The prover can't follow a recursion through `sum`, so the adding up is written out.
+spec fn total(pedigree: Pedigree, entries: [Size], other: Int, places: Int) -> Int {
+  decreases (places, entries.size + 1)
+
+  last = entries.last() else return 0
+  total(pedigree, entries[..entries.size - 1], other, places)
+    + kinship(pedigree, last, other, places)
 }
 
 // With this many places, nothing is rounded.
@@ -105,7 +116,7 @@ pub spec fn possible_sires(pedigree: Pedigree, animal: Int) -> [Size?] {
 
 // A calf's kinship with another, by the same rules, once its sire is settled as `father`.
 pub spec fn with_sire(pedigree: Pedigree, calf: Int, father: Int, other: Int, places: Int) -> Int {
-  decreases places
+  decreases (places, 0)
 
   if places <= 0 or not is_known(pedigree, other) { return 0 }
   mother = dam(pedigree, calf)
@@ -117,9 +128,23 @@ pub spec fn with_sire(pedigree: Pedigree, calf: Int, father: Int, other: Int, pl
       kinship(pedigree, other, father, places - 1) + kinship(pedigree, other, mother, places - 1)
     )
   } else {
-    weight(pedigree, other) * parents(pedigree, other)
-      .sum(parent => with_sire(pedigree, calf, father, parent, places - 1))
+    weight(pedigree, other)
+      * total_with_sire(pedigree, calf, father, parents(pedigree, other), places - 1)
   }
+}
+
+spec fn total_with_sire(
+  pedigree: Pedigree,
+  calf: Int,
+  father: Int,
+  others: [Size],
+  places: Int,
+) -> Int {
+  decreases (places, others.size + 1)
+
+  last = others.last() else return 0
+  total_with_sire(pedigree, calf, father, others[..others.size - 1], places)
+    + with_sire(pedigree, calf, father, last, places)
 }
 
 // Two animals' kinship once each one's own sire is settled. One animal has only one sire.
@@ -195,48 +220,15 @@ pub proof fn is_exact(pedigree: Pedigree, one: Int, other: Int, places: Int, mor
 
 // **Kinship is the same in both directions.**
 pub proof fn is_symmetric(pedigree: Pedigree, one: Int, other: Int, places: Int) {
-  decreases places
+  decreases (places, 0)
   claim kinship(pedigree, one, other, places) == kinship(pedigree, other, one, places)
-}
 
-pub proof fn any_units_will_do(
-  figure: Fraction,
-  pedigree: Pedigree,
-  one: Int,
-  other: Int,
-  places: Int,
-) {
-  require places >= enough_places(pedigree, one, other)
-  claim is_kinship(figure, pedigree, one, other)
-    == (figure.numerator.value() * unit(pedigree, places)
-      == kinship(pedigree, one, other, places) * figure.denominator.value())
-
-  enough = enough_places(pedigree, one, other)
-  is_exact(pedigree, one, other, enough, places - enough)
-  units_multiply(pedigree, enough, places - enough)
-}
-
-pub proof fn one_more_place(pedigree: Pedigree, one: Int, other: Int, places: Int) {
-  require places >= enough_places(pedigree, one, other)
-  decreases places
-  claim kinship(pedigree, one, other, places + 1)
-    == pedigree.base.value() * kinship(pedigree, one, other, places)
-}
-
-pub proof fn parents_are_older(pedigree: Pedigree, entry: Int) {
-  claim every parent in parents(pedigree, entry) {
-    is_known(pedigree, parent) and generation(pedigree, parent) < generation(pedigree, entry)
+  is_pair = one != other and is_known(pedigree, one) and is_known(pedigree, other)
+  if places > 0 and is_pair and generation(pedigree, one) == generation(pedigree, other) {
+    by_younger(pedigree, one, other, places)
+    by_younger(pedigree, other, one, places)
+    by_each_parent(pedigree, one, other, places - 1)
+    by_each_parent(pedigree, other, one, places - 1)
+    either_goes_first(pedigree, one, other, places - 2)
   }
-
-  claim if is_known(pedigree, entry) {
-    0 <= generation(pedigree, sire(pedigree, entry)) < generation(pedigree, entry)
-      and 0 <= generation(pedigree, dam(pedigree, entry)) < generation(pedigree, entry)
-  }
-}
-
-pub proof fn units_multiply(pedigree: Pedigree, places: Int, more: Int) {
-  require places >= 0, more >= 0
-  claim unit(pedigree, places + more) == unit(pedigree, places) * unit(pedigree, more)
-
-  if more > 0 { units_multiply(pedigree, places, more - 1) }
 }

@@ -1,3 +1,4 @@
+import ./kinship { table_of }
 import ./samples { as_exact, everyone, grouped_pedigree, model_worst, namings }
 
 test "a kinship at worst is the highest average that settling the two sires gives" (seed: u32) {
@@ -5,7 +6,7 @@ test "a kinship at worst is the highest average that settling the two sires give
   ways = namings(pedigree.animals, pedigree.groups)
   animals = everyone(pedigree)
   worst = worst_table(pedigree, animals, animals)
-  averages = kinship.table_of(pedigree, animals, animals)
+  averages = table_of(pedigree, animals, animals)
   for one in animals {
     for other in animals {
       expect worst.at(one, other).exact() == as_exact(model_worst(ways, one, other))
