@@ -5,6 +5,8 @@ import ./depth { Depth, are_depths }
 import ./fraction { Fraction }
 import ./herd { Herd }
 import ./kinship { table_of }
+import ./naming
+import ./pedigree { Pedigree }
 import ./plan { Plan }
 import ./report {
   Standards, ancestors_cell, depth_cell, line, shows_depth, shows_kinship, shows_name,
@@ -34,8 +36,8 @@ pub fn Mating.new(herd: Herd, cows: [Size], bulls: [Bull], limit: Fraction) -> M
 
   sires = bulls.map(bull => bull.animal)
   kinships = table_of(herd.pedigree, cows, sires)
-  worst = if herd.has_groups_file { some(worst_table(herd.pedigree, cows, sires)) } else { none }
-  season = Season(kinships, bulls.map(bull => bull.capacity), limit, worst)
+  at_worst = if herd.has_groups_file { some(worst_table(herd.pedigree, cows, sires)) } else { none }
+  season = Season(kinships, bulls.map(bull => bull.capacity), limit, at_worst)
   Mating { herd, cows, bulls, plan: Plan.best(season) }
 }
 
@@ -62,6 +64,43 @@ pub proof fn keeps_the_limit(mating: Mating, cow: Size, bull: Size, calf: Fracti
   textbook.is_symmetric(pedigree, sire, dam, textbook.enough_places(pedigree, sire, dam))
   prove calf.numerator.value() * table.denominator.value()
     == table.numerators[cow][bull].value() * calf.denominator.value()
+}
+
+// **That holds whichever of the cow's possible sires and of the bull's are the true ones.** `named`
+// is the pedigree with those two written in.
+pub proof fn keeps_the_limit_at_worst(
+  mating: Mating,
+  cow: Size,
+  bull: Size,
+  named: Pedigree,
+  calf: Fraction,
+) {
+  require cow < mating.plan.mates.size, mating.plan.mates[cow] == bull, mating.herd.has_groups_file
+
+  spec sire = mating.bulls[bull].animal
+  spec dam = mating.cows[cow]
+
+  require naming.names_sires_of(named, mating.herd.pedigree, dam, sire)
+  require textbook.is_kinship(calf, named, dam, sire)
+
+  spec limit = mating.plan.season.limit
+  claim calf.numerator.value() * limit.denominator.value()
+    <= limit.numerator.value() * calf.denominator.value()
+
+  pedigree = mating.herd.pedigree
+  if mating.plan.season.worst is some(table) {
+    prove mating.plan.season.is_within_limit(cow, bull)
+    prove worst.is_worst_row(
+      table.numerators[cow],
+      table.denominator,
+      pedigree,
+      dam,
+      mating.bulls.map(listed => listed.animal),
+    )
+    highest = Fraction { numerator: table.numerators[cow][bull], denominator: table.denominator }
+    naming.is_at_most_worst(named, pedigree, dam, sire, calf, highest)
+    fraction.order_carries(calf, highest, limit)
+  }
 }
 
 // **No bull has more cows than he can serve,** counted by the animal and not by his place in the

@@ -64,3 +64,20 @@ pub proof fn divides_back(total: Int, count: Int, mean: Int) {
   require count > 0, total == count * mean
   claim total / count == mean
 }
+
+// Adding a constant to each term and scaling it does the same to their mean.
+pub proof fn is_affine(
+  items: [Size],
+  whole: fn(Size) -> Int,
+  factor: Int,
+  constant: Int,
+  part: fn(Size) -> Int,
+  mean: Int,
+) {
+  require every item in items { whole(item) == factor * (constant + part(item)) }
+  require items.sum(part) == items.size * mean
+  claim items.sum(whole) == items.size * (factor * (constant + mean))
+
+  is_linear(items, whole, factor * constant, _ => 1, factor, part)
+  sum_bounds(items, _ => 1, 1, 1)
+}

@@ -133,7 +133,7 @@ pub spec fn with_sire(pedigree: Pedigree, calf: Int, father: Int, other: Int, pl
   }
 }
 
-spec fn total_with_sire(
+pub spec fn total_with_sire(
   pedigree: Pedigree,
   calf: Int,
   father: Int,

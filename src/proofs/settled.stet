@@ -1,7 +1,7 @@
 // What follows from the definition of kinship with settled sires.
 part of textbook
 
-proof fn total_with_sire_is_sum(
+pub proof fn total_with_sire_is_sum(
   pedigree: Pedigree,
   calf: Int,
   father: Int,
