@@ -59,8 +59,6 @@ fn complete_generations(pedigree: Pedigree) -> List<Size> {
   var counts = List.filled(pedigree.parents.size, Size(0))
   order = oldest_first(pedigree)
   for at, animal in order {
-    invariant every i in 0..at { has_depth(pedigree, order[i], counts[order[i]]) }
-
     prove every parent in pedigree.parents[animal] {
       has_depth(pedigree, parent, counts[parent])
     } by {

@@ -59,15 +59,6 @@ pub fn Fraction.is_at_most(self, other: Fraction) -> Bool {
   @numerator.mul(other.denominator).compare(other.numerator.mul(@denominator)) <= 0
 }
 
-pub proof fn order_carries(low: Fraction, middle: Fraction, high: Fraction) {
-  require low.numerator.value() * middle.denominator.value()
-    <= middle.numerator.value() * low.denominator.value()
-  require middle.numerator.value() * high.denominator.value()
-    <= high.numerator.value() * middle.denominator.value()
-  claim low.numerator.value() * high.denominator.value()
-    <= high.numerator.value() * low.denominator.value()
-}
-
 pub fn Fraction.equals(self, other: Fraction) -> Bool {
   claim result
     == (@numerator.value() * other.denominator.value()

@@ -29,12 +29,10 @@ fn with_ancestors(pedigree: Pedigree, animals: [Size]) -> Set<Size> {
 
   var found = Set.of(animals), waiting = found.keys()
   while not waiting.is_empty() {
-    invariant every animal in animals { found.has(animal) }
     invariant every animal in found { waiting.has(animal) or is_followed(pedigree, found, animal) }
 
     calf = waiting.pop() else never
     for at, parent in pedigree.parents[calf] {
-      invariant every animal in animals { found.has(animal) }
       invariant every done in pedigree.parents[calf][..at] { found.has(done) }
       invariant every animal in found {
         animal == calf or waiting.has(animal) or is_followed(pedigree, found, animal)

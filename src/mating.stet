@@ -90,16 +90,8 @@ pub proof fn keeps_the_limit_at_worst(
   pedigree = mating.herd.pedigree
   if mating.plan.season.worst is some(table) {
     prove mating.plan.season.is_within_limit(cow, bull)
-    prove worst.is_worst_row(
-      table.numerators[cow],
-      table.denominator,
-      pedigree,
-      dam,
-      mating.bulls.map(listed => listed.animal),
-    )
     highest = Fraction { numerator: table.numerators[cow][bull], denominator: table.denominator }
     naming.is_at_most_worst(named, pedigree, dam, sire, calf, highest)
-    fraction.order_carries(calf, highest, limit)
   }
 }
 

@@ -49,7 +49,6 @@ pub proof fn settling_is_naming(
     by_the_younger(named, pedigree, one, other, places)
   } else {
     by_the_younger(named, pedigree, other, one, places)
-    is_symmetric(named, one, other, places)
   }
 }
 
@@ -73,8 +72,6 @@ pub proof fn is_at_most_worst(
   prove possible_sires(pedigree, other).has(named.animals[other].sire)
   prove kinship(named, one, other, places) * worst.denominator.value()
     <= worst.numerator.value() * unit(pedigree, places)
-  prove figure.numerator.value() * unit(pedigree, places)
-    == kinship(named, one, other, places) * figure.denominator.value()
 }
 
 // **Each kinship is the average** of those with each of a group's bulls named as one calf's sire.
@@ -98,21 +95,11 @@ pub proof fn is_the_average(
   if not is_known(pedigree, one) or not is_known(pedigree, other) {
     sum_bounds(bulls, bull => kinship(named(bull), one, other, places), 0, 0)
   } else if generation(pedigree, one) >= generation(pedigree, other) {
+    // The induction goes back from the younger of the two.
     average_from_younger(named, pedigree, calf, one, other, places)
   } else {
     average_from_younger(named, pedigree, calf, other, one, places)
     is_symmetric(pedigree, one, other, places)
-    prove every bull in bulls {
-      kinship(named(bull), one, other, places) == kinship(named(bull), other, one, places)
-    } by {
-      is_symmetric(named(bull), one, other, places)
-    }
-
-    sum_same(
-      bulls,
-      bull => kinship(named(bull), one, other, places),
-      bull => kinship(named(bull), other, one, places),
-    )
   }
 }
 

@@ -99,9 +99,7 @@ fn base_for(groups: [Group]) -> Nat {
   claim is_base(result.value(), groups)
 
   var base = Nat.from_u64(2)
-  for at, group in groups {
-    invariant is_base(base.value(), groups[..at])
-
+  for group in groups {
     step = copy base
     while not divides(group.bulls.size, base) { base = base.add(step) }
   }

@@ -79,5 +79,4 @@ pub proof fn is_affine(
   claim items.sum(whole) == items.size * (factor * (constant + mean))
 
   is_linear(items, whole, factor * constant, _ => 1, factor, part)
-  sum_bounds(items, _ => 1, 1, 1)
 }

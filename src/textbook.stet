@@ -225,6 +225,7 @@ pub proof fn is_symmetric(pedigree: Pedigree, one: Int, other: Int, places: Int)
 
   is_pair = one != other and is_known(pedigree, one) and is_known(pedigree, other)
   if places > 0 and is_pair and generation(pedigree, one) == generation(pedigree, other) {
+    // Each direction goes back from its own first entry, and then from the other.
     by_younger(pedigree, one, other, places)
     by_younger(pedigree, other, one, places)
     by_each_parent(pedigree, one, other, places - 1)

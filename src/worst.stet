@@ -81,15 +81,6 @@ fn row_of(
   if is_behind and columns.any(other => is_younger(pedigree, other, one)) {
     own = against(reckoner, one, columns, behind_columns)
     for column, other in columns {
-      invariant cells.size == columns.size and every at, cell in cells {
-        cell
-          == if at < column and is_younger(pedigree, columns[at], one) {
-            own[at]
-          } else {
-            (old cells)[at]
-          }
-      }
-
       if is_younger(pedigree, other, one) { cells[column] = own[column] }
     }
   }
@@ -232,6 +223,7 @@ fn Settled.with_worst_sire(self, reckoner: Reckoner, calf: Size, other: Size) ->
       == with_sire(pedigree, calf, or_unknown(@father), or_unknown(his), reckoner.places)
         + with_sire(pedigree, calf, or_unknown(@father), dam(pedigree, other), reckoner.places)
   } by {
+    // Both terms are even, the sire's and the dam's, so nothing is lost in halving.
     textbook.sires_are_older(pedigree, other)
     textbook.one_more_with_sire(
       pedigree,

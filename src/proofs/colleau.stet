@@ -77,15 +77,11 @@ proof fn only_from_older(
 
   if places >= 0 {
     known = parents(pedigree, animal)
-    parents_are_older(pedigree, animal)
     prove every parent in known {
       descent(pedigree, through, parent, ancestor, places - 1) == 0
     } by {
       only_from_older(pedigree, through, parent, ancestor, places - 1)
     }
-
-    total_descent_is_sum(pedigree, through, known, ancestor, places - 1)
-    sum_bounds(known, parent => descent(pedigree, through, parent, ancestor, places - 1), 0, 0)
   }
 }
 
@@ -114,7 +110,6 @@ proof fn step_up(
 
   known = parents(pedigree, animal)
   parents_are_older(pedigree, calf)
-  parents_are_older(pedigree, animal)
   total_descent_is_sum(pedigree, through + [calf], known, ancestor, places - 1)
   if animal == ancestor {
     if parents(pedigree, calf).has(ancestor) {
@@ -163,7 +158,6 @@ proof fn divides_exactly(
 
   if is_known(pedigree, animal) and animal != ancestor {
     known = parents(pedigree, animal)
-    parents_are_older(pedigree, animal)
     prove every parent in known {
       descent(pedigree, through, parent, ancestor, places - 1)
         == pedigree.base.value() * descent(pedigree, through, parent, ancestor, places - 2)
@@ -171,7 +165,6 @@ proof fn divides_exactly(
       divides_exactly(pedigree, through, parent, ancestor, places - 1)
     }
 
-    total_descent_is_sum(pedigree, through, known, ancestor, places - 1)
     total_descent_is_sum(pedigree, through, known, ancestor, places - 2)
     sum_scaled(
       known,
@@ -259,7 +252,6 @@ proof fn novelty_is_exact(pedigree: Pedigree, animal: Int, places: Int, more: In
   claim novelty(pedigree, animal, places + more)
     == novelty(pedigree, animal, places) * unit(pedigree, more)
 
-  parents_are_older(pedigree, animal)
   is_exact(pedigree, sire(pedigree, animal), sire(pedigree, animal), places - 2, more)
   is_exact(pedigree, dam(pedigree, animal), dam(pedigree, animal), places - 2, more)
   textbook.units_multiply(pedigree, places - 1, more)
@@ -278,5 +270,4 @@ proof fn novelty_by_halving(pedigree: Pedigree, animal: Int, places: Int) {
   prove unit(pedigree, 2) == 4 * half * half
   prove inherited(pedigree, animal, places)
     == 4 * (half * half * inherited(pedigree, animal, places - 2))
-  prove unit(pedigree, places) == 2 * (half * unit(pedigree, places - 1))
 }

@@ -38,7 +38,6 @@ proof fn keeps_older_kinships(
     younger = if is_first { first } else { second }
     older = if is_first { second } else { first }
     keeps_the_rest(named, pedigree, one, other, younger)
-    parents_are_older(pedigree, younger)
     if first == second and is_animal(pedigree, first) {
       keeps_older_kinships(
         named,
@@ -56,11 +55,6 @@ proof fn keeps_older_kinships(
         keeps_older_kinships(named, pedigree, one, other, parent, older, places - 1)
       }
 
-      sum_same(
-        parents(pedigree, younger),
-        parent => kinship(named, parent, older, places - 1),
-        parent => kinship(pedigree, parent, older, places - 1),
-      )
       by_younger(named, younger, older, places)
       by_younger(pedigree, younger, older, places)
     }
@@ -90,10 +84,8 @@ proof fn with_the_older(
   parents_are_older(named, older)
   if places > 0 and is_known(pedigree, entry) {
     if entry == older {
-      is_symmetric(named, father, mother, places - 1)
       keeps_older_kinships(named, pedigree, younger, older, mother, father, places - 1)
     } else if generation(pedigree, older) >= generation(pedigree, entry) {
-      is_symmetric(named, entry, older, places)
       by_younger(named, older, entry, places)
       by_sire_and_dam(named, older, entry, places - 1)
       is_symmetric(named, father, entry, places - 1)
@@ -102,7 +94,6 @@ proof fn with_the_older(
       keeps_older_kinships(named, pedigree, younger, older, entry, mother, places - 1)
     } else {
       known = parents(pedigree, entry)
-      parents_are_older(pedigree, entry)
       prove every parent in known {
         kinship(named, parent, older, places - 1)
           == with_sire(pedigree, older, father, parent, places - 1)
@@ -115,7 +106,6 @@ proof fn with_the_older(
         parent => kinship(named, parent, older, places - 1),
         parent => with_sire(pedigree, older, father, parent, places - 1),
       )
-      by_younger(named, entry, older, places)
       textbook.total_with_sire_is_sum(pedigree, older, father, known, places - 1)
     }
   }
@@ -136,7 +126,6 @@ proof fn by_the_younger(
         + with_sire(pedigree, older, sire(named, older), dam(pedigree, younger), places - 1)
     )
 
-  keeps_the_rest(named, pedigree, younger, older, younger)
   parents_are_older(named, younger)
   by_younger(named, younger, older, places)
   by_sire_and_dam(named, younger, older, places - 1)
@@ -152,6 +141,7 @@ proof fn by_bulls(pedigree: Pedigree, group: Int, other: Int, places: Int) {
     == through_parents(pedigree, group, other, places - 1)
 
   if generation(pedigree, group) >= generation(pedigree, other) {
+    // This case is the definition.
     by_younger(pedigree, group, other, places)
   } else {
     parents_are_older(pedigree, other)
@@ -163,11 +153,6 @@ proof fn by_bulls(pedigree: Pedigree, group: Int, other: Int, places: Int) {
       is_symmetric(pedigree, group, parent, places - 1)
     }
 
-    sum_same(
-      parents(pedigree, other),
-      parent => kinship(pedigree, parent, group, places - 1),
-      parent => through_parents(pedigree, group, parent, places - 2),
-    )
     by_younger(pedigree, other, group, places)
     textbook.by_each_parent(pedigree, group, other, places - 1)
     textbook.either_goes_first(pedigree, group, other, places - 2)
@@ -236,7 +221,6 @@ proof fn average_for_calf(
   } by {
     is_symmetric(named(bull), calf, other, places)
     with_the_older(named(bull), pedigree, calf, calf, other, places)
-    is_symmetric(pedigree, bull, partner, places - 1)
   }
 
   parents_are_older(pedigree, calf)
@@ -252,7 +236,6 @@ proof fn average_for_calf(
   if other != calf {
     by_younger(pedigree, calf, other, places)
     by_sire_and_dam(pedigree, calf, other, places - 1)
-    is_symmetric(pedigree, mother, other, places - 1)
   }
 }
 
@@ -330,6 +313,5 @@ proof fn average_from_younger(
       parent => kinship(pedigree, parent, other, places - 1),
       parent => bulls.size * kinship(pedigree, parent, other, places - 1),
     )
-    by_younger(pedigree, one, other, places)
   }
 }

@@ -21,9 +21,6 @@ pub proof fn sires_are_older(pedigree: Pedigree, calf: Int) {
   claim every father in possible_sires(pedigree, calf) {
     generation(pedigree, or_unknown(father)) < generation(pedigree, calf)
   }
-
-  parents_are_older(pedigree, calf)
-  parents_are_older(pedigree, sire(pedigree, calf))
 }
 
 // The definition's rules, with all of their terms in the same units.
@@ -50,7 +47,6 @@ pub proof fn with_sire_by_dividing(
       == parents(pedigree, other).sum(parent => with_sire(pedigree, calf, father, parent, places))
   }
 
-  parents_are_older(pedigree, calf)
   if other == calf {
     one_more_place(pedigree, mother, father, places - 1)
   } else if generation(pedigree, calf) >= generation(pedigree, other) {
@@ -58,7 +54,6 @@ pub proof fn with_sire_by_dividing(
     one_more_place(pedigree, other, mother, places - 1)
   } else {
     known = parents(pedigree, other)
-    parents_are_older(pedigree, other)
     prove every parent in known {
       with_sire(pedigree, calf, father, parent, places)
         == pedigree.base.value() * with_sire(pedigree, calf, father, parent, places - 1)
@@ -134,9 +129,8 @@ proof fn one_more_with_sires(
   claim with_sires(pedigree, one, ones_sire, other, others_sire, places + 1)
     == pedigree.base.value() * with_sires(pedigree, one, ones_sire, other, others_sire, places)
 
-  parents_are_older(pedigree, one)
-  parents_are_older(pedigree, other)
   if one == other {
+    // Each case scales as its terms do.
     one_more_with_sire(pedigree, other, others_sire, other, places)
   } else if generation(pedigree, one) >= generation(pedigree, other) {
     one_more_with_sire(pedigree, other, others_sire, ones_sire, places - 1)

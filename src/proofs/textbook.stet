@@ -26,9 +26,6 @@ pub proof fn by_younger(pedigree: Pedigree, one: Int, other: Int, places: Int) {
   }
 
   total_is_sum(pedigree, parents(pedigree, one), other, places - 1)
-  if places <= 0 or not is_known(pedigree, other) {
-    sum_bounds(parents(pedigree, one), parent => kinship(pedigree, parent, other, places - 1), 0, 0)
-  }
 }
 
 // The same rule, between each parent of `one` and an entry that's no older than `one`.
@@ -38,18 +35,11 @@ pub proof fn by_each_parent(pedigree: Pedigree, one: Int, other: Int, places: In
     == weight(pedigree, one)
       * parents(pedigree, one).sum(parent => through_parents(pedigree, other, parent, places - 1))
 
-  parents_are_older(pedigree, one)
   prove every parent in parents(pedigree, one) {
     kinship(pedigree, parent, other, places) == through_parents(pedigree, other, parent, places - 1)
   } by {
     by_younger(pedigree, other, parent, places)
   }
-
-  sum_same(
-    parents(pedigree, one),
-    parent => kinship(pedigree, parent, other, places),
-    parent => through_parents(pedigree, other, parent, places - 1),
-  )
 }
 
 // Going back a generation on both sides gives the same, whichever side goes first.
@@ -71,12 +61,6 @@ pub proof fn either_goes_first(pedigree: Pedigree, one: Int, other: Int, places:
     } by {
       if places > 0 { is_symmetric(pedigree, row, column, places) }
     }
-
-    sum_same(
-      others,
-      column => kinship(pedigree, column, row, places),
-      column => kinship(pedigree, row, column, places),
-    )
   }
 
   sums.means_swap(
@@ -119,11 +103,10 @@ pub proof fn one_more_place(pedigree: Pedigree, one: Int, other: Int, places: In
       one_more_place(pedigree, sire(pedigree, one), dam(pedigree, one), places - 1)
     } else if generation(pedigree, one) >= generation(pedigree, other) {
       by_younger(pedigree, one, other, places)
-      by_younger(pedigree, one, other, places + 1)
       parents_divide_exactly(pedigree, one, other, places - 1)
     } else {
+      // The same, from the other side.
       by_younger(pedigree, other, one, places)
-      by_younger(pedigree, other, one, places + 1)
       parents_divide_exactly(pedigree, other, one, places - 1)
     }
   }
@@ -138,7 +121,6 @@ pub proof fn parents_divide_exactly(pedigree: Pedigree, one: Int, other: Int, pl
   claim through_parents(pedigree, one, other, places + 1)
     == pedigree.base.value() * through_parents(pedigree, one, other, places)
 
-  parents_are_older(pedigree, one)
   prove every parent in parents(pedigree, one) {
     kinship(pedigree, parent, other, places + 1)
       == pedigree.base.value() * kinship(pedigree, parent, other, places)
@@ -189,6 +171,5 @@ pub proof fn with_itself_by_halving(pedigree: Pedigree, animal: Int, places: Int
     == unit(pedigree, places)
       + kinship(pedigree, sire(pedigree, animal), dam(pedigree, animal), places)
 
-  parents_are_older(pedigree, animal)
   one_more_place(pedigree, sire(pedigree, animal), dam(pedigree, animal), places - 1)
 }

@@ -71,9 +71,7 @@ proof fn older_goes_first(
   claim by_parents_of(pedigree, one, ones_sire, calf, father, places)
     == with_sires(pedigree, one, or_unknown(ones_sire), calf, or_unknown(father), places)
 
-  textbook.sires_are_older(pedigree, one)
   textbook.parents_are_older(pedigree, one)
-  prove if father is some(bull) { line.has(bull) }
   prove if pedigree.animals[calf].dam is some(cow) { line.has(cow) }
   textbook.not_descended(pedigree, line, one, or_unknown(ones_sire), father, places - 1)
   textbook.not_descended(
@@ -157,7 +155,6 @@ proof fn in_fewest_places(
 
   enough = enough_places(pedigree, one, other)
   textbook.sires_are_older(pedigree, one)
-  textbook.sires_are_older(pedigree, other)
   textbook.units_multiply(pedigree, enough, places - enough)
   prove every hers in possible_sires(pedigree, one) {
     every his in possible_sires(pedigree, other) {
