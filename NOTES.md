@@ -1,13 +1,17 @@
 # Notes
 
 ## Open questions
-None.
+- What should happen when a bull that I've chosen for a cow is over my limit with her, or is chosen for
+  more cows than he can serve? The ticket says that she goes to him, but rules 1 and 2 forbid it, and
+  it doesn't name them. For now the cows' file is refused at her line, and no plan is printed. The
+  other ways are to leave her without a bull, or to let a choice override those rules.
 
 ## Rules that must always hold
 1. No cow is paired with a bull whose kinship with her is above my limit, whichever of her possible
    sires and of his are the true ones. Doubts further back stay averaged.
 2. No bull is given more cows than he can serve.
-3. No other plan within those limits serves more cows, or as many with less inbred calves.
+3. No other plan that's within those limits and keeps my choices of bull serves more cows, or as many
+   with less inbred calves.
 4. Kinship is exact, and exactly the same in both directions.
 5. A pedigree that makes an animal its own ancestor, in any way of naming the sires, is refused, and
    I'm shown the loop.
@@ -19,11 +23,16 @@ None.
 10. Each kinship, inbreeding and share is exactly the average of those that I'd get by naming the
     sires myself, in every possible way.
 11. A group of one bull gives the same figures and pairings as naming him.
+12. A cow whose bull I've chosen is never given a different one.
+13. Without the column `bull` in the cows' file, or with no name in it, every report is as it would be
+    if bulls couldn't be chosen.
 
 ## Other rules
 - Without `--cows`, every female with a row is planned for, even one that's dead or sold.
-- A plan serves the most cows first, and only then makes the calves as little inbred as it can. It
-  exits with 3 if any cow is left out.
+- A plan keeps my choices first, then serves the most cows, and only then makes the calves as little
+  inbred as it can. It exits with 3 if any cow is left out.
+- Choices are held to the limit and the capacities once the cows' file has no other mistake. The first
+  in the list that breaks either is reported, and for the limit if it breaks both.
 - By default, a kinship of 1/32 or more is close, and fewer than three complete generations is shallow.
 - A shallow pedigree is marked, and doesn't count against a pairing. Unknown parents are taken to be
   unrelated.
@@ -42,7 +51,8 @@ None.
 - A groups' file with no rows is accepted, and the reports still have all that `--groups` adds.
 - An animal's sire is settled once, so its kinship with itself at worst is with the worst single bull.
 - A bull or a cow that's listed twice, has the wrong sex or isn't in the pedigree is refused.
-- A bull's capacity may be 0. He's then never shown as a cow's least related bull.
+- A bull's capacity may be 0. He's then never shown as a cow's least related bull. One that my
+  choices have filled can be.
 - Columns are found by name, and one that's read can't be there twice. Others are ignored.
 - A row is blank if its cells hold only spaces and separators. Blank rows are ignored, even above the
   header. Any other row needs one cell for each heading.
@@ -62,5 +72,6 @@ None.
 - A left-out cow's least related bull is the lowest at worst, and then the first listed, whatever the
   averages.
 - A cow that's left out for the limit has those ancestors named even if the kinship isn't close.
-- The same files always give the same plan. Cows are placed in their list's order, and between
-  equally good bulls each goes to the one with the most room at her turn. So the totals may be uneven.
+- The same files always give the same plan. My choices take their places first. The other cows are
+  placed in their list's order, and between equally good bulls each goes to the one with the most room
+  at her turn. So the totals may be uneven.
