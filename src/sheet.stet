@@ -8,17 +8,19 @@ pub data Mistake { line: Int, message: Text }
 pub data Row { line: Int, cells: List<Text> }
 
 // Returns each row's cells, trimmed and in the order of `columns`, whose names are in lower case.
-// Other columns are ignored, and so are blank rows, but no cell anywhere may have a line break.
-pub fn read(text: Str, columns: [Str]) -> List<Row> {
-  read_rows(text, columns) catch csv.ParseError(e) {
+// After them come the cells of the `optional` columns, which are blank if the sheet has no such
+// column. Others are ignored, and so are blank rows, but no cell anywhere may have a line break.
+pub fn read(text: Str, columns: [Str], optional: [Str] = []) -> List<Row> {
+  read_rows(text, columns, optional) catch csv.ParseError(e) {
     fail Mistake { line: e.line, message: "{e.kind.message()}" }
   }
 }
 
-fn read_rows(text: Str, columns: [Str]) -> List<Row> {
+fn read_rows(text: Str, columns: [Str], optional: [Str]) -> List<Row> {
   var reader = csv.reader(text, separator_of(text, columns))
   headings = read_headings(edit reader)
   positions = columns.map(column => position_of(column, headings, reader.line))
+  optional_positions = optional.map(column => find_column(column, headings, reader.line))
 
   var rows = List<Row>()
   while next_filled(edit reader) {
@@ -26,7 +28,11 @@ fn read_rows(text: Str, columns: [Str]) -> List<Row> {
       fail csv.ParseError { line: reader.line, kind: :wrong_cell_count }
     }
 
-    cells: List<Text> = positions.map(position => copy unicode.trim(reader.row[position]))
+    var cells: List<Text> = positions.map(position => copy unicode.trim(reader.row[position]))
+    for position in optional_positions {
+      cells.push(if position is some(at) { unicode.trim(reader.row[at]) } else { "" })
+    }
+
     rows.push(Row { line: reader.line, cells })
   }
 
@@ -96,10 +102,14 @@ fn is_blank(cell: Str) -> Bool {
 }
 
 fn position_of(column: Str, headings: [Text], line: Int) -> Size {
+  find_column(column, headings, line)
+    else fail Mistake { line, message: "there's no column named {column}" }
+}
+
+fn find_column(column: Str, headings: [Text], line: Int) -> Size? {
   if headings.count(heading => heading == column) > 1 {
     fail Mistake { line, message: "two columns are named {column}" }
   }
 
   headings.find_where(heading => heading == column)
-    else fail Mistake { line, message: "there's no column named {column}" }
 }

@@ -35,6 +35,22 @@ test "a column that's read can't be there twice" {
   }
 }
 
+test "an optional column is found like the others, and is blank if it's missing" {
+  expect read(" BULL ;notes;id\n Toro ;lame;Luna\n", ["id"], optional: ["bull"])
+    == [Row { line: 2, cells: ["Luna", "Toro"] }]
+  expect read("id\nLuna, la negra\n", ["id"], optional: ["bull"])
+    == [Row { line: 2, cells: ["Luna, la negra", ""] }]
+  expect read("id,bull,Bull\n", ["id"], optional: ["bull"]) fails Mistake {
+    line: 1,
+    message: "two columns are named bull",
+  }
+}
+
+test "an optional column's name inside another heading can't change the separator" {
+  expect read("id,Notes; bull; paddock\nLuna,lame; Toro; north\n", ["id"], optional: ["bull"])
+    == [Row { line: 2, cells: ["Luna", ""] }]
+}
+
 test "columns that aren't read may have the same name" {
   others = each("Date,Weight,Date,Weight", "Notes,notes,a,b", " , ,a,b")
   expect read("id,sire,{others}\nLuna,Toro,1,2,3,4\n", ["id", "sire"])
