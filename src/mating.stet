@@ -37,7 +37,8 @@ pub fn Mating.new(herd: Herd, cows: [Size], bulls: [Bull], limit: Fraction) -> M
   sires = bulls.map(bull => bull.animal)
   kinships = table_of(herd.pedigree, cows, sires)
   at_worst = if herd.has_groups_file { some(worst_table(herd.pedigree, cows, sires)) } else { none }
-  season = Season(kinships, bulls.map(bull => bull.capacity), limit, at_worst)
+  choices = List<Size?>.filled(cows.size, none)
+  season = Season(kinships, bulls.map(bull => bull.capacity), choices, limit, at_worst)
   Mating { herd, cows, bulls, plan: Plan.best(season) }
 }
 

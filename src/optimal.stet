@@ -2,7 +2,8 @@
 //
 // Put a price on each bull, and on none that has room left. If every cow has the choice that's
 // cheapest for her at those prices, no plan can do better: another plan's cows pay at least as much
-// in all, and no more of it in prices, so the rest is kinship and penalties.
+// in all, and no more of it in prices, so the rest is kinship and penalties. A cow whose bull the
+// breeder chose pays the same in every plan.
 import big { Nat }
 import ./season { Season, count_cows, load }
 
@@ -66,6 +67,8 @@ fn has_cheapest(season: Season, prices: [Nat], cow: Size, mate: Size?) -> Bool {
   require if mate is some(bull) { bull < prices.size }
   claim if result { is_cheapest(season, prices, cow, mate) }
 
+  if season.choices[cow] is some(chosen) { return mate == chosen }
+
   row = season.kinships.numerators[cow]
   penalty = season.penalty()
   paid = if mate is some(bull) { row[bull].add(prices[bull]) } else { copy penalty }
@@ -91,6 +94,8 @@ spec fn outlay(season: Season, prices: [Nat], cow: Int, mate: Size?) -> Int {
 }
 
 spec fn is_cheapest(season: Season, prices: [Nat], cow: Int, mate: Size?) -> Bool {
+  if season.choices.get(cow) is some(some(chosen)) { return mate == chosen }
+
   outlay(season, prices, cow, mate) <= season.exact_penalty() and every bull in 0..prices.size {
     if season.is_within_limit(cow, bull) {
       outlay(season, prices, cow, mate) <= season.kinship(cow, bull) + price_of(prices, bull)

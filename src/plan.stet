@@ -5,12 +5,14 @@ import ./search
 import ./season { Season }
 
 pub type Plan { pub readonly season: Season, pub readonly mates: List<Size?> }
-  // **Within the limits.** No pairing exceeds the kinship limit, and no bull his capacity.
+  // **Within the limits.** No pairing exceeds the kinship limit, and no bull his capacity. Each
+  // cow whose bull was chosen has him.
   claim @season.is_respected_by(@mates)
-  // **The best.** No plan within the limits serves more cows, or as many with less inbred calves.
+  // **The best.** No other such plan serves more cows, or as many with less inbred calves.
   claim optimal.is_best(@season, @mates)
 
 pub fn Plan.best(take season: Season) -> Plan {
+  require season.accepts(season.choices)
   claim result.season == old season
 
   proposal = search.propose(season)

@@ -186,10 +186,17 @@ pub fn model_share(animals: [Animal], one: Size, other: Size, ancestor: Size) ->
   share
 }
 
-// Each row has a cow's kinship with each bull, in sixteenths.
-pub fn season_of(sixteenths: [List<Int>], capacities: [Size], limit: Fraction) -> Season {
+// Each row has a cow's kinship with each bull, in sixteenths. `chosen` has the first cows' choices.
+pub fn season_of(
+  sixteenths: [List<Int>],
+  capacities: [Size],
+  limit: Fraction,
+  chosen: [Size?] = [],
+) -> Season {
   numerators = sixteenths.map(row => row.map(cell => Nat.from_u64(u64(cell))))
-  Season(Table { numerators, denominator: Nat.from_u64(16) }, capacities, limit)
+  var choices = copy chosen
+  choices.grow_to(sixteenths.size, none)
+  Season(Table { numerators, denominator: Nat.from_u64(16) }, capacities, choices, limit)
 }
 
 // Tries every plan, and returns the least (cows left out, total kinship).

@@ -4,9 +4,10 @@
 //
 // A *place* is a bull, or one extra place for cows that get none, which costs a penalty and never
 // fills up. Each place has a price, which is 0 until it's full, and every cow is always where her
-// cost plus the price is least.
+// cost plus the price is least. The cows whose bulls the breeder chose take no part, and only leave
+// those bulls less room.
 import big { Integer, Nat }
-import ./season { Season }
+import ./season { Season, count_cows }
 
 pub data Proposal { mates: List<Size?>, prices: List<Nat> }
 
@@ -15,14 +16,20 @@ pub fn propose(season: Season) -> Proposal {
   var search = Search {
     season,
     penalty: season.penalty(),
+    openings: List.filled_by(
+      season.bull_count(),
+      bull => season.capacities[bull] - count_cows(season.choices, bull),
+    ),
     prices: List.filled(places, Integer.from_int(0)),
     cows: List.filled(places, List<Size>()),
     moves: List.filled(season.bull_count(), List<Move?>.filled(places, none)),
   }
 
-  for cow in 0..season.cow_count() { search.add(cow) }
+  for cow, choice in season.choices {
+    if choice is none { search.add(cow) }
+  }
 
-  var mates = List<Size?>.filled(season.cow_count(), none)
+  var mates = copy season.choices
   for bull in 0..season.bull_count() {
     for cow in search.cows[bull] { mates[cow] = bull }
   }
@@ -33,6 +40,7 @@ pub fn propose(season: Season) -> Proposal {
 type Search {
   season: read Season,
   penalty: Nat,
+  openings: List<Size>,  // Each bull's capacity, less the cows that he was chosen for.
   prices: List<Integer>,
   cows: List<List<Size>>,
   moves: List<List<Move?>>,  // From each bull to each place, the cheapest move of one of his cows.
@@ -86,7 +94,7 @@ fn Search.cost(self, cow: Size, place: Size) -> Integer? {
 fn Search.is_bull(self, place: Size) -> Bool { place < @season.bull_count() }
 
 fn Search.room(self, place: Size) -> Int {
-  if @is_bull(place) { @season.capacities[place] - @cows[place].size } else { Int.max_value() }
+  if @is_bull(place) { @openings[place] - @cows[place].size } else { Int.max_value() }
 }
 
 // A tie goes to the place with the most room, which spreads the cows among equally good bulls.

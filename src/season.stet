@@ -6,16 +6,19 @@ import ./kinship { Table }
 
 // `kinships` has a row for each cow and a column for each bull. `ceiling` is the largest numerator
 // there that's within the limit. If there are groups, those kinships are averages, and `worst` has
-// the same pairs at worst, with a ceiling of its own.
+// the same pairs at worst, with a ceiling of its own. `choices` is a list of mates that has only
+// the bulls that the breeder has chosen.
 pub type Season {
   pub readonly kinships: Table,
   pub readonly worst: Table?,
   pub readonly capacities: List<Size>,
+  pub readonly choices: List<Size?>,
   pub readonly limit: Fraction,
   pub readonly ceiling: Nat,
   worst_ceiling: Nat,
 }
   claim every row in @kinships.numerators { row.size == @capacities.size }
+  claim @choices.size == @kinships.numerators.size
   claim @limit.denominator.value() > 0
   claim @ceiling.value()
     == @limit.numerator.value() * @kinships.denominator.value() / @limit.denominator.value()
@@ -27,16 +30,18 @@ pub type Season {
 pub fn Season.new(
   take kinships: Table,
   take capacities: List<Size>,
+  take choices: List<Size?>,
   take limit: Fraction,
   take worst: Table? = none,
 ) -> Season {
   require kinships.numerators.all(row => row.size == capacities.size)
+  require choices.size == kinships.numerators.size
   claim result.kinships == old kinships and result.capacities == old capacities
-  claim result.limit == old limit and result.worst == old worst
+  claim result.choices == old choices and result.limit == old limit and result.worst == old worst
 
   ceiling = ceiling_in(kinships, limit)
   worst_ceiling = if worst is some(table) { ceiling_in(table, limit) } else { copy ceiling }
-  Season { kinships, worst, capacities, limit, ceiling, worst_ceiling }
+  Season { kinships, worst, capacities, choices, limit, ceiling, worst_ceiling }
 }
 
 fn ceiling_in(table: Table, limit: Fraction) -> Nat {
@@ -81,13 +86,17 @@ pub spec fn load(mates: [Size?], bull: Int) -> Int {
   mates.count(mate => mate is some(chosen) and chosen == bull)
 }
 
-// Whether no pairing exceeds the limit, and no bull his capacity.
+// Whether no pairing exceeds the limit, no bull exceeds his capacity, and each cow whose bull was
+// chosen has him.
 pub spec fn Season.is_respected_by(self, mates: [Size?]) -> Bool {
   mates.size == @kinships.numerators.size
     and (every cow in 0..mates.size {
       if mates[cow] is some(bull) { bull < @capacities.size and @is_within_limit(cow, bull) }
     })
-    and every bull in 0..@capacities.size { load(mates, bull) <= @capacities[bull] }
+    and (every bull in 0..@capacities.size { load(mates, bull) <= @capacities[bull] })
+    and every cow in 0..mates.size {
+      if @choices[cow] is some(bull) { mates[cow] == bull }
+    }
 }
 
 pub fn Season.allows(self, cow: Size, bull: Size) -> Bool {
@@ -113,6 +122,7 @@ pub fn Season.accepts(self, mates: [Size?]) -> Bool {
   if mates.size != @cow_count() { return false }
   for cow, mate in mates {
     if mate is some(bull) and not (bull < @bull_count() and @allows(cow, bull)) { return false }
+    if @choices[cow] is some(chosen) and mate != chosen { return false }
   }
 
   for bull, capacity in @capacities {

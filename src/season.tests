@@ -15,3 +15,8 @@ test "a list that skips a cow or names a missing bull is rejected" {
   season = season_of([[0], [0]], [2], Fraction(1, 1))
   expect not season.accepts([0]) and not season.accepts([0, 1])
 }
+
+test "a cow whose bull was chosen can't have another, or none" {
+  season = season_of([[0, 0]], [1, 1], Fraction(1, 1), [1])
+  expect season.accepts([1]) and not season.accepts([0]) and not season.accepts([none])
+}
