@@ -132,6 +132,23 @@ pub fn Season.accepts(self, mates: [Size?]) -> Bool {
   true
 }
 
+// A choice that no plan can keep.
+pub data Clash { cow: Size, bull: Size, reason: Reason }
+pub type Reason = over_limit | over_capacity
+
+// The first choice that's over the limit, or is one more than its bull can serve.
+pub fn Season.first_clash(self) -> Clash? {
+  var taken = List<Size>.filled(@bull_count(), 0)
+  for cow, choice in @choices {
+    bull = choice else continue
+    if not @allows(cow, bull) { return Clash { cow, bull, reason: :over_limit } }
+    if taken[bull] == @capacities[bull] { return Clash { cow, bull, reason: :over_capacity } }
+    taken[bull] += 1
+  }
+
+  none
+}
+
 // The cost of leaving a cow without a bull. It's more than a whole plan's kinships can add up to,
 // so the cheapest plan is one that serves the most cows.
 pub spec fn Season.exact_penalty(self) -> Int { @ceiling.value() * @kinships.numerators.size + 1 }
