@@ -16,6 +16,9 @@ pub type Herd {
 // A mistake in the groups' file, which can only be checked along with the pedigree.
 pub data InGroups { mistake: Mistake }
 
+// Whether a cell is blank, or has any other mark for an unknown parent.
+pub fn names_nobody(cell: Str) -> Bool { is_unknown_mark(unicode.name_key(cell)) }
+
 // How herd books write "not recorded". Reading one as a name would make all founders siblings.
 fn is_unknown_mark(key: Str) -> Bool {
   unknown_words.has(key) or key.bytes.all(byte => byte is '-' | '?')  // That includes a blank.

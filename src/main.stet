@@ -31,9 +31,13 @@ type Command =
   | plan(pedigree: cli.File, Planning)                      // assign cows to bulls
 
 data Planning {
-  bulls: cli.File,   // a CSV file with the columns id and capacity
-  cows: cli.File?,   // a CSV file with the column id (every female with a row by default)
-  limit: Threshold,  // the highest kinship that a pairing may have, such as 1/16 or 6.25%
+  // a CSV file with the columns id and capacity
+  bulls: cli.File,
+  // a CSV file with the column id (every female with a row by default), and an optional column bull
+  // that names a cow's bull, or is blank to leave the choice to the plan
+  cows: cli.File?,
+  // the highest kinship that a pairing may have, such as 1/16 or 6.25%
+  limit: Threshold,
 }
 
 Options is cli.Cli {
@@ -105,12 +109,15 @@ fn print(text: Str) {
 fn plan(herd: Herd, planning: Planning, standards: Standards) -> Exit {
   bulls = load(planning.bulls, text => roster.read_bulls(herd, text))
   cows = if planning.cows is some(file) {
-    load(file, text => roster.read_cows(herd, text))
+    load(file, text => roster.read_cows(herd, bulls, text))
   } else {
     roster.every_cow(herd)
   }
 
-  mating = Mating(herd, cows, bulls, planning.limit.kinship)
+  mating = Mating(herd, cows, bulls, planning.limit.kinship) catch Mistake(e) {
+    fail refusal(planning.cows else panic("the choices came from it"), e)
+  }
+
   print(mating.report(standards))
   if mating.serves_every_cow() { :done } else { :cows_left_out }
 }

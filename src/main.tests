@@ -955,3 +955,223 @@ test "a group of one bull gives the same figures and pairings as naming him" (se
     expect without_additions(grouped.stdout) == sections_of(named.stdout)
   })
 }
+
+// Luna is Toro's daughter, and Alba his granddaughter.
+const small_ranch = """
+  id,sex,sire,dam
+  Toro,M,,
+  Indio,M,,
+  Bayo,M,,
+  Mora,F,,
+  Negra,F,,
+  Overa,F,,
+  Luna,F,Toro,Mora
+  Alba,F,Bayo,Luna
+  Perla,F,Indio,Negra
+  """
+
+// Rayo is Luna's half brother if Toro, of the three bulls in Norte, is her sire.
+const grouped_ranch = """
+  id,sex,sire,dam
+  Toro,M,,
+  Pampa,M,,
+  Indio,M,,
+  Bayo,M,,
+  Mora,F,,
+  Negra,F,,
+  Luna,F,Norte,Mora
+  Rayo,M,Toro,Negra
+  """
+
+fn plan_with(pedigree: Str, bull_rows: Str, cows: Str, options: Str) -> CommandResult {
+  write_file("herd.csv", pedigree)
+  write_file("groups.csv", "group,bull\nNorte,Toro\nNorte,Pampa\nNorte,Indio\n")
+  write_file("bulls.csv", "id,capacity\n{bull_rows}")
+  write_file("cows.csv", cows)
+  run_command("plan herd.csv --bulls bulls.csv --cows cows.csv {options}")
+}
+
+test "a cow goes to her chosen bull, though another is less related" with scenarios {
+  expected = """
+    Cows with a bull: 3 of 3
+    Kinship limit: 12.500% (1/8)
+    Mean calf inbreeding: 4.167% (1/24) shallow
+
+    Cow   Bull   Calf inbreeding  Exactly  Cow depth  Bull depth  Close through
+    Luna  Indio           0.000%  0        1          0 shallow
+    Mora  Indio           0.000%  0        0 shallow  0 shallow
+    Alba  Toro           12.500%  1/8      1          0 shallow   Toro 1x3
+
+    Bull   Cows  Capacity
+    Toro      1         1
+    Indio     2         2
+
+    shallow: fewer than 1 complete generation on record, so the true figure may be higher.
+    """
+  cows = "id,bull\nLuna,\nMora,\nAlba,Toro\n"
+  with_tool(() => {
+    expect plan_with(small_ranch, "Toro,1\nIndio,2\n", cows, "--limit 1/8 --generations 1")
+      == printed(expected)
+  })
+}
+
+test "the column is found by name, and a mark for unknown leaves the choice to the plan"
+    with scenarios {
+  pedigree = """
+    id,sex,sire,dam
+    Viejo,M,,
+    Indio,M,,
+    Mora,F,,
+    Negra,F,,
+    Overa,F,,
+    Toro,M,Viejo,Mora
+    Luna,F,Viejo,Negra
+    Zaino,M,Indio,Overa
+    Perla,F,Indio,Negra
+    Pampa,M,Zaino,Luna
+    Trueno,M,Toro,Perla
+    Alba,F,Toro,Luna
+    Brisa,F,Zaino,Perla
+    Canela,F,Zaino,Mora
+    Dalia,F,Toro,
+    """
+  expected = """
+    Cows with a bull: 4 of 4
+    Kinship limit: 25.000% (1/4)
+    Mean calf inbreeding: 12.500% (1/8) shallow
+
+    Cow     Bull    Calf inbreeding  Exactly  Cow depth  Bull depth  Close through
+    Alba    Trueno          18.750%  3/16     2          2           Toro 2x2, Viejo 3x3, Negra 3x3
+    Brisa   Trueno          15.625%  5/32     2          2           Perla 2x2, Indio 3x3
+    Canela  Pampa           12.500%  1/8      1 shallow  2           Zaino 2x2
+    Dalia   Pampa            3.125%  1/32     0 shallow  2           Viejo 3x3
+
+    Bull    Cows  Capacity
+    Pampa      2         2
+    Trueno     2         2
+
+    shallow: fewer than 2 complete generations on record, so the true figure may be higher.
+    """
+  cows = "Bull;id;paddock\r\n TRUENO ;Alba;north\r\n-;Brisa;north\r\npampa;Canela;south\r\ns/d;Dalia;south\r\n"
+  with_tool(() => {
+    expect plan_with(pedigree, "Pampa,2\nTrueno,2\n", cows, "--limit 1/4 --generations 2")
+      == printed(expected)
+  })
+}
+
+test "a choice may leave another cow without a bull" with scenarios {
+  expected = """
+    Cows with a bull: 1 of 2
+    Kinship limit: 6.250% (1/16)
+    Mean calf inbreeding: 0.000% (0)
+
+    Cow    Bull   Calf inbreeding  Exactly  Cow depth  Bull depth  Close through
+    Overa  Indio           0.000%  0        0          0
+
+    Left out  Why                 Least related  Calf inbreeding  Exactly  Cow depth  Bull depth  Close through
+    Luna      her bulls are full  Indio                   0.000%  0        1          0
+
+    Bull   Cows  Capacity
+    Toro      0         1
+    Indio     1         1
+    """
+  cows = "id,bull\nLuna,\nOvera,Indio\n"
+  with_tool(() => {
+    expect plan_with(small_ranch, "Toro,1\nIndio,1\n", cows, "--limit 1/16 --generations 0")
+      == CommandResult { ..printed(expected), exit_code: 3 }
+  })
+}
+
+test "a bull can be chosen when there are groups" with scenarios {
+  expected = """
+    Cows with a bull: 2 of 2
+    Kinship limit: 12.500% (1/8)
+    Mean calf inbreeding: 2.083% (1/48) shallow
+
+    Cow   Bull  Calf inbreeding  Exactly  At worst  Cow depth  Bull depth  Close through
+    Mora  Bayo           0.000%  0          0.000%  0 shallow  0 shallow
+    Luna  Rayo           4.167%  1/24      12.500%  1          1           Toro 2x2
+
+    Bull  Cows  Capacity
+    Rayo     1         1
+    Bayo     1         1
+
+    shallow: fewer than 1 complete generation on record, so the true figure may be higher.
+
+    Figures are averages over the possible sires.
+    """
+  cows = "id,bull\nMora,\nLuna,Rayo\n"
+  with_tool(() => {
+    expect plan_with(
+      grouped_ranch,
+      "Rayo,1\nBayo,1\n",
+      cows,
+      "--limit 1/8 --generations 1 --groups groups.csv",
+    ) == printed(expected)
+  })
+}
+
+test "a column with no name in it chooses nothing" with scenarios {
+  expected = """
+    Cows with a bull: 2 of 2
+    Kinship limit: 6.250% (1/16)
+    Mean calf inbreeding: 0.000% (0)
+
+    Cow    Bull   Calf inbreeding  Exactly  Cow depth  Bull depth  Close through
+    Luna   Indio           0.000%  0        1          0
+    Overa  Toro            0.000%  0        0          0
+
+    Bull   Cows  Capacity
+    Toro      1         1
+    Indio     1         1
+    """
+  cows = "id,bull\nLuna,?\nOvera,\n"
+  with_tool(() => {
+    expect plan_with(small_ranch, "Toro,1\nIndio,1\n", cows, "--limit 1/16 --generations 0")
+      == printed(expected)
+  })
+}
+
+test "a chosen bull has to be in the bulls' file, and there's one column for him" with scenarios {
+  (cows, message) = each(
+    ("id,bull\nLuna,Indio\nMora,Bayo\n", "line 3: Bayo isn't in the list of bulls"),
+    ("id,bull,Bull\nMora,Toro,Indio\n", "line 1: two columns are named bull"),
+  )
+  with_tool(() => {
+    expect plan_with(small_ranch, "Toro,2\nIndio,2\n", cows, "--limit 1/4 --generations 0")
+      == refused("cows.csv, {message}")
+  })
+}
+
+test "a group can't be chosen" with scenarios {
+  options = "--limit 1/4 --generations 0 --groups groups.csv"
+  with_tool(() => {
+    expect plan_with(grouped_ranch, "Toro,2\nPampa,2\nIndio,2\n", "id,bull\nMora,Norte\n", options)
+      == refused("cows.csv, line 2: Norte isn't in the list of bulls")
+  })
+}
+
+test "a choice that breaks the limit or a capacity is refused at its line" with scenarios {
+  (rows, message) = each(
+    ("Mora,\n\nluna,TORO\n", "line 4: the kinship of Luna and Toro is over the limit"),
+    (
+      "Mora,Toro\nLuna,\nAlba,Toro\n",
+      "line 4: Toro is chosen for more cows than his capacity of 1",
+    ),
+    ("Mora,Bayo\n", "line 2: Bayo is chosen for more cows than his capacity of 0"),
+    ("Luna,Toro\nMora,Pampa\n", "line 3: Pampa isn't in the list of bulls"),
+  )
+  with_tool(() => {
+    expect plan_with(small_ranch, "Toro,1\nIndio,9\nBayo,0\n", "id,bull\n{rows}", "--limit 1/8")
+      == refused("cows.csv, {message}")
+  })
+}
+
+// Their average is 1/24.
+test "a choice is held to the limit at worst" with scenarios {
+  options = "--limit 1/16 --groups groups.csv"
+  with_tool(() => {
+    expect plan_with(grouped_ranch, "Rayo,1\nBayo,1\n", "id,bull\nLuna,Rayo\n", options)
+      == refused("cows.csv, line 2: the kinship of Luna and Rayo is over the limit at worst")
+  })
+}

@@ -11,35 +11,64 @@ import ./plan { Plan }
 import ./report {
   Standards, ancestors_cell, depth_cell, line, shows_depth, shows_kinship, shows_name,
 }
-import ./roster { Bull }
-import ./season { Season, count_cows }
+import ./roster { Bull, Cow }
+import ./season { Reason, Season, count_cows }
+import ./sheet { Mistake }
 import ./textbook
 import ./worst { are_worst, worst_table }
 
 // The plan's cows and bulls are positions in these two lists. The claims tie it to the animals.
-pub type Mating { herd: read Herd, cows: [Size], bulls: [Bull], plan: Plan }
+pub type Mating { herd: read Herd, cows: [Cow], bulls: [Bull], plan: Plan }
   claim roster.are_cows(@herd, @cows) and roster.are_bulls(@herd, @bulls)
-  claim @plan.season.kinships.is_for(@herd.pedigree, @cows, @bulls.map(bull => bull.animal))
+  claim @plan.season.kinships.is_for(
+    @herd.pedigree,
+    @cows.map(cow => cow.animal),
+    @bulls.map(bull => bull.animal),
+  )
   claim @plan.season.capacities == @bulls.map(bull => bull.capacity)
+  claim @plan.season.choices == @cows.map(cow => cow.choice?.bull)
   claim (@plan.season.worst is not none) == @herd.has_groups_file
   claim if @plan.season.worst is some(table) {
-    are_worst(table, @herd.pedigree, @cows, @bulls.map(bull => bull.animal))
+    are_worst(table, @herd.pedigree, @cows.map(cow => cow.animal), @bulls.map(bull => bull.animal))
   }
 
-pub fn Mating.new(herd: Herd, cows: [Size], bulls: [Bull], limit: Fraction) -> Mating {
+// Fails with a mistake in the cows' file if a choice breaks the limit or a bull's capacity.
+pub fn Mating.new(herd: Herd, cows: [Cow], bulls: [Bull], limit: Fraction) -> Mating {
   proved require roster.are_cows(herd, cows) and roster.are_bulls(herd, bulls)
 
-  // The plan is made for the breeder's own animals, limit and capacities.
-  claim identical(result.herd, herd) and result.cows == cows and result.bulls == bulls
-  claim result.plan.season.limit == limit
-  claim result.plan.season.capacities == bulls.map(bull => bull.capacity)
+  // The plan is made for the breeder's own animals, choices, limit and capacities.
+  claim if succeeds {
+    identical(result.herd, herd)
+      and result.cows == cows
+      and result.bulls == bulls
+      and result.plan.season.limit == limit
+      and result.plan.season.capacities == bulls.map(bull => bull.capacity)
+  }
 
+  dams = cows.map(cow => cow.animal)
   sires = bulls.map(bull => bull.animal)
-  kinships = table_of(herd.pedigree, cows, sires)
-  at_worst = if herd.has_groups_file { some(worst_table(herd.pedigree, cows, sires)) } else { none }
-  choices = List<Size?>.filled(cows.size, none)
+  kinships = table_of(herd.pedigree, dams, sires)
+  at_worst = if herd.has_groups_file { some(worst_table(herd.pedigree, dams, sires)) } else { none }
+  choices = cows.map(cow => cow.choice?.bull)
   season = Season(kinships, bulls.map(bull => bull.capacity), choices, limit, at_worst)
+  if season.first_clash() is some(clash) {
+    fail clash_mistake(herd, cows[clash.cow], bulls[clash.bull], clash.reason)
+  }
+
   Mating { herd, cows, bulls, plan: Plan.best(season) }
+}
+
+fn clash_mistake(herd: Herd, cow: Cow, bull: Bull, reason: Reason) -> Mistake {
+  choice = cow.choice else panic("only a choice can clash")
+  dam = herd.name(cow.animal)
+  sire = herd.name(bull.animal)
+  at_worst = if herd.has_groups_file { " at worst" } else { "" }
+  message = match reason {
+    :over_limit => "the kinship of {dam} and {sire} is over the limit{at_worst}"
+    :over_capacity => "{sire} is chosen for more cows than his capacity of {bull.capacity}"
+  }
+
+  Mistake { line: choice.line, message }
 }
 
 // **No calf is more inbred than the limit,** by the pedigree itself and not by Python's table.
@@ -49,7 +78,7 @@ pub proof fn keeps_the_limit(mating: Mating, cow: Size, bull: Size, calf: Fracti
     calf,
     mating.herd.pedigree,
     mating.bulls[bull].animal,
-    mating.cows[cow],
+    mating.cows[cow].animal,
   )
 
   spec limit = mating.plan.season.limit
@@ -58,7 +87,7 @@ pub proof fn keeps_the_limit(mating: Mating, cow: Size, bull: Size, calf: Fracti
 
   pedigree = mating.herd.pedigree
   sire = mating.bulls[bull].animal
-  dam = mating.cows[cow]
+  dam = mating.cows[cow].animal
   table = mating.plan.season.kinships
   prove mating.plan.season.is_within_limit(cow, bull)
   prove table.has_kinship(cow, bull, pedigree, dam, sire)
@@ -79,7 +108,7 @@ pub proof fn keeps_the_limit_at_worst(
   require cow < mating.plan.mates.size, mating.plan.mates[cow] == bull, mating.herd.has_groups_file
 
   spec sire = mating.bulls[bull].animal
-  spec dam = mating.cows[cow]
+  spec dam = mating.cows[cow].animal
 
   require naming.names_sires_of(named, mating.herd.pedigree, dam, sire)
   require textbook.is_kinship(calf, named, dam, sire)
@@ -129,7 +158,7 @@ pub fn Mating.report(self, standards: Standards) -> Text {
     }
 
     bull = mate else @least_related(cow) else continue
-    shown.extend([depths[@cows[cow]], depths[@bulls[bull].animal]])
+    shown.extend([depths[@cows[cow].animal], depths[@bulls[bull].animal]])
   }
 
   report.sections([
@@ -152,7 +181,7 @@ spec fn Mating.shows_pairing(self, cells: [Text], cow: Int, bull: Int, needed: S
   }
 
   sire = @bulls[bull].animal
-  dam = @cows[cow]
+  dam = @cows[cow].animal
   shows_name(cells[0], @herd, sire)
     and shows_kinship(cells[1], cells[2], @herd, dam, sire)
     and (if @herd.has_groups_file { shows_worst(cells[3], @herd, dam, sire) })
@@ -177,10 +206,10 @@ fn Mating.served_row(
   proved require @plan.mates[cow] == bull
   proved require are_depths(depths, @herd.pedigree, standards.generations)
   claim result.size == (if @herd.has_groups_file { 8 } else { 7 })
-    and shows_name(result[0], @herd, @cows[cow])
+    and shows_name(result[0], @herd, @cows[cow].animal)
   claim @shows_pairing(result[1..], cow, bull, standards.generations)
 
-  name: Text = @herd.name(@cows[cow])
+  name: Text = @herd.name(@cows[cow].animal)
   [name] + @pairing_cells(cow, bull, depths, standards)
 }
 
@@ -188,12 +217,12 @@ fn Mating.left_out_row(self, cow: Size, depths: [Depth], standards: Standards) -
   require cow < @cows.size
   proved require @plan.mates[cow] is none
   proved require are_depths(depths, @herd.pedigree, standards.generations)
-  claim result.size >= 2 and shows_name(result[0], @herd, @cows[cow])
+  claim result.size >= 2 and shows_name(result[0], @herd, @cows[cow].animal)
   claim result.size == 2 or any bull in 0..@bulls.size {
     @shows_pairing(result[2..], cow, bull, standards.generations)
   }
 
-  name: Text = @herd.name(@cows[cow])
+  name: Text = @herd.name(@cows[cow].animal)
   bull = @least_related(cow) else return [name, "no bull is available"]
   why: Text = if @plan.season.allows(cow, bull) { "her bulls are full" } else { "over the limit" }
   [name, why] + @pairing_cells(cow, bull, depths, standards)
@@ -223,7 +252,7 @@ fn Mating.pairing_cells(
   claim @shows_pairing(result, cow, bull, standards.generations)
 
   sire = @bulls[bull].animal
-  dam = @cows[cow]
+  dam = @cows[cow].animal
   kinship = @plan.season.kinships.at(cow, bull)
   is_close = standards.is_close(kinship) or not @plan.season.allows(cow, bull)
   var cells: List<Text> = [
@@ -245,7 +274,7 @@ fn Mating.summary(self, depths: [Depth]) -> Text {
     bull = mate else continue
     total = total.add(kinships.numerators[cow][bull])
     served += 1
-    rests_on.extend([depths[@cows[cow]], depths[@bulls[bull].animal]])
+    rests_on.extend([depths[@cows[cow].animal], depths[@bulls[bull].animal]])
   }
 
   var text = line("Cows with a bull: {served} of {@cows.size}")

@@ -1,9 +1,15 @@
 // Reads the breeder's lists of this season's bulls and cows.
-import ./herd { Herd }
+import ./herd { Herd, names_nobody }
 import ./pedigree { Sex }
 import ./sheet { Mistake, Row }
 
 pub data Bull { animal: Size, capacity: Size }
+
+pub data Cow { animal: Size, choice: Choice? = none }
+
+// The bull that the breeder has chosen for a cow, as a position in the list of bulls, and the line
+// of the cows' file that says so.
+pub data Choice { bull: Size, line: Int }
 
 // Whether these are males, with none listed twice. A bull with two rows could be given twice his
 // capacity.
@@ -14,9 +20,9 @@ pub spec fn are_bulls(herd: Herd, bulls: [Bull]) -> Bool {
 }
 
 // Whether these are females, with none listed twice.
-pub spec fn are_cows(herd: Herd, cows: [Size]) -> Bool {
+pub spec fn are_cows(herd: Herd, cows: [Cow]) -> Bool {
   every j in 0..cows.size {
-    has_sex(herd, cows[j], :female) and every i in 0..j { cows[i] != cows[j] }
+    has_sex(herd, cows[j].animal, :female) and every i in 0..j { cows[i].animal != cows[j].animal }
   }
 }
 
@@ -62,27 +68,42 @@ spec fn is_row_of(herd: Herd, row: Row, bull: Bull) -> Bool {
     and typed == bull.capacity
 }
 
-pub fn read_cows(herd: Herd, text: Str) -> List<Size> {
+pub fn read_cows(herd: Herd, bulls: [Bull], text: Str) -> List<Cow> {
   claim if succeeds { are_cows(herd, result) }
 
-  var cows = List<Size>(), listed = Set<Size>()
-  for row in sheet.read(text, ["id"]) {
-    invariant are_cows(herd, cows) and every cow in cows { listed.has(cow) }
+  var cows = List<Cow>(), listed = Set<Size>()
+  for row in sheet.read(text, ["id"], optional: ["bull"]) {
+    invariant are_cows(herd, cows) and every cow in cows { listed.has(cow.animal) }
 
-    cows.push(enlist(herd, row, :female, edit listed))
+    animal = enlist(herd, row, :female, edit listed)
+    cows.push(Cow { animal, choice: choice_in(herd, bulls, row) })
   }
 
   cows
 }
 
+fn choice_in(herd: Herd, bulls: [Bull], row: Row) -> Choice? {
+  line = row.line
+  name = row.cells[1]
+  if names_nobody(name) { return none }
+  animal = herd.find(name)
+  bull = bulls.find_where(listed => listed.animal == animal)
+    else fail Mistake { line, message: "{name} isn't in the list of bulls" }
+
+  Choice { bull, line }
+}
+
 // A dam that has no row is only an ancestor.
-pub fn every_cow(herd: Herd) -> List<Size> {
+pub fn every_cow(herd: Herd) -> List<Cow> {
   claim are_cows(herd, result)
-  claim every animal in 0..herd.row_count { result.has(animal) == has_sex(herd, animal, :female) }
+  claim every animal in 0..herd.row_count {
+    result.has(Cow { animal }) == has_sex(herd, animal, :female)
+  }
 
   List
     .filled_by(herd.row_count, i => Size(i))
     .filter(animal => herd.pedigree.animals[animal].sex == :female)
+    .map(animal => Cow { animal })
 }
 
 fn parse_count(text: Str) -> Size? { Size.of(try text.to_int()) }

@@ -25,12 +25,43 @@ test "a capacity is a whole number" {
 }
 
 test "the cows are those listed, or else every female that has a row" {
-  expect read_cows(herd(), "id\nSol\nMora\n") == [2, 4]
-  expect read_cows(herd(), "id\nToro\n") fails Mistake { line: 2, message: "Toro isn't a female" }
-  expect read_cows(herd(), "id\nSol\nLuna\nsol\n") fails Mistake {
+  expect read_cows(herd(), [], "id\nSol\nMora\n") == [Cow { animal: 2 }, Cow { animal: 4 }]
+  expect read_cows(herd(), [], "id\nToro\n") fails Mistake {
+    line: 2,
+    message: "Toro isn't a female",
+  }
+
+  expect read_cows(herd(), [], "id\nSol\nLuna\nsol\n") fails Mistake {
     line: 4,
     message: "sol is listed twice",
   }
 
-  expect every_cow(herd()) == [0, 2]
+  expect every_cow(herd()) == [Cow { animal: 0 }, Cow { animal: 2 }]
+}
+
+// Viejo is a male in the pedigree, but isn't listed.
+const only_toro: List<Bull> = [Bull { animal: 1, capacity: 1 }]
+
+test "a chosen bull is matched like any id, and may be known only as a sire" {
+  bulls = read_bulls(herd(), "id,capacity\nViejo,1\nToro,1\n")
+  expect read_cows(herd(), bulls, "id,bull\nSol, TORO \n\nLuna,viejo\nMora,\n") == [
+    Cow { animal: 2, choice: Choice { bull: 1, line: 2 } },
+    Cow { animal: 0, choice: Choice { bull: 0, line: 4 } },
+    Cow { animal: 4 },
+  ]
+}
+
+test "a chosen bull has to be in the list of bulls" {
+  name = each("Viejo", "Luna", "Tor0", "NN-12", "*")
+  expect read_cows(herd(), only_toro, "id,bull\nLuna,Toro\nSol,{name}\n") fails Mistake {
+    line: 3,
+    message: "{name} isn't in the list of bulls",
+  }
+}
+
+test "a mistake in a cow comes before one in her bull" {
+  expect read_cows(herd(), only_toro, "id,bull\n,Viejo\n") fails Mistake {
+    line: 2,
+    message: "the id is blank",
+  }
 }

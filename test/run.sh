@@ -33,3 +33,6 @@ expect_text err 'no such file or folder'
 
 expect_exit 0 "$PROGRAM" --help
 expect_text out usage
+
+expect_exit 0 "$PROGRAM" plan --help
+expect_text out 'an optional column bull'
