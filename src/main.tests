@@ -555,44 +555,118 @@ fn Drawn.report(self, mates: [Size?]) -> List<List<Cells>> {
   [summary] + [served, left_out, bulls].filter(rows => rows.size > 1) + @setting.foot(shown)
 }
 
+fn Drawn.run_plan(self, cows_file: Str, typed_limit: Str) -> CommandResult {
+  write_file("cows.csv", cows_file)
+  write_file(
+    "bulls.csv",
+    "id,capacity\n"
+      + List.filled_by(@bulls.size, at => "A{@bulls[at]},{@capacities[at]}\n").join(""),
+  )
+  run_on(@setting, "plan herd.csv --bulls bulls.csv --cows cows.csv --limit {typed_limit}")
+}
+
 // Several plans may be equally good, so the pairs are taken from the report, and then judged.
+// `choices` has the animal that was chosen for each cow, if any.
+fn Drawn.expect_best_plan(self, run: CommandResult, choices: [Size?]) {
+  Drawn { setting, cows, bulls, capacities, limit } = self
+  sections = sections_of(run.stdout)
+  rows = sections.filter(section => section[0][0] == "Cow").flat_map(section => copy section)
+  mates =
+    cows.map(cow => bulls.filter(bull => rows.any(row => row[..2] == ["A{cow}", "A{bull}"])).min())
+  expect sections == @report(mates)
+
+  var left_out = 0, total = 0, undecided = List<Size>()
+  for at, cow in cows {
+    expect setting.kinship(cow, mates[at]) <= limit
+    if mates[at] is some(bull) { expect setting.worst(cow, bull) <= limit }
+    if choices[at] is not none {
+      expect mates[at] == choices[at]
+      continue
+    }
+
+    undecided.push(cow)
+    if mates[at] is none { left_out += 1 }
+    total += setting.kinship(cow, mates[at])
+  }
+
+  var room = copy capacities
+  for at, bull in bulls {
+    expect mates.count(mate => mate == bull) <= capacities[at]
+    room[at] -= choices.count(choice => choice == bull)
+  }
+
+  kinships = undecided.map(cow => bulls.map(bull => {
+    if setting.worst(cow, bull) > limit { limit + 1 } else { setting.kinship(cow, bull) }
+  }))
+
+  expect (left_out, total) == best_score(kinships, edit room, limit)
+  expect run.exit_code == if left_out == 0 { 0 } else { 3 }
+}
+
 test "the plan that's printed is the best within the limits, and the rest matches the models" (
   seed: u32,
 ) with scenarios {
   drawn = drawn_season(seed, each(false, true))
-  Drawn { setting, cows, bulls, capacities, limit } = drawn
+  cows_file = "id\n" + drawn.cows.map(cow => "A{cow}\n").join("")
   with_tool(() => {
-    write_file("cows.csv", "id\n" + cows.map(cow => "A{cow}\n").join(""))
-    write_file(
-      "bulls.csv",
-      "id,capacity\n"
-        + List.filled_by(bulls.size, at => "A{bulls[at]},{capacities[at]}\n").join(""),
-    )
-    typed = figure_cells(limit)[Int(seed) % 2]
-    run = run_on(setting, "plan herd.csv --bulls bulls.csv --cows cows.csv --limit {typed}")
-    sections = sections_of(run.stdout)
-    rows = sections.filter(section => section[0][0] == "Cow").flat_map(section => copy section)
-    mates = cows.map(
-      cow => bulls.filter(bull => rows.any(row => row[..2] == ["A{cow}", "A{bull}"])).min()
-    )
-    expect sections == drawn.report(mates)
+    run = drawn.run_plan(cows_file, figure_cells(drawn.limit)[Int(seed) % 2])
+    drawn.expect_best_plan(run, List<Size?>.filled(drawn.cows.size, none))
+  })
+}
 
-    var left_out = 0, total = 0
-    for at, cow in cows {
-      if mates[at] is none { left_out += 1 }
-      total += setting.kinship(cow, mates[at])
-      expect setting.kinship(cow, mates[at]) <= limit
-      if mates[at] is some(bull) { expect setting.worst(cow, bull) <= limit }
+// What's wrong with the last of these choices for the first cows, if anything.
+fn Drawn.clash(self, choices: [Size?]) -> Text? {
+  cow = @cows[choices.size - 1]
+  bull = try choices[choices.size - 1]
+  if @setting.worst(cow, bull) > @limit {
+    at_worst = if @setting.groups is none { "" } else { " at worst" }
+    return "the kinship of A{cow} and A{bull} is over the limit{at_worst}"
+  }
+
+  capacity = @capacities[@bulls.find(bull) else panic("he's listed")]
+  if choices.count(choice => choice == bull) <= capacity { return none }
+  "A{bull} is chosen for more cows than his capacity of {capacity}"
+}
+
+test "the plan is the best around the choices, or the first that clashes is refused" (seed: u32)
+    with scenarios {
+  drawn = drawn_season(seed, each(false, true))
+  var rng = random.new(seed ^ 0xb011), choices = List<Size?>(), clashes = List<Text>()
+  var cows_file = "id,bull\n"
+  for at, cow in drawn.cows {
+    choices.push(if rng.chance(0.6) { rng.choice(drawn.bulls) } else { none })
+
+    // Most clashes are taken back, or few files would get a plan.
+    if drawn.clash(choices) is some(message) {
+      if rng.chance(0.8) { choices[at] = none } else { clashes.push("line {at + 2}: {message}") }
     }
 
-    for at, bull in bulls { expect mates.count(mate => mate == bull) <= capacities[at] }
-    var room = copy capacities
-    kinships = cows.map(cow => bulls.map(bull => {
-      if setting.worst(cow, bull) > limit { limit + 1 } else { setting.kinship(cow, bull) }
-    }))
+    cell = if choices[at] is some(bull) { "a{bull}" } else { unknown_mark(edit rng) }
+    cows_file.add("A{cow},{cell}\n")
+  }
 
-    expect (left_out, total) == best_score(kinships, edit room, limit)
-    expect run.exit_code == if left_out == 0 { 0 } else { 3 }
+  with_tool(() => {
+    run = drawn.run_plan(cows_file, figure_cells(drawn.limit)[1])
+    if clashes.first() is some(first) {
+      expect run == refused("cows.csv, {first}")
+    } else {
+      drawn.expect_best_plan(run, choices)
+    }
+  })
+}
+
+test "a column bull with no name in it gives exactly the report without it" (seed: u32)
+    with scenarios {
+  drawn = drawn_season(seed, each(false, true))
+  var rng = random.new(seed), plain = "id\n", marked = "id,bull\n"
+  for cow in drawn.cows {
+    plain.add("A{cow}\n")
+    marked.add("A{cow},{unknown_mark(edit rng)}\n")
+  }
+
+  with_tool(() => {
+    expected = drawn.run_plan(plain, "1/8")
+    expect expected.exit_code is 0 | 3 and drawn.run_plan(marked, "1/8") == expected
   })
 }
 
