@@ -45,6 +45,11 @@ pub fn Mating.new(herd: Herd, cows: [Cow], bulls: [Bull], limit: Fraction) -> Ma
       and result.plan.season.capacities == bulls.map(bull => bull.capacity)
   }
 
+  // Only a choice can keep a plan from being made.
+  claim if fails {
+    any cow in cows { cow.choice is not none }
+  }
+
   dams = cows.map(cow => cow.animal)
   sires = bulls.map(bull => bull.animal)
   kinships = table_of(herd.pedigree, dams, sires)
@@ -132,6 +137,12 @@ pub proof fn keeps_the_capacity(mating: Mating, bull: Size) {
   claim mating.plan.mates.count(
     mate => mate is some(chosen) and mating.bulls.get(chosen)?.animal == mating.bulls[bull].animal
   ) <= mating.bulls[bull].capacity
+}
+
+// **A cow whose bull was chosen has him,** and so she never has a different one.
+pub proof fn keeps_the_choice(mating: Mating, cow: Size) {
+  require cow < mating.cows.size
+  claim if mating.cows[cow].choice is some(choice) { mating.plan.mates[cow] == choice.bull }
 }
 
 pub fn Mating.serves_every_cow(self) -> Bool { @plan.mates.all(mate => mate is not none) }

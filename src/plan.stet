@@ -12,7 +12,7 @@ pub type Plan { pub readonly season: Season, pub readonly mates: List<Size?> }
   claim optimal.is_best(@season, @mates)
 
 pub fn Plan.best(take season: Season) -> Plan {
-  require season.accepts(season.choices)
+  proved require season.is_respected_by(season.choices)
   claim result.season == old season
 
   proposal = search.propose(season)

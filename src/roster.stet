@@ -71,15 +71,37 @@ spec fn is_row_of(herd: Herd, row: Row, bull: Bull) -> Bool {
 pub fn read_cows(herd: Herd, bulls: [Bull], text: Str) -> List<Cow> {
   claim if succeeds { are_cows(herd, result) }
 
+  cows_of(herd, bulls, sheet.read(text, ["id"], optional: ["bull"]))
+}
+
+fn cows_of(herd: Herd, bulls: [Bull], rows: [Row]) -> List<Cow> {
+  claim if succeeds { are_cows(herd, result) }
+
+  // Each row gives one cow, with the bull that's written beside her name.
+  claim if succeeds {
+    result.size == rows.size and every at, cow in result { is_cows_row(herd, bulls, rows[at], cow) }
+  }
+
   var cows = List<Cow>(), listed = Set<Size>()
-  for row in sheet.read(text, ["id"], optional: ["bull"]) {
+  for at, row in rows {
     invariant are_cows(herd, cows) and every cow in cows { listed.has(cow.animal) }
+    invariant cows.size == at
+      and every done, cow in cows { is_cows_row(herd, bulls, rows[done], cow) }
 
     animal = enlist(herd, row, :female, edit listed)
     cows.push(Cow { animal, choice: choice_in(herd, bulls, row) })
   }
 
   cows
+}
+
+spec fn is_cows_row(herd: Herd, bulls: [Bull], row: Row, cow: Cow) -> Bool {
+  row.cells.size >= 2
+    and herd.find(row.cells[0]) == cow.animal
+    and (cow.choice is none) == names_nobody(row.cells[1])
+    and if cow.choice is some(choice) {
+      choice.bull < bulls.size and herd.find(row.cells[1]) == bulls[choice.bull].animal
+    }
 }
 
 fn choice_in(herd: Herd, bulls: [Bull], row: Row) -> Choice? {

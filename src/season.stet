@@ -138,8 +138,16 @@ pub type Reason = over_limit | over_capacity
 
 // The first choice that's over the limit, or is one more than its bull can serve.
 pub fn Season.first_clash(self) -> Clash? {
+  claim if result is none { @is_respected_by(@choices) }
+  claim if result is some(clash) { @has_clash(clash) }
+
   var taken = List<Size>.filled(@bull_count(), 0)
   for cow, choice in @choices {
+    invariant taken.size == @capacities.size
+    invariant every bull in 0..taken.size {
+      taken[bull] == load(@choices[..cow], bull) and taken[bull] <= @capacities[bull]
+    }
+
     bull = choice else continue
     if not @allows(cow, bull) { return Clash { cow, bull, reason: :over_limit } }
     if taken[bull] == @capacities[bull] { return Clash { cow, bull, reason: :over_capacity } }
@@ -147,6 +155,38 @@ pub fn Season.first_clash(self) -> Clash? {
   }
 
   none
+}
+
+// Whether this is one of the choices, and the reason is true of it.
+pub spec fn Season.has_clash(self, clash: Clash) -> Bool {
+  clash.cow < @choices.size
+    and clash.bull < @capacities.size
+    and @choices[clash.cow] == clash.bull
+    and match clash.reason {
+      :over_limit => not @is_within_limit(clash.cow, clash.bull)
+      :over_capacity => load(@choices, clash.bull) > @capacities[clash.bull]
+    }
+}
+
+// **Choices are only refused if no plan could keep them.**
+pub proof fn a_clash_leaves_no_plan(season: Season, clash: Clash, mates: [Size?]) {
+  require season.has_clash(clash)
+  claim not season.is_respected_by(mates)
+
+  if season.is_respected_by(mates) {
+    choices_add_to_load(season.choices, mates, clash.bull, mates.size)
+  }
+}
+
+proof fn choices_add_to_load(choices: [Size?], mates: [Size?], bull: Size, cows: Int) {
+  require 0 <= cows <= mates.size, mates.size == choices.size
+  require every cow in 0..mates.size {
+    if choices[cow] is some(chosen) { mates[cow] == chosen }
+  }
+
+  claim load(choices[..cows], bull) <= load(mates[..cows], bull)
+
+  if cows > 0 { choices_add_to_load(choices, mates, bull, cows - 1) }
 }
 
 // The cost of leaving a cow without a bull. It's more than a whole plan's kinships can add up to,
