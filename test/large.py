@@ -66,3 +66,12 @@ assert Counter(row[1] for row in served) == dict.fromkeys(bulls, CAPACITY)
 assert all(Fraction(row[3]) <= LIMIT for row in served)
 for cow, bull, _, exactly, *_ in rng.sample(served, 200):
     assert Fraction(exactly) == kinship(cow, bull), cow
+
+# Half of the served cows are now chosen for the bulls that they had, so the best plan is as good.
+chosen = {cow: bull for cow, bull, *_ in served[::2]}
+write("cows.csv", "id,bull", [f"{cow},{chosen.get(cow, '')}" for cow in cows])
+again = run(f"plan herd.csv --bulls bulls.csv --cows cows.csv --limit {LIMIT}", 3)
+assert len(again[1][1:]) == len(served)
+assert sum(Fraction(row[3]) for row in again[1][1:]) == sum(Fraction(row[3]) for row in served)
+assert chosen.items() <= {row[0]: row[1] for row in again[1][1:]}.items()
+assert Counter(row[1] for row in again[1][1:]) == dict.fromkeys(bulls, CAPACITY)
