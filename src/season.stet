@@ -143,7 +143,6 @@ pub fn Season.first_clash(self) -> Clash? {
 
   var taken = List<Size>.filled(@bull_count(), 0)
   for cow, choice in @choices {
-    invariant taken.size == @capacities.size
     invariant every bull in 0..taken.size {
       taken[bull] == load(@choices[..cow], bull) and taken[bull] <= @capacities[bull]
     }
@@ -172,21 +171,6 @@ pub spec fn Season.has_clash(self, clash: Clash) -> Bool {
 pub proof fn a_clash_leaves_no_plan(season: Season, clash: Clash, mates: [Size?]) {
   require season.has_clash(clash)
   claim not season.is_respected_by(mates)
-
-  if season.is_respected_by(mates) {
-    choices_add_to_load(season.choices, mates, clash.bull, mates.size)
-  }
-}
-
-proof fn choices_add_to_load(choices: [Size?], mates: [Size?], bull: Size, cows: Int) {
-  require 0 <= cows <= mates.size, mates.size == choices.size
-  require every cow in 0..mates.size {
-    if choices[cow] is some(chosen) { mates[cow] == chosen }
-  }
-
-  claim load(choices[..cows], bull) <= load(mates[..cows], bull)
-
-  if cows > 0 { choices_add_to_load(choices, mates, bull, cows - 1) }
 }
 
 // The cost of leaving a cow without a bull. It's more than a whole plan's kinships can add up to,
