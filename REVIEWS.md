@@ -43,3 +43,58 @@ Each of these follows README.md or NOTES.md, but could hurt. The likeliest harm 
    but the report doesn't. Should it?
 7. **One choice over the limit or a capacity refuses the whole plan.** On the sample with `--limit 1/6`,
    `Alba,Trueno` (README.md's own example of a choice) exits with 1. That's NOTES.md's open question.
+
+## 2027-01-07, of 3f450df
+**One small bug was found,** which takes a damaged file. No figure or plan was wrong for a sound one.
+
+### Bug: a line of zero bytes is skipped as blank, so lost rows go unnoticed
+A power cut can leave zero bytes in place of the rows that were last added to a file. Here they stand
+for the row `Norte,Toro`:
+
+    printf 'id,sex,sire,dam\nToro,M,,\nBayo,M,,\nLuna,F,Norte,\n' > herd.csv
+    printf 'id,capacity\nToro,5\nBayo,5\n' > bulls.csv
+    { printf 'group,bull\nNorte,Bayo\n'; head -c 11 /dev/zero; } > groups.csv
+    tmp/main plan herd.csv --bulls bulls.csv --groups groups.csv --limit 0
+
+- **The right answer** is to refuse groups.csv at line 3, with exit code 1, as it does if the bytes are
+  0x01. By NOTES.md's rule 8, a line that isn't blank is read as a row or the file is refused, and a blank
+  one holds only spaces and separators, which are commas, semicolons, tabs and bars.
+- **The program** gives Luna to Toro, her possible father, at 0.000% at worst. It exits with 0, and says
+  nothing of the line. It also skips such a line in the pedigree and in the cows' file.
+
+### What was tried, on the built program
+- 150 drawn herds of 40 to 110 animals with groups, which is too many to name the sires in every way.
+  The ancestors named and counted, "2x3", shares, means and bulls' totals agreed with a separate model.
+- 500 sets of the four files, written again with other separators, quoting, column orders, blank rows,
+  case and accents. 493 gave the same answer. The other 7 were refused, and each had a cows' file with an
+  ignored heading such as `id,bull` between other separators, which no breeder is likely to write.
+- Invisible characters, Windows-1252, UTF-16 and a `sep=` line. Mistakes in the groups' file.
+- The program run through a link, without its folder, with closed streams and 20 times at once. Its
+  Python killed, itself killed, its pedigree replaced during a run, and its report piped back in.
+- Ranches simulated year by year, with overlapping generations: up to 100 years, 193,000 animals or
+  groups of 80, with and without `--cows`. A line of 15,000 sires. None crashed, but see 10.
+
+### For the owner to decide
+These go on from the seven above, which still stand.
+
+8. **A slip in the groups' file drops a possible father, with no sign at all.** With the herd and bulls
+   above, the rows `Norte,Bayo` and `Nrote,Toro` give Luna to Toro at 0.000% at worst, under `--limit 0`.
+   So does `Norte,Bayo,Toro` under the header `group,bull,bull 2`. Unlike in 2 and 3, no name appears at
+   the foot. Should a report list the groups that no calf has, and those of just one bull?
+9. **A name can be misspelled invisibly.** A sire `Toro` followed by a zero-width space, or `Don Toro`
+   with a no-break space, isn't the bull who has the row, so his daughter goes to him under `--limit 0`.
+   The foot then says that a name which looks just like his has no row. Text that's pasted from a web
+   page can have these. Should they be ignored in matching, or refused?
+10. **Groups can cost far more than README.md's "two and a half times",** which is for small groups and 30%
+    of the sires. These were timed with up to four runs at once, and nothing is printed meanwhile.
+    Is that acceptable, with a word in README.md?
+
+    | Ranch | Command | With groups | A like herd with none |
+    |-|-|-|-|
+    | 5,000 cows, 200 bulls, 30 years, most sires in groups of 2 to 30 | `plan` | 157 s, 1 GB | 13 s |
+    | 3,000 cows, 120 bulls, closed for 50 years, most in groups of 2 to 10 | `kinship` | 89 s | 2 s |
+    | 2,000 cows, 80 bulls, closed for 25 years, all in groups of 2 to 80 | `plan`, no `--cows` | 280 s, 2 GB | not run |
+
+11. **With groups, "Exactly" can make a plan too wide to read or print.** For 1,000 cows over 40 years, with
+    most sires in groups of 2 to 12, the lines are up to 307 characters long. "At worst" and the shallow
+    marks come after that column, so they're pushed off the page. Should it come last, or be optional?
