@@ -832,6 +832,8 @@ test "two calves of one group have their sires drawn separately" with scenarios 
     Rayo    1
     Luna    1
 
+    These groups are no calf's sire: Sur
+
     Figures are averages over the possible sires.
     """
   with_tool(() => {
@@ -1247,5 +1249,35 @@ test "a choice is held to the limit at worst" with scenarios {
   with_tool(() => {
     expect plan_with(grouped_ranch, "Rayo,1\nBayo,1\n", "id,bull\nLuna,Rayo\n", options)
       == refused("cows.csv, line 2: the kinship of Luna and Rayo is over the limit at worst")
+  })
+}
+
+// Luna's sire is one of the bulls in Norte, and Toro and Bayo are both available.
+fn plan_for_luna(groups: Str) -> CommandResult {
+  write_file("herd.csv", "id,sex,sire,dam\nToro,M,,\nBayo,M,,\nLuna,F,Norte,\n")
+  write_file("bulls.csv", "id,capacity\nToro,5\nBayo,5\n")
+  write_file("groups.csv", groups)
+  run_command("plan herd.csv --bulls bulls.csv --groups groups.csv --limit 0 --generations 0")
+}
+
+test "a misspelled group is listed as no calf's sire" with scenarios {
+  expected = """
+    Cows with a bull: 1 of 1
+    Kinship limit: 0.000% (0)
+    Mean calf inbreeding: 0.000% (0)
+
+    Cow   Bull  Calf inbreeding  Exactly  At worst  Cow depth  Bull depth  Close through
+    Luna  Toro           0.000%  0          0.000%  0          0
+
+    Bull  Cows  Capacity
+    Toro     1         5
+    Bayo     0         5
+
+    These groups are no calf's sire: Nrote
+
+    Figures are averages over the possible sires.
+    """
+  with_tool(() => {
+    expect plan_for_luna("group,bull\nNorte,Bayo\nNrote,Toro\n") == printed(expected)
   })
 }
