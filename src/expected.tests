@@ -81,7 +81,16 @@ pub fn Setting.mark(self, animals: [Size]) -> Text {
 // The last sections, if a report shows these animals.
 pub fn Setting.foot(self, shown: [Size]) -> List<List<Cells>> {
   note: List<Cells> = [["Figures are averages over the possible sires."]]
-  @warning(shown) + @if_grouped(note)
+  @warning(shown) + @childless_groups() + @if_grouped(note)
+}
+
+fn Setting.childless_groups(self) -> List<List<Cells>> {
+  var names = List<Text>()
+  for at, group in @groups else [] {
+    if not @animals.any(calf => calf.sire == @animals.size + at) { names.push(group.name) }
+  }
+
+  if names.is_empty() { [] } else { [[["These groups are no calf's sire: {names.join(", ")}"]]] }
 }
 
 fn Setting.warning(self, shown: [Size]) -> List<List<Cells>> {

@@ -4,7 +4,7 @@ import server/scenarios { CommandResult, run_command, start_command, write_file 
 import ./expected { Cells, Setting, figure_cells, in_full, sections_of }
 import ./pedigree { Group }
 import ./samples {
-  as_csv, best_score, certain, grouped_pedigree, groups_csv, namings, tangled_pedigree,
+  as_csv, best_score, certain, grouped_pedigree, groups_csv, namings, pick, tangled_pedigree,
   unknown_mark,
 }
 
@@ -1279,5 +1279,58 @@ test "a misspelled group is listed as no calf's sire" with scenarios {
     """
   with_tool(() => {
     expect plan_for_luna("group,bull\nNorte,Bayo\nNrote,Toro\n") == printed(expected)
+  })
+}
+
+// A drawn season's four files, each as its rows of cells, for a test to make slips in.
+type Files { herd: List<Cells>, groups: List<Cells>, bulls: List<Cells>, cows: List<Cells> }
+
+fn drawn_files(seed: u32) -> Files {
+  Drawn { setting, cows, bulls, .. } = drawn_season(seed, true)
+  groups = setting.groups else []
+  Files {
+    herd: rows_of(as_csv(setting.animals, groups)),
+    groups: rows_of(groups_csv(setting.animals, groups)),
+    bulls: rows_of("id,capacity\n" + bulls.map(bull => "A{bull},6\n").join("")),
+    cows: rows_of("id,bull\n" + cows.map(cow => "A{cow},\n").join("")),
+  }
+}
+
+fn rows_of(text: Str) -> List<Cells> {
+  text.lines().map(line => line.split(',').map(cell => Text(cell)))
+}
+
+fn text_of(rows: [Cells]) -> Text { rows.map(row => "{row.join(",")}\n").join("") }
+
+fn Files.write(self) {
+  write_file("herd.csv", text_of(@herd))
+  write_file("groups.csv", text_of(@groups))
+  write_file("bulls.csv", text_of(@bulls))
+  write_file("cows.csv", text_of(@cows))
+}
+
+const every_command: List<Text> = [
+  "inbreeding herd.csv --groups groups.csv",
+  "kinship herd.csv A0 A0 --groups groups.csv",
+  "plan herd.csv --groups groups.csv --bulls bulls.csv --cows cows.csv --limit 1",
+]
+
+test "every report lists just the groups that no sire's cell names" (seed: u32) with scenarios {
+  var rng = random.new(seed), files = drawn_files(seed), childless = List<Text>()
+  rng.shuffle(edit files.groups[1..])
+  for edit row in files.groups[1..] {
+    name = row[0] + pick(edit rng, ["", "", "X"])
+    row[0] = pick(edit rng, [name, name.lower_ascii()])
+    is_listed = childless.any(listed => listed.upper_ascii() == name)
+    if not is_listed and not files.herd.any(calf => calf[2] == name) { childless.push(row[0]) }
+  }
+
+  with_tool(() => {
+    files.write()
+    run = run_command(every_command[each(0..3)])
+    expect run.exit_code is 0 | 3
+    expect run.stdout.lines()
+        .filter_map(line => line.strip_prefix("These groups are no calf's sire: "))
+      == if childless.is_empty() { [] } else { [childless.join(", ")] }
   })
 }
