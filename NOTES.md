@@ -26,6 +26,7 @@
 12. A cow whose bull I've chosen is never given a different one.
 13. Without the column `bull` in the cows' file, or with no name in it, every report is as it would be
     if bulls couldn't be chosen.
+14. Every group that's no calf's sire is listed in the report.
 
 ## Other rules
 - Without `--cows`, every female with a row is planned for, even one that's dead or sold.

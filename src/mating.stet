@@ -178,8 +178,7 @@ pub fn Mating.report(self, standards: Standards) -> Text {
     table_unless_empty(left_out, [unicode.Align.left] + alignments),
     table_unless_empty(@bull_rows(), [:left, :right, :right]),
     report.shallow_warning(shown, standards),
-    report.unrecorded_parents(@herd),
-    report.averages_note(@herd),
+    report.foot(@herd),
   ])
 }
 

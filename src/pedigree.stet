@@ -84,6 +84,17 @@ pub fn Pedigree.new(take animals: List<Animal>, take groups: List<Group> = []) -
 
 pub fn Pedigree.is_group(self, entry: Size) -> Bool { entry >= @animals.size }
 
+// The groups that are no animal's sire, in order, as positions in `groups`.
+pub fn Pedigree.childless_groups(self) -> List<Size> {
+  claim every group in 0..@groups.size {
+    result.has(group)
+      == not any calf in @animals { calf.sire is some(sire) and sire == @animals.size + group }
+  }
+
+  sires = Set.of(@animals.filter_map(calf => calf.sire))
+  List.filled_by(@groups.size, i => Size(i)).filter(group => not sires.has(@animals.size + group))
+}
+
 fn known_parents(animal: Animal) -> List<Size> {
   claim result == known(animal.sire) + known(animal.dam)
 

@@ -6,7 +6,7 @@ import ./depth { Depth, are_depths }
 import ./fraction { Fraction }
 import ./herd { Herd }
 import ./kinship { inbreeding_of, relationship }
-import ./pedigree { Animal }
+import ./pedigree { Animal, Pedigree }
 import ./textbook
 import ./worst { worst_table }
 
@@ -48,8 +48,7 @@ pub fn inbreeding(herd: Herd, standards: Standards) -> Text {
   sections([
     unicode.format_table([headings] + inbreeding_rows(herd, depths, standards), [:left, :right]),
     shallow_warning(depths[..herd.row_count], standards),
-    unrecorded_parents(herd),
-    averages_note(herd),
+    foot(herd),
   ])
 }
 
@@ -105,8 +104,7 @@ pub fn kinship(herd: Herd, one: Size, other: Size, standards: Standards) -> Text
     },
     unicode.format_table([headings] + depth_rows(herd, [one, other], depths, standards), []),
     shallow_warning([depths[one], depths[other]], standards),
-    unrecorded_parents(herd),
-    averages_note(herd),
+    foot(herd),
   ])
 }
 
@@ -171,15 +169,21 @@ pub fn shallow_warning(shown: [Depth], standards: Standards) -> Text {
   line("shallow: fewer than {needed} on record, so the true figure may be higher.")
 }
 
-// A misspelled parent would hide a relationship, so the breeder gets to see these names.
-pub fn unrecorded_parents(herd: Herd) -> Text {
-  names = herd.pedigree.animals[herd.row_count..].map(animal => copy animal.name)
-  if names.is_empty() { return "" }
-  line("These parents have no row, and are taken as founders: {names.join(", ")}")
+// How every report ends. A slip in a file could hide a relationship, so the breeder gets to see
+// whatever may be one.
+pub fn foot(herd: Herd) -> Text {
+  Pedigree { animals, groups, .. } = herd.pedigree
+  founders = animals[herd.row_count..].map(animal => copy animal.name)
+  childless = herd.pedigree.childless_groups().map(group => copy groups[group].name)
+  sections([
+    listing("These parents have no row, and are taken as founders", founders),
+    listing("These groups are no calf's sire", childless),
+    if herd.has_groups_file { line("Figures are averages over the possible sires.") } else { "" },
+  ])
 }
 
-pub fn averages_note(herd: Herd) -> Text {
-  if herd.has_groups_file { line("Figures are averages over the possible sires.") } else { "" }
+fn listing(title: Str, names: [Text]) -> Text {
+  if names.is_empty() { "" } else { line("{title}: {names.join(", ")}") }
 }
 
 pub fn sections(parts: [Text]) -> Text { parts.filter(part => not part.is_empty()).join("\n") }
