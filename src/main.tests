@@ -1091,26 +1091,28 @@ test "a cow goes to her chosen bull, though another is less related" with scenar
   })
 }
 
+// The herd of sample/herd.csv.
+const sample_ranch = """
+  id,sex,sire,dam
+  Viejo,M,,
+  Indio,M,,
+  Mora,F,,
+  Negra,F,,
+  Overa,F,,
+  Toro,M,Viejo,Mora
+  Luna,F,Viejo,Negra
+  Zaino,M,Indio,Overa
+  Perla,F,Indio,Negra
+  Pampa,M,Zaino,Luna
+  Trueno,M,Toro,Perla
+  Alba,F,Toro,Luna
+  Brisa,F,Zaino,Perla
+  Canela,F,Zaino,Mora
+  Dalia,F,Toro,
+  """
+
 test "the column is found by name, and a mark for unknown leaves the choice to the plan"
     with scenarios {
-  pedigree = """
-    id,sex,sire,dam
-    Viejo,M,,
-    Indio,M,,
-    Mora,F,,
-    Negra,F,,
-    Overa,F,,
-    Toro,M,Viejo,Mora
-    Luna,F,Viejo,Negra
-    Zaino,M,Indio,Overa
-    Perla,F,Indio,Negra
-    Pampa,M,Zaino,Luna
-    Trueno,M,Toro,Perla
-    Alba,F,Toro,Luna
-    Brisa,F,Zaino,Perla
-    Canela,F,Zaino,Mora
-    Dalia,F,Toro,
-    """
   expected = """
     Cows with a bull: 4 of 4
     Kinship limit: 25.000% (1/4)
@@ -1127,10 +1129,12 @@ test "the column is found by name, and a mark for unknown leaves the choice to t
     Trueno     2         2
 
     shallow: fewer than 2 complete generations on record, so the true figure may be higher.
+
+    These columns of the cows' file were ignored: paddock
     """
   cows = "Bull;id;paddock\r\n TRUENO ;Alba;north\r\n-;Brisa;north\r\npampa;Canela;south\r\ns/d;Dalia;south\r\n"
   with_tool(() => {
-    expect plan_with(pedigree, "Pampa,2\nTrueno,2\n", cows, "--limit 1/4 --generations 2")
+    expect plan_with(sample_ranch, "Pampa,2\nTrueno,2\n", cows, "--limit 1/4 --generations 2")
       == printed(expected)
   })
 }
@@ -1332,5 +1336,73 @@ test "every report lists just the groups that no sire's cell names" (seed: u32) 
     expect run.stdout.lines()
         .filter_map(line => line.strip_prefix("These groups are no calf's sire: "))
       == if childless.is_empty() { [] } else { [childless.join(", ")] }
+  })
+}
+
+test "the cows' ignored columns are listed, unless they're empty, and the bulls' aren't"
+    with scenarios {
+  expected = """
+    Cows with a bull: 2 of 2
+    Kinship limit: 25.000% (1/4)
+    Mean calf inbreeding: 9.375% (3/32) shallow
+
+    Cow    Bull   Calf inbreeding  Exactly  Cow depth  Bull depth  Close through
+    Alba   Pampa          15.625%  5/32     2          2           Luna 2x2, Viejo 3x3
+    Dalia  Pampa           3.125%  1/32     0 shallow  2           Viejo 3x3
+
+    Bull    Cows  Capacity
+    Pampa      2         2
+    Trueno     0         2
+
+    shallow: fewer than 2 complete generations on record, so the true figure may be higher.
+
+    These columns of the cows' file were ignored: toro, column 3
+    """
+  with_tool(() => {
+    write_file("herd.csv", sample_ranch)
+    write_file("bulls.csv", "id,capacity,notes\nPampa,2,lame\nTrueno,2,\n")
+    write_file("cows.csv", "id,toro,,notes,bull\nAlba,Trueno,, ,\nDalia,,north,,\n")
+    expect run_command(
+      "plan herd.csv --bulls bulls.csv --cows cows.csv --limit 1/4 --generations 2"
+    ) == printed(expected)
+  })
+}
+
+test "the foot has the founders, the groups, their columns and then the cows'" with scenarios {
+  expected = """
+    Cows with a bull: 1 of 1
+    Kinship limit: 25.000% (1/4)
+    Mean calf inbreeding: 0.000% (0) shallow
+
+    Cow   Bull  Calf inbreeding  Exactly  At worst  Cow depth  Bull depth  Close through
+    Luna  Toro           0.000%  0          0.000%  1          0 shallow
+
+    Bull  Cows  Capacity
+    Toro     1         5
+    Bayo     0         5
+
+    shallow: fewer than 1 complete generation on record, so the true figure may be higher.
+
+    These parents have no row, and are taken as founders: Mora
+
+    These groups are no calf's sire: Sur, Este
+
+    These columns of the groups' file were ignored: Bull 2
+
+    These columns of the cows' file were ignored: nombre;bull
+
+    Figures are averages over the possible sires.
+    """
+  with_tool(() => {
+    write_file("herd.csv", "id,sex,sire,dam\nToro,M,,\nBayo,M,,\nLuna,F,Norte,Mora\n")
+    write_file("bulls.csv", "id,capacity\nToro,5\nBayo,5\n")
+    write_file("cows.csv", "id,nombre;bull\nLuna,La Luna;Bayo\n")
+    write_file(
+      "groups.csv",
+      "group,bull, Bull 2 ,\nSur,Toro,,\nNorte,Bayo,Toro,\n SUR ,Bayo,,\nEste,Toro,,\n",
+    )
+    expect run_command(
+      "plan herd.csv --bulls bulls.csv --cows cows.csv --groups groups.csv --limit 1/4 --generations 1"
+    ) == printed(expected)
   })
 }
