@@ -1406,3 +1406,60 @@ test "the foot has the founders, the groups, their columns and then the cows'" w
     ) == printed(expected)
   })
 }
+
+// Puts columns that aren't read among a file's own, and returns how those with something in them
+// should be listed.
+fn add_columns(edit rng: random.Rng, edit rows: [Cells]) -> List<Text> {
+  var listed = List<Text>(), at = 0
+  for _ in 0..rng.below(4) {
+    at += rng.below(rows[0].size - at + 1)
+    heading = pick(edit rng, ["toro", " Bull  2 ", "bulls", "id;bull", "Año", "", " "])
+    rows[0].insert(at, heading)
+    var is_filled = false
+    for edit row in rows[1..] {
+      fills = rng.chance(0.2)
+      row.insert(at, pick(edit rng, if fills { filled_cells } else { empty_cells }))
+      is_filled = is_filled or fills
+    }
+
+    at += 1
+    if is_filled {
+      listed.push(if heading.is_blank() { "column {at}" } else { heading.trim() })
+    }
+  }
+
+  listed
+}
+
+const filled_cells: List<Text> = ["A0", "-", "0", ";", "|", "\u{200b}"]
+const empty_cells: List<Text> = ["", " ", "\u{a0}"]
+
+test "a column that's ignored is listed if it has something in it, and changes nothing else" (
+  seed: u32,
+) with scenarios {
+  plain = drawn_files(seed)
+  var rng = random.new(seed), wider = copy plain
+  _ = add_columns(edit rng, edit wider.herd)
+  _ = add_columns(edit rng, edit wider.bulls)
+  of_groups = add_columns(edit rng, edit wider.groups)
+  of_cows = add_columns(edit rng, edit wider.cows)
+
+  command = every_command[each(0..3)]
+  var added = ""
+  if not of_groups.is_empty() {
+    added.add("These columns of the groups' file were ignored: {of_groups.join(", ")}\n\n")
+  }
+
+  if not of_cows.is_empty() and command.contains("--cows") {
+    added.add("These columns of the cows' file were ignored: {of_cows.join(", ")}\n\n")
+  }
+
+  with_tool(() => {
+    plain.write()
+    before = run_command(command)
+    expect before.exit_code is 0 | 3
+    wider.write()
+    stdout = before.stdout.replace("Figures are averages", "{added}Figures are averages")
+    expect run_command(command) == CommandResult { ..before, stdout }
+  })
+}
