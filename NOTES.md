@@ -26,7 +26,8 @@
 12. A cow whose bull I've chosen is never given a different one.
 13. Without the column `bull` in the cows' file, or with no name in it, every report is as it would be
     if bulls couldn't be chosen.
-14. Every group that's no calf's sire is listed in the report.
+14. Every group that's no calf's sire, and every ignored column with something in it in the cows' or
+    groups' file, is listed in the report.
 
 ## Other rules
 - Without `--cows`, every female with a row is planned for, even one that's dead or sold.
@@ -56,7 +57,7 @@
   choices have filled can be.
 - Columns are found by name, and one that's read can't be there twice. Others are ignored.
 - A row is blank if its cells hold only spaces and separators. Blank rows are ignored, even above the
-  header. Any other row needs one cell for each heading.
+  header, and put nothing in an ignored column. Any other row needs one cell for each heading.
 - Semicolons, tabs or bars may stand in for commas. The header alone decides which.
 - A stray quote, or a line that ends in CR alone, is refused, even in a column that's ignored.
 - A line break is an LF or a CR. A cell that has one is refused at the line where it begins, even in

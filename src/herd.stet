@@ -1,7 +1,7 @@
 // Turns the breeder's parent records into a pedigree, and finds its animals by name.
 import unicode
 import ./pedigree { Animal, Group, Loop, Pedigree, Sex }
-import ./sheet { Mistake, Row }
+import ./sheet { Mistake, Row, Sheet }
 
 // The animals that have rows come first, in the file's order. After them come the parents that
 // have no row of their own. A group isn't an animal, so it can't be found by name.
@@ -9,6 +9,7 @@ pub type Herd {
   pub readonly pedigree: Pedigree,
   pub readonly row_count: Size,
   pub readonly has_groups_file: Bool,
+  pub readonly ignored_group_columns: List<Text>,
   positions: Map<Text, Size>,
 }
   claim @has_groups_file or @pedigree.groups.is_empty()
@@ -45,14 +46,14 @@ table sex_named(word: Str) -> Sex? {
   else            => none
 }
 
-pub fn read_groups(text: Str) -> List<Row> { sheet.read(text, ["group", "bull"]) }
+pub fn read_groups(text: Str) -> Sheet { sheet.read(text, ["group", "bull"]) }
 
-pub fn Herd.read(text: Str, group_rows: List<Row>? = none) -> Herd {
-  rows = sheet.read(text, ["id", "sex", "sire", "dam"])
+pub fn Herd.read(text: Str, groups: Sheet? = none) -> Herd {
+  rows = sheet.read(text, ["id", "sex", "sire", "dam"]).rows
   var roll = Roll {}
   for row in rows { roll.add_row(row) }
 
-  members = group_rows else []
+  members = groups?.rows else []
   group_keys = Set.of(members.map(row => unicode.name_key(row.cells[0])))
   for child, row in rows {
     sire = roll.parent_named(row.cells[2], :male, group_keys)
@@ -89,7 +90,8 @@ pub fn Herd.read(text: Str, group_rows: List<Row>? = none) -> Herd {
   Herd {
     pedigree: sound,
     row_count: rows.size,
-    has_groups_file: group_rows is not none,
+    has_groups_file: groups is not none,
+    ignored_group_columns: groups?.ignored_columns else [],
     positions: roll.positions,
   }
 }

@@ -6,7 +6,7 @@ import ./fraction { Fraction }
 import ./herd { Herd, InGroups, read_groups }
 import ./mating { Mating }
 import ./report { Standards }
-import ./roster
+import ./roster { CowList }
 import ./sheet { Mistake }
 
 // A plan is only ever made for the number that was typed after --limit.
@@ -90,9 +90,9 @@ fn refusal(file: cli.File, mistake: Mistake) -> Failure {
 }
 
 fn load_herd(pedigree: cli.File, groups: cli.File?) -> Herd {
-  rows = if groups is some(file) { some(load(file, text => read_groups(text))) } else { none }
-  load(pedigree, text => Herd.read(text, rows) catch InGroups(e) {
-    fail refusal(groups else panic("the rows came from it"), e.mistake)
+  members = if groups is some(file) { some(load(file, text => read_groups(text))) } else { none }
+  load(pedigree, text => Herd.read(text, members) catch InGroups(e) {
+    fail refusal(groups else panic("the members came from it"), e.mistake)
   })
 }
 
@@ -108,17 +108,17 @@ fn print(text: Str) {
 
 fn plan(herd: Herd, planning: Planning, standards: Standards) -> Exit {
   bulls = load(planning.bulls, text => roster.read_bulls(herd, text))
-  cows = if planning.cows is some(file) {
+  CowList { cows, ignored_columns } = if planning.cows is some(file) {
     load(file, text => roster.read_cows(herd, bulls, text))
   } else {
-    roster.every_cow(herd)
+    CowList { cows: roster.every_cow(herd) }
   }
 
   mating = Mating(herd, cows, bulls, planning.limit.kinship) catch Mistake(e) {
     fail refusal(planning.cows else panic("the choices came from it"), e)
   }
 
-  print(mating.report(standards))
+  print(mating.report(standards, ignored_columns))
   if mating.serves_every_cow() { :done } else { :cows_left_out }
 }
 

@@ -147,7 +147,7 @@ pub proof fn keeps_the_choice(mating: Mating, cow: Size) {
 
 pub fn Mating.serves_every_cow(self) -> Bool { @plan.mates.all(mate => mate is not none) }
 
-pub fn Mating.report(self, standards: Standards) -> Text {
+pub fn Mating.report(self, standards: Standards, ignored_cow_columns: [Text]) -> Text {
   depths = depth.depths(@herd.pedigree, standards.generations)
   var figures: List<Text> = [
     "Calf inbreeding", "Exactly", "Cow depth", "Bull depth", "Close through",
@@ -178,7 +178,7 @@ pub fn Mating.report(self, standards: Standards) -> Text {
     table_unless_empty(left_out, [unicode.Align.left] + alignments),
     table_unless_empty(@bull_rows(), [:left, :right, :right]),
     report.shallow_warning(shown, standards),
-    report.foot(@herd),
+    report.foot(@herd, ignored_cow_columns),
   ])
 }
 

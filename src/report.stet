@@ -171,13 +171,15 @@ pub fn shallow_warning(shown: [Depth], standards: Standards) -> Text {
 
 // How every report ends. A slip in a file could hide a relationship, so the breeder gets to see
 // whatever may be one.
-pub fn foot(herd: Herd) -> Text {
+pub fn foot(herd: Herd, ignored_cow_columns: [Text] = []) -> Text {
   Pedigree { animals, groups, .. } = herd.pedigree
   founders = animals[herd.row_count..].map(animal => copy animal.name)
   childless = herd.pedigree.childless_groups().map(group => copy groups[group].name)
   sections([
     listing("These parents have no row, and are taken as founders", founders),
     listing("These groups are no calf's sire", childless),
+    listing("These columns of the groups' file were ignored", herd.ignored_group_columns),
+    listing("These columns of the cows' file were ignored", ignored_cow_columns),
     if herd.has_groups_file { line("Figures are averages over the possible sires.") } else { "" },
   ])
 }

@@ -1,7 +1,7 @@
 // Reads the breeder's lists of this season's bulls and cows.
 import ./herd { Herd, names_nobody }
 import ./pedigree { Sex }
-import ./sheet { Mistake, Row }
+import ./sheet { Mistake, Row, Sheet }
 
 pub data Bull { animal: Size, capacity: Size }
 
@@ -10,6 +10,8 @@ pub data Cow { animal: Size, choice: Choice? = none }
 // The bull that the breeder has chosen for a cow, as a position in the list of bulls, and the line
 // of the cows' file that says so.
 pub data Choice { bull: Size, line: Int }
+
+pub data CowList { cows: List<Cow>, ignored_columns: List<Text> = [] }
 
 // Whether these are males, with none listed twice. A bull with two rows could be given twice his
 // capacity.
@@ -33,7 +35,7 @@ spec fn has_sex(herd: Herd, animal: Size, sex: Sex) -> Bool {
 pub fn read_bulls(herd: Herd, text: Str) -> List<Bull> {
   claim if succeeds { are_bulls(herd, result) }
 
-  bulls_of(herd, sheet.read(text, ["id", "capacity"]))
+  bulls_of(herd, sheet.read(text, ["id", "capacity"]).rows)
 }
 
 fn bulls_of(herd: Herd, rows: [Row]) -> List<Bull> {
@@ -68,10 +70,11 @@ spec fn is_row_of(herd: Herd, row: Row, bull: Bull) -> Bool {
     and typed == bull.capacity
 }
 
-pub fn read_cows(herd: Herd, bulls: [Bull], text: Str) -> List<Cow> {
-  claim if succeeds { are_cows(herd, result) }
+pub fn read_cows(herd: Herd, bulls: [Bull], text: Str) -> CowList {
+  claim if succeeds { are_cows(herd, result.cows) }
 
-  cows_of(herd, bulls, sheet.read(text, ["id"], optional: ["bull"]))
+  Sheet { rows, ignored_columns } = sheet.read(text, ["id"], optional: ["bull"])
+  CowList { cows: cows_of(herd, bulls, rows), ignored_columns }
 }
 
 fn cows_of(herd: Herd, bulls: [Bull], rows: [Row]) -> List<Cow> {

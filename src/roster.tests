@@ -25,7 +25,7 @@ test "a capacity is a whole number" {
 }
 
 test "the cows are those listed, or else every female that has a row" {
-  expect read_cows(herd(), [], "id\nSol\nMora\n") == [Cow { animal: 2 }, Cow { animal: 4 }]
+  expect read_cows(herd(), [], "id\nSol\nMora\n").cows == [Cow { animal: 2 }, Cow { animal: 4 }]
   expect read_cows(herd(), [], "id\nToro\n") fails Mistake {
     line: 2,
     message: "Toro isn't a female",
@@ -44,7 +44,7 @@ const only_toro: List<Bull> = [Bull { animal: 1, capacity: 1 }]
 
 test "a chosen bull is matched like any id, and may be known only as a sire" {
   bulls = read_bulls(herd(), "id,capacity\nViejo,1\nToro,1\n")
-  expect read_cows(herd(), bulls, "id,bull\nSol, TORO \n\nLuna,viejo\nMora,\n") == [
+  expect read_cows(herd(), bulls, "id,bull\nSol, TORO \n\nLuna,viejo\nMora,\n").cows == [
     Cow { animal: 2, choice: Choice { bull: 1, line: 2 } },
     Cow { animal: 0, choice: Choice { bull: 0, line: 4 } },
     Cow { animal: 4 },

@@ -7,22 +7,26 @@ pub data Mistake { line: Int, message: Text }
 
 pub data Row { line: Int, cells: List<Text> }
 
+// `ignored_columns` names those that weren't read though they have something in them, in order.
+pub data Sheet { rows: List<Row>, ignored_columns: List<Text> }
+
 // Returns each row's cells, trimmed and in the order of `columns`, whose names are in lower case.
 // After them come the cells of the `optional` columns, which are blank if the sheet has no such
 // column. Others are ignored, and so are blank rows, but no cell anywhere may have a line break.
-pub fn read(text: Str, columns: [Str], optional: [Str] = []) -> List<Row> {
+pub fn read(text: Str, columns: [Str], optional: [Str] = []) -> Sheet {
   read_rows(text, columns, optional) catch csv.ParseError(e) {
     fail Mistake { line: e.line, message: "{e.kind.message()}" }
   }
 }
 
-fn read_rows(text: Str, columns: [Str], optional: [Str]) -> List<Row> {
+fn read_rows(text: Str, columns: [Str], optional: [Str]) -> Sheet {
   var reader = csv.reader(text, separator_of(text, columns))
   headings = read_headings(edit reader)
+  header = copy reader.row
   positions = columns.map(column => position_of(column, headings, reader.line))
   optional_positions = optional.map(column => find_column(column, headings, reader.line))
 
-  var rows = List<Row>()
+  var rows = List<Row>(), is_filled = List.filled(headings.size, false)
   while next_filled(edit reader) {
     if reader.row.size != headings.size {
       fail csv.ParseError { line: reader.line, kind: :wrong_cell_count }
@@ -34,9 +38,21 @@ fn read_rows(text: Str, columns: [Str], optional: [Str]) -> List<Row> {
     }
 
     rows.push(Row { line: reader.line, cells })
+    for at, cell in reader.row {
+      is_filled[at] = is_filled[at] or not unicode.trim(cell).is_empty()
+    }
   }
 
-  rows
+  var ignored_columns = List<Text>()
+  for at, heading in headings {
+    if is_filled[at] and not positions.has(at) and not optional_positions.has(at) {
+      ignored_columns.push(
+        if heading.is_empty() { "column {at + 1}" } else { unicode.trim(header[at]) }
+      )
+    }
+  }
+
+  Sheet { rows, ignored_columns }
 }
 
 // The first is in no file. It's for a header of one column, whose cells may hold any of the others.

@@ -2,12 +2,12 @@ import random
 import ./samples { pick }
 
 test "columns are found by name, whatever their case and order" {
-  expect read("Notes, SIRE ,Id\r\nlame, Toro ,Luna\r\n", ["id", "sire"])
+  expect read("Notes, SIRE ,Id\r\nlame, Toro ,Luna\r\n", ["id", "sire"]).rows
     == [Row { line: 2, cells: ["Luna", "Toro"] }]
 }
 
 test "a spreadsheet's semicolons, byte-order mark and blank rows are accepted" {
-  expect read("\u{feff}id;sire\n;\n\nLuna;Toro, hijo\n", ["id", "sire"])
+  expect read("\u{feff}id;sire\n;\n\nLuna;Toro, hijo\n", ["id", "sire"]).rows
     == [Row { line: 4, cells: ["Luna", "Toro, hijo"] }]
 }
 
@@ -36,9 +36,9 @@ test "a column that's read can't be there twice" {
 }
 
 test "an optional column is found like the others, and is blank if it's missing" {
-  expect read(" BULL ;notes;id\n Toro ;lame;Luna\n", ["id"], optional: ["bull"])
+  expect read(" BULL ;notes;id\n Toro ;lame;Luna\n", ["id"], optional: ["bull"]).rows
     == [Row { line: 2, cells: ["Luna", "Toro"] }]
-  expect read("id\nLuna, la negra\n", ["id"], optional: ["bull"])
+  expect read("id\nLuna, la negra\n", ["id"], optional: ["bull"]).rows
     == [Row { line: 2, cells: ["Luna, la negra", ""] }]
   expect read("id,bull,Bull\n", ["id"], optional: ["bull"]) fails Mistake {
     line: 1,
@@ -47,19 +47,23 @@ test "an optional column is found like the others, and is blank if it's missing"
 }
 
 test "an optional column's name inside another heading can't change the separator" {
-  expect read("id,Notes; bull; paddock\nLuna,lame; Toro; north\n", ["id"], optional: ["bull"])
+  expect read("id,Notes; bull; paddock\nLuna,lame; Toro; north\n", ["id"], optional: ["bull"]).rows
     == [Row { line: 2, cells: ["Luna", ""] }]
 }
 
 test "columns that aren't read may have the same name" {
   others = each("Date,Weight,Date,Weight", "Notes,notes,a,b", " , ,a,b")
-  expect read("id,sire,{others}\nLuna,Toro,1,2,3,4\n", ["id", "sire"])
+  expect read("id,sire,{others}\nLuna,Toro,1,2,3,4\n", ["id", "sire"]).rows
     == [Row { line: 2, cells: ["Luna", "Toro"] }]
+}
+
+test "a blank row puts nothing in an ignored column" {
+  expect read("id,notes,\n,;,\nLuna,,;\n", ["id"]).ignored_columns == ["column 3"]
 }
 
 test "a blank row is ignored above the header too, and whatever its length" {
   text = each(",\nid,sire\nLuna,Toro\n", "id,sire\n  \nLuna,Toro\n", "id,sire\n,,,\nLuna,Toro\n")
-  expect read(text, ["id", "sire"]) == [Row { line: 3, cells: ["Luna", "Toro"] }]
+  expect read(text, ["id", "sire"]).rows == [Row { line: 3, cells: ["Luna", "Toro"] }]
 }
 
 test "a mistake in the header is reported on the header's line" {
@@ -72,17 +76,17 @@ test "what's ignored can't be taken for the separator" {
     "id,sire,Weights; March; July; October\nLuna,Toro,310; 355; 400; 420\n",
     " \nid|sire\nLuna|Toro\n",
   )
-  expect read(text, ["id", "sire"]).map(row => copy row.cells) == [["Luna", "Toro"]]
+  expect read(text, ["id", "sire"]).rows.map(row => copy row.cells) == [["Luna", "Toro"]]
 }
 
 // A spreadsheet that separates by semicolons puts no quotes around a comma.
 test "an id in a list of one column may hold any separator" {
   id = each("Luna, la negra", "Luna;2", "Luna|2")
-  expect read("id\n{id}\n{id}b\n", ["id"]).map(row => copy row.cells[0]) == [Text(id), "{id}b"]
+  expect read("id\n{id}\n{id}b\n", ["id"]).rows.map(row => copy row.cells[0]) == [Text(id), "{id}b"]
 }
 
 test "a row of separators is blank in a list of one column too" {
-  expect read("id\n{each(", ,", ";;")}\nLuna\n", ["id"]) == [Row { line: 3, cells: ["Luna"] }]
+  expect read("id\n{each(", ,", ";;")}\nLuna\n", ["id"]).rows == [Row { line: 3, cells: ["Luna"] }]
 }
 
 const awkward: List<Text> = [
@@ -125,7 +129,7 @@ test "a sheet gives its own cells and lines, whatever else it holds" (seed: u32)
     text += writer.take_text()
   }
 
-  expect read(text, columns) == rows
+  expect read(text, columns).rows == rows
 }
 
 // Cells as they're typed by hand, where nothing makes the quotes pair up.
@@ -154,7 +158,7 @@ test "every line that isn't blank is a row of its own, or the sheet is refused" 
     return
   }
 
-  expect found == rows
+  expect found.rows == rows
 }
 
 const runs_over = "a cell runs over more than one line: remove the line break or the stray quote"
