@@ -1463,3 +1463,41 @@ test "a column that's ignored is listed if it has something in it, and changes n
     expect run_command(command) == CommandResult { ..before, stdout }
   })
 }
+
+test "a name or a mark is the same with other spaces, or with invisible characters" with scenarios {
+  expected = """
+    Cows with a bull: 2 of 2
+    Kinship limit: 0.000% (0)
+    Mean calf inbreeding: 0.000% (0)
+
+    Cow    Bull      Calf inbreeding  Exactly  Cow depth  Bull depth  Close through
+    Luna   Bayo               0.000%  0        0          0
+    Perla  Don Toro           0.000%  0        0          0
+
+    Bull      Cows  Capacity
+    Don Toro     1         1
+    Bayo         1         1
+    """
+  pedigree = """
+    id,sex,sire,dam
+    Don Toro,M,,
+    Bayo,M,,
+    Luna,F,don\u{a0} toro,sin\u{a0}dato
+    Perla,F,Ba\u{ad}yo \u{200b},
+    """
+  with_tool(() => {
+    write_file("herd.csv", pedigree)
+    write_file("bulls.csv", "id,capacity\nDon  Toro,1\nBayo,1\n")
+    expect run_command("plan herd.csv --bulls bulls.csv --limit 0 --generations 0")
+      == printed(expected)
+  })
+}
+
+test "a sire's name that was pasted is still her father's" with scenarios {
+  pasted = each("Don\u{a0}Toro", "Don  Toro", "Don Toro\u{200b}")
+  with_tool(() => {
+    write_file("herd.csv", "id,sex,sire,dam\nDon Toro,M,,\nLuna,F,{pasted},\n")
+    expect run_command("kinship herd.csv Luna 'Don Toro' --generations 0").stdout
+      .starts_with("Kinship of Luna and Don Toro: 25.000% (1/4)\n")
+  })
+}
