@@ -1,6 +1,6 @@
 import random
 import ./samples {
-  as_csv, grouped_pedigree, groups_csv, namings, pick, tangled_pedigree, unknown_mark,
+  as_csv, disguised, grouped_pedigree, groups_csv, namings, pick, tangled_pedigree, unknown_mark,
 }
 
 fn read(rows: Str) -> Herd { Herd.read("id,sex,sire,dam\n{rows}") }
@@ -24,6 +24,28 @@ test "a name is the same animal whatever its case, or how its accents were typed
   herd = read("Ñandú,M,,\nLuna,F,N\u{303}ANDU\u{301},\n")
   expect herd.pedigree.animals[1].sire == 0
   expect herd.find(" ñandú") == 0 and herd.find("Nandu") is none
+}
+
+// No two of these are one name. The last has an accent that was typed apart from its letter.
+const near_names: List<Text> = [
+  "Don Toro",
+  "DonToro",
+  "Do n Toro",
+  "Don-Toro",
+  "Don Toro 2",
+  "Don To\u{301}ro",
+]
+
+test "two ids are one animal exactly when their words are the same" (seed: u32) {
+  var rng = random.new(seed)
+  (one, other) = (pick(edit rng, near_names), pick(edit rng, near_names))
+  (first, second) = (disguised(edit rng, one), disguised(edit rng, other))
+  expect refusal("{first},M,,\n{second},M,,\n")
+    == if one == other { "3: {unicode.trim(second)} already has a row" } else { "accepted" }
+
+  herd = read("{first},M,,\n")
+  expect herd.name(0) == unicode.trim(first)
+  expect (herd.find(second) == 0) == (one == other) and herd.find(unicode.nfc(one)) == 0
 }
 
 test "the usual marks for an unknown parent aren't animals" {

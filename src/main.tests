@@ -4,8 +4,8 @@ import server/scenarios { CommandResult, run_command, start_command, write_file 
 import ./expected { Cells, Setting, figure_cells, in_full, sections_of }
 import ./pedigree { Group }
 import ./samples {
-  as_csv, best_score, certain, grouped_pedigree, groups_csv, namings, pick, tangled_pedigree,
-  unknown_mark,
+  as_csv, best_score, certain, disguised, grouped_pedigree, groups_csv, namings, pick,
+  tangled_pedigree, unknown_mark,
 }
 
 // Toro and Luna are half siblings by Viejo, and Cria is their calf.
@@ -1500,4 +1500,51 @@ test "a sire's name that was pasted is still her father's" with scenarios {
     expect run_command("kinship herd.csv Luna 'Don Toro' --generations 0").stdout
       .starts_with("Kinship of Luna and Don Toro: 25.000% (1/4)\n")
   })
+}
+
+// Disguises the headings, and the cells in these columns.
+fn disguise(edit rng: random.Rng, edit rows: [Cells], columns: [Size]) {
+  for edit heading in rows[0] { heading = disguised(edit rng, heading, with_tabs: false) }
+  for edit row in rows[1..] {
+    for column in columns {
+      words = if row[column].is_empty() { unknown_mark(edit rng) } else { copy row[column] }
+      row[column] = disguised(edit rng, words)
+    }
+  }
+}
+
+// The ids and the groups' own names are left alone, since a report spells them as they're written.
+test "format characters and spaces in names, headings and marks never change a report" (seed: u32)
+    with scenarios {
+  drawn = drawn_files(seed)
+  var plain = Files {
+    herd: in_two_words(drawn.herd),
+    groups: in_two_words(drawn.groups),
+    bulls: in_two_words(drawn.bulls),
+    cows: in_two_words(drawn.cows),
+  }
+
+  var rng = random.new(seed)
+  for edit cow in plain.cows[1..] {
+    if rng.chance(0.5) and rng.choice(plain.bulls[1..]) is some(bull) { cow[1] = bull[0] }
+  }
+
+  var pasted = copy plain
+  disguise(edit rng, edit pasted.herd, [2, 3])
+  disguise(edit rng, edit pasted.groups, [1])
+  disguise(edit rng, edit pasted.bulls, [0])
+  disguise(edit rng, edit pasted.cows, [0, 1])
+
+  command = every_command[each(0..3)]
+  with_tool(() => {
+    plain.write()
+    expected = run_command(command.replace("A0", "'Don A0'"))
+    expect expected.exit_code is 0 | 3
+    pasted.write()
+    expect run_command(command.replace("A0", "'{disguised(edit rng, "Don A0")}'")) == expected
+  })
+}
+
+fn in_two_words(rows: [Cells]) -> List<Cells> {
+  rows.map(row => row.map(cell => cell.replace("A", "Don A").replace("G", "Lote G")))
 }

@@ -1,6 +1,7 @@
 // Pedigrees and seasons for the tests, and the textbook's definitions to compare with.
 import big { Nat }
 import random
+import unicode
 import ./fraction { Fraction }
 import ./kinship { Table }
 import ./pedigree { Animal, Group, Pedigree }
@@ -161,6 +162,48 @@ pub fn unknown_mark(edit rng: random.Rng) -> Text {
 
   mark + pick(edit rng, spaces)
 }
+
+// The same words, with any white space between and around them, and format characters anywhere.
+// A cell can't have a line break, and a tab in a header may be its separator.
+pub fn disguised(edit rng: random.Rng, words: Str, with_tabs: Bool = true) -> Text {
+  var spaces: List<Text> = [
+    " ",
+    "\u{b}",
+    "\u{85}",
+    "\u{a0}",
+    "\u{1680}",
+    "\u{2003}",
+    "\u{2028}",
+    "\u{202f}",
+    "\u{3000}",
+  ]
+  if with_tabs { spaces.push("\t") }
+
+  padded = pick(edit rng, ["", " "]) + words + pick(edit rng, ["", " "])
+  var text = format_chars(edit rng)
+  for char in padded.chars {
+    for _ in 0..=if char == ' ' { rng.below(3) } else { 0 } {
+      text += if char == ' ' { pick(edit rng, spaces) } else { "{char}" }
+      text += format_chars(edit rng)
+    }
+  }
+
+  text
+}
+
+// Usually none.
+fn format_chars(edit rng: random.Rng) -> Text {
+  var text = ""
+  while rng.chance(0.2) {
+    at = 2 * rng.below(format_ranges.size / 2)
+    code = format_ranges[at] + rng.below(format_ranges[at + 1] - format_ranges[at] + 1)
+    text.push_char(Char.of(u32(code)) else panic("it's in a category"))
+  }
+
+  text
+}
+
+const format_ranges: List<Int> = unicode.category_ranges("Cf") else panic("that's a category")
 
 pub fn pick(edit rng: random.Rng, texts: [Text]) -> Text { copy texts[rng.below(texts.size)] }
 
