@@ -28,6 +28,8 @@
     if bulls couldn't be chosen.
 14. Every group that's no calf's sire, and every ignored column with something in it in the cows' or
     groups' file, is listed in the report.
+15. Format characters and the kind or number of spaces between words never change which animal a name
+    means.
 
 ## Other rules
 - Without `--cows`, every female with a row is planned for, even one that's dead or sold.
@@ -40,7 +42,8 @@
   unrelated.
 - A depth is counted from the animal that's shown. So a calf can be unmarked in `inbreeding`, while
   `plan` and `kinship` mark the same figure for its parents.
-- Ids are matched whatever their case and the spaces around them. Accents count.
+- A heading with only format characters and spaces is blank, so it's shown by its position. Such
+  characters still count in a sex or a capacity, and keep a row or an ignored column from being empty.
 - Unicode's modifier letters, such as the quote-like `ʺ`, aren't enough to make a name.
 - A parent with no row is taken as a founder, and every report lists such names, since one may be a
   misspelling. It can be listed as a bull or a cow.

@@ -2,6 +2,7 @@
 import unicode
 import ./pedigree { Animal, Group, Loop, Pedigree, Sex }
 import ./sheet { Mistake, Row, Sheet }
+import ./spelling
 
 // The animals that have rows come first, in the file's order. After them come the parents that
 // have no row of their own. A group isn't an animal, so it can't be found by name.
@@ -18,7 +19,7 @@ pub type Herd {
 pub data InGroups { mistake: Mistake }
 
 // Whether a cell is blank, or has any other mark for an unknown parent.
-pub fn names_nobody(cell: Str) -> Bool { is_unknown_mark(unicode.name_key(cell)) }
+pub fn names_nobody(cell: Str) -> Bool { is_unknown_mark(spelling.key(cell)) }
 
 // How herd books write "not recorded". Reading one as a name would make all founders siblings.
 fn is_unknown_mark(key: Str) -> Bool {
@@ -54,7 +55,7 @@ pub fn Herd.read(text: Str, groups: Sheet? = none) -> Herd {
   for row in rows { roll.add_row(row) }
 
   members = groups?.rows else []
-  group_keys = Set.of(members.map(row => unicode.name_key(row.cells[0])))
+  group_keys = Set.of(members.map(row => spelling.key(row.cells[0])))
   for child, row in rows {
     sire = roll.parent_named(row.cells[2], :male, group_keys)
     dam = roll.parent_named(row.cells[3], :female, group_keys)
@@ -96,7 +97,7 @@ pub fn Herd.read(text: Str, groups: Sheet? = none) -> Herd {
   }
 }
 
-pub fn Herd.find(self, name: Str) -> Size? { @positions.get(unicode.name_key(name)) }
+pub fn Herd.find(self, name: Str) -> Size? { @positions.get(spelling.key(name)) }
 
 pub fn Herd.name(self, animal: Size) -> Str { @pedigree.animals[animal].name }
 
@@ -111,7 +112,7 @@ type Roll {
 fn Roll.add_row(edit self, row: Row) {
   line = row.line
   name = row.cells[0]
-  key = unicode.name_key(name)
+  key = spelling.key(name)
   if is_unknown_mark(key) or not is_name(name) {
     fail Mistake { line, message: "\"{name}\" can't be an animal's id" }
   }
@@ -126,7 +127,7 @@ fn Roll.add_row(edit self, row: Row) {
 
 // Adds the parent as a founder if it has no row. Returns none if it's unknown or a group.
 fn Roll.parent_named(edit self, name: Str, sex: Sex, group_keys: Set<Text>) -> Size? {
-  key = unicode.name_key(name)
+  key = spelling.key(name)
   if is_unknown_mark(key) { return none }
   if @positions.get(key) is some(position) { return position }
   if group_keys.has(key) { return none }
@@ -141,7 +142,7 @@ fn Roll.parent_named(edit self, name: Str, sex: Sex, group_keys: Set<Text>) -> S
 fn Roll.add_member(edit self, row: Row) {
   line = row.line
   name = row.cells[0]
-  key = unicode.name_key(name)
+  key = spelling.key(name)
   if is_unknown_mark(key) or not is_name(name) {
     fail Mistake { line, message: "\"{name}\" can't be a group's name" }
   }
@@ -152,7 +153,7 @@ fn Roll.add_member(edit self, row: Row) {
 
   bull_name = row.cells[1]
   if bull_name.is_empty() { fail Mistake { line, message: "the bull is blank" } }
-  bull = @positions.get(unicode.name_key(bull_name))
+  bull = @positions.get(spelling.key(bull_name))
     else fail Mistake { line, message: "{bull_name} isn't an animal in the pedigree" }
   if @animals[bull].sex != :male { fail Mistake { line, message: "{bull_name} isn't a male" } }
 
@@ -172,7 +173,7 @@ fn Roll.add_member(edit self, row: Row) {
 // The group's position in the pedigree.
 fn Roll.group_named(self, name: Str) -> Size? {
   if @groups.is_empty() { return none }
-  @animals.size + try @group_positions.get(unicode.name_key(name))
+  @animals.size + try @group_positions.get(spelling.key(name))
 }
 
 fn check_parents(animals: [Animal], child: Size, line: Int) {

@@ -108,6 +108,9 @@ test "a cell names an animal exactly when it has a letter or a digit" (seed: u32
   )
   if is_named {
     expect read("Toro,M,,\n{row}\n").find(typed) is not none
+  } else if row.starts_with("Alba") and typed.replace("\u{200b}", "") is "" | "-" | "?" {
+    // Without its zero-width spaces, it's a mark for an unknown parent.
+    expect read("Toro,M,,\n{row}\n").pedigree.animals.size == 2
   } else {
     expect refusal("Toro,M,,\n{row}\n") == mistake
   }

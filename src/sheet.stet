@@ -1,6 +1,7 @@
 // Reads the CSV files that a breeder exports from a spreadsheet.
 import csv
 import unicode
+import ./spelling
 
 // Something wrong in a file, in words for the person who has to correct it.
 pub data Mistake { line: Int, message: Text }
@@ -71,7 +72,7 @@ fn separator_of(text: Str, columns: [Str]) -> csv.Separator {
 }
 
 fn read_headings(edit reader: csv.Reader) -> List<Text> {
-  if next_filled(edit reader) { reader.row.map(cell => unicode.name_key(cell)) } else { [] }
+  if next_filled(edit reader) { reader.row.map(cell => spelling.key(cell)) } else { [] }
 }
 
 // Moves to the next row that isn't blank, if there is one.

@@ -57,6 +57,11 @@ test "columns that aren't read may have the same name" {
     == [Row { line: 2, cells: ["Luna", "Toro"] }]
 }
 
+test "an ignored heading is shown as it's written, unless nothing of it can be seen" {
+  expect read("id, Don\u{a0} Toro ,\u{200b} \nLuna,a,b\n", ["id"]).ignored_columns
+    == ["Don\u{a0} Toro", "column 3"]
+}
+
 test "a blank row puts nothing in an ignored column" {
   expect read("id,notes,\n,;,\nLuna,,;\n", ["id"]).ignored_columns == ["column 3"]
 }

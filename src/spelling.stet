@@ -1,0 +1,14 @@
+// When two spellings are the same name, heading or mark.
+import unicode
+
+// Spellings match if they have the same key. It leaves out case, format characters such as a
+// zero-width space, and white space at the ends, and has one space for any other run of it.
+pub fn key(typed: Str) -> Text {
+  // These go first, since one may split a run of spaces, or a letter from its accent.
+  var visible = ""
+  for char in typed.chars {
+    if unicode.category(char) != :format { visible.push_char(char) }
+  }
+
+  unicode.name_key(unicode.words(visible).join(" "))
+}
