@@ -1548,3 +1548,31 @@ test "format characters and spaces in names, headings and marks never change a r
 fn in_two_words(rows: [Cells]) -> List<Cells> {
   rows.map(row => row.map(cell => cell.replace("A", "Don A").replace("G", "Lote G")))
 }
+
+test "a sire's tag that has lost its zeros is refused" with scenarios {
+  with_tool(() => {
+    write_file("herd.csv", "id,sex,sire,dam\n007,M,,\nLuna,F,7,\n")
+    write_file("bulls.csv", "id,capacity\n007,5\n")
+    expect run_command("plan herd.csv --bulls bulls.csv --limit 0")
+      == refused("herd.csv, line 3: the sire of Luna, 7, has no row, but 007 has")
+  })
+}
+
+test "two tags that both have rows are two animals, whatever their zeros" with scenarios {
+  expected = """
+    Kinship of Luna and 007: 12.500% (1/8)
+
+    Shared ancestor    Share  Exactly
+    012              12.500%  1/8
+
+    Animal  Depth
+    Luna    1
+    007     0
+
+    These parents have no row, and are taken as founders: 012, 120
+    """
+  with_tool(() => {
+    write_file("herd.csv", "id,sex,sire,dam\n007,M,0,012\n7,M,0,120\nLuna,F,7,012\n")
+    expect run_command("kinship herd.csv Luna 007 --generations 0") == printed(expected)
+  })
+}
