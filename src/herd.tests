@@ -237,6 +237,53 @@ test "a group is matched like an id, and is neither an animal nor a founder" {
   expect herd.pedigree.animals[2].sire == 5 and herd.find("Norte") is none
 }
 
+// Some are the same number, and some only look it. The first is a mark for an unknown parent.
+const tags: List<Text> = [
+  "0", "00", "000", "7", "07", "007", "70", "070", "7a", "07a", "0 7", "0٧", "٧",
+]
+
+test "a parent is refused exactly when its number has a row, but its own spelling has none" (
+  seed: u32,
+) {
+  var rng = random.new(seed), ids = copy tags[1..]
+  rng.shuffle(edit ids)
+  ids.truncate(rng.below(7))
+  parent = pick(edit rng, tags)
+  typed = unicode.trim(disguised(edit rng, parent))
+  (role, cells, sex) = each(("sire", "{typed},", "M"), ("dam", ",{typed}", "F"))
+
+  // An id that's another animal may be of either sex, and come before the calf or after her.
+  written = ids.map(id => Text(unicode.trim(disguised(edit rng, id))))
+  var rows = List<Text>()
+  for at, id in ids {
+    rows.push(
+      "{written[at]},{if id == parent { Text(sex) } else { pick(edit rng, ["M", "F"]) }},,\n"
+    )
+  }
+
+  calf = rng.below(rows.size + 1)
+  rows.insert(calf, "Luna,F,{cells}\n")
+
+  var expected = "accepted"
+  if parent != "0"
+      and not ids.has(parent)
+      and parent.to_u64() is some(number)
+      and ids.find_where(id => id.to_u64() == number) is some(first) {
+    expected = "{calf + 2}: the {role} of Luna, {typed}, has no row, but {written[first]} has"
+  }
+
+  expect refusal(rows.join("")) == expected
+}
+
+test "a group, or a founder, may have another's number" {
+  expect grouped_refusal("007,M,,\nLuna,F,7,\n", "7,007\n") == "accepted"
+  expect refusal("Alba,F,007,\nLuna,F,7,\n") == "accepted"
+}
+
+test "a loop is shown even if a tag has lost its zeros" {
+  expect refusal("007,M,7,\nLuna,F,,Luna\n") == "3: Luna is its own ancestor: Luna -> dam Luna"
+}
+
 test "a mistake in the groups is refused, even in one that no calf uses" {
   cases: List<(Text, Text)> = [
     (",Toro", `"" can't be a group's name`),
