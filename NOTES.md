@@ -46,11 +46,13 @@
   characters still count in a sex or a capacity, and keep a row or an ignored column from being empty.
 - Unicode's modifier letters, such as the quote-like `ʺ`, aren't enough to make a name.
 - A parent with no row is taken as a founder, and every report lists such names, since one may be a
-  misspelling. It can be listed as a bull or a cow.
+  misspelling. It can be listed as a bull or a cow. Two such names that differ only in leading zeros
+  are two founders.
 - A sex may also be written `male` or `female`. A female sire, a male dam or a second row for one
   animal is refused.
 - Only the first mistake is reported. A mistake in the groups' file comes before a loop, and a loop
-  before a parent that isn't a name, has the wrong sex or is a group given as a dam.
+  before a parent that isn't a name, has the wrong sex, differs from a row's id only in leading zeros
+  or is a group given as a dam.
 - A group's bull may be a sire that has no row. One that only the groups' file names is refused.
 - A group's name given to `kinship`, or listed as a bull or a cow, is refused as not in the pedigree.
 - A groups' file with no rows is accepted, and the reports still have all that `--groups` adds.

@@ -79,7 +79,7 @@ pub fn Herd.read(text: Str, groups: Sheet? = none) -> Herd {
   }
 
   for child, row in rows {
-    check_parents(sound.animals, child, row.line)
+    roll.check_parents(child, row.line)
     if roll.group_named(row.cells[3]) is not none {
       fail Mistake {
         line: row.line,
@@ -105,6 +105,8 @@ pub fn Herd.name(self, animal: Size) -> Str { @pedigree.animals[animal].name }
 type Roll {
   animals: List<Animal> = [],
   positions: Map<Text, Size> = Map(),
+  row_count: Size = 0,
+  ids_by_number: Map<Text, Text> = Map(),  // The first row's id, by its digits after any zeros.
   groups: List<Group> = [],
   group_positions: Map<Text, Size> = Map(),
 }
@@ -123,6 +125,10 @@ fn Roll.add_row(edit self, row: Row) {
 
   @positions[key] = @animals.size
   @animals.push(Animal { name, sex })
+  @row_count += 1
+  if spelling.without_leading_zeros(name) is some(number) and not @ids_by_number.has(number) {
+    @ids_by_number[number] = name
+  }
 }
 
 // Adds the parent as a founder if it has no row. Returns none if it's unknown or a group.
@@ -176,16 +182,14 @@ fn Roll.group_named(self, name: Str) -> Size? {
   @animals.size + try @group_positions.get(spelling.key(name))
 }
 
-fn check_parents(animals: [Animal], child: Size, line: Int) {
-  Animal { name, sire, dam, .. } = animals[child]
-  if sire is some(parent) and animals.get(parent) is some(bull) {
-    check_parent(bull, :male, name, line)
-  }
-
-  if dam is some(parent) { check_parent(animals[parent], :female, name, line) }
+fn Roll.check_parents(self, child: Size, line: Int) {
+  Animal { name, sire, dam, .. } = @animals[child]
+  if sire is some(parent) and parent < @animals.size { @check_parent(parent, :male, name, line) }
+  if dam is some(parent) { @check_parent(parent, :female, name, line) }
 }
 
-fn check_parent(parent: Animal, sex: Sex, child: Str, line: Int) {
+fn Roll.check_parent(self, position: Size, sex: Sex, child: Str, line: Int) {
+  parent = @animals[position]
   role = if sex == :male { "sire" } else { "dam" }
   if not is_name(parent.name) {
     fail Mistake { line, message: "the {role} of {child} isn't a name" }
@@ -193,6 +197,13 @@ fn check_parent(parent: Animal, sex: Sex, child: Str, line: Int) {
 
   if parent.sex != sex {
     fail Mistake { line, message: "the {role} of {child}, {parent.name}, is a {parent.sex.name}" }
+  }
+
+  // A spreadsheet drops a tag's leading zeros, which would make one animal into two.
+  if position >= @row_count
+      and spelling.without_leading_zeros(parent.name) is some(number)
+      and @ids_by_number.get(number) is some(id) {
+    fail Mistake { line, message: "the {role} of {child}, {parent.name}, has no row, but {id} has" }
   }
 }
 

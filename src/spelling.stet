@@ -12,3 +12,11 @@ pub fn key(typed: Str) -> Text {
 
   unicode.name_key(unicode.words(visible).join(" "))
 }
+
+// The digits that a spreadsheet would keep, if the name is all digits. They're text, since a tag
+// may be of any length.
+pub fn without_leading_zeros(typed: Str) -> Text? {
+  digits = key(typed)
+  if digits.is_empty() or not digits.bytes.all(byte => byte.is_digit()) { return none }
+  Text(digits[digits.skip(0, "0")..])
+}
