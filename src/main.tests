@@ -1576,3 +1576,31 @@ test "two tags that both have rows are two animals, whatever their zeros" with s
     expect run_command("kinship herd.csv Luna 007 --generations 0") == printed(expected)
   })
 }
+
+const zero_byte = "there's a zero byte, so the file is damaged or isn't in UTF-8"
+
+test "a row that has turned to zero bytes is refused" with scenarios {
+  with_tool(() => {
+    expect plan_for_luna("group,bull\nNorte,Bayo\n" + "\0".repeat(11))
+      == refused("groups.csv, line 3: {zero_byte}")
+  })
+}
+
+// The second is cut in the middle of its ñ, so that the file isn't UTF-8 either.
+test "a sire's name that's cut short by zero bytes is refused" with scenarios {
+  cut = "Toño".bytes[..each(2, 3)]
+  with_tool(() => {
+    write_file("herd.csv", concat(["id,sex,dam,sire\nToro,M,,\nBayo,M,,\nLuna,F,,", cut, "\0\0\0"]))
+    write_file("bulls.csv", "id,capacity\nToro,5\nBayo,5\n")
+    expect run_command("plan herd.csv --bulls bulls.csv --limit 0")
+      == refused("herd.csv, line 4: {zero_byte}")
+  })
+}
+
+test "a file that isn't UTF-8, and has no zero byte, can't be read" with scenarios {
+  with_tool(() => {
+    write_file("herd.csv", concat(["id,sex,sire,dam\nTo", [0xf1], "o,M,,\n"]))
+    expect run_command("inbreeding herd.csv")
+      == CommandResult { exit_code: 2, stderr: "herd: \"herd.csv\": it isn't UTF-8 text\n" }
+  })
+}
