@@ -16,6 +16,13 @@ claim before Mating.new(_, _, _, limit) {
   }
 }
 
+// No report comes from a file with a zero byte.
+claim before io.with_stdout(_) {
+  every io.read_text(_, _) returned contents { not contents.has(0) }
+}
+
+claim never uses files except [io.read_text]
+
 // Calculates exact inbreeding from a cattle pedigree. PEDIGREE is a CSV file with the columns id,
 // sex, sire and dam.
 data Options {

@@ -1604,3 +1604,30 @@ test "a file that isn't UTF-8, and has no zero byte, can't be read" with scenari
       == CommandResult { exit_code: 2, stderr: "herd: \"herd.csv\": it isn't UTF-8 text\n" }
   })
 }
+
+test "zero bytes anywhere in any of the files are refused at their line" (seed: u32)
+    with scenarios {
+  files = drawn_files(seed)
+  (name, rows) = each(
+    ("herd.csv", files.herd),
+    ("groups.csv", files.groups),
+    ("bulls.csv", files.bulls),
+    ("cows.csv", files.cows),
+  )
+
+  // They take the place of some bytes or of none, in a line that may be blank or have a mistake.
+  var rng = random.new(seed), lines = rows.map(row => row.join(","))
+  lines.insert(rng.below(lines.size + 1), pick(edit rng, ["", "Ñandú", `"`]))
+  ending = pick(edit rng, ["\n", "\r\n"])
+  damaged = rng.below(lines.size)
+  start = lines[..damaged].sum(line => line.size + ending.size) + rng.below(lines[damaged].size + 1)
+  var contents = lines.join(ending).into_bytes()
+  contents.insert(start, 0)
+  for at in start..min(start + rng.below(30), contents.size) { contents[at] = 0 }
+
+  with_tool(() => {
+    files.write()
+    write_file(name, contents)
+    expect run_command(every_command[2]) == refused("{name}, line {damaged + 1}: {zero_byte}")
+  })
+}
