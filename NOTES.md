@@ -30,6 +30,7 @@
     groups' file, is listed in the report.
 15. Format characters and the kind or number of spaces between words never change which animal a name
     means.
+16. No report comes from a file with a zero byte.
 
 ## Other rules
 - Without `--cows`, every female with a row is planned for, even one that's dead or sold.
@@ -53,6 +54,8 @@
 - Only the first mistake is reported. A mistake in the groups' file comes before a loop, and a loop
   before a parent that isn't a name, has the wrong sex, differs from a row's id only in leading zeros
   or is a group given as a dam.
+- A file's first zero byte is reported before any other mistake in that file, even that it isn't UTF-8.
+  So a file in UTF-16 exits with 1.
 - A group's bull may be a sire that has no row. One that only the groups' file names is refused.
 - A group's name given to `kinship`, or listed as a bull or a cow, is refused as not in the pedigree.
 - A groups' file with no rows is accepted, and the reports still have all that `--groups` adds.

@@ -18,10 +18,10 @@ claim before Mating.new(_, _, _, limit) {
 
 // No report comes from a file with a zero byte.
 claim before io.with_stdout(_) {
-  every io.read_text(_, _) returned contents { not contents.has(0) }
+  every io.read(_, _) returned contents { not contents.has(0) }
 }
 
-claim never uses files except [io.read_text]
+claim never uses files except [io.read]
 
 // Calculates exact inbreeding from a cattle pedigree. PEDIGREE is a CSV file with the columns id,
 // sex, sire and dam.
@@ -88,9 +88,15 @@ type Failure { exit: Exit, message: Text }
 
 // Reads a file and parses it, and names the file in any failure.
 fn load<T: Owned>(file: cli.File, parse: fn(Str) -> T fails Mistake | Failure) -> T {
-  text = io.read_text(file.path()) catch e { fail Failure { exit: :cannot_run, message: "{e}" } }
+  contents = io.read(file.path()) catch e { fail unreadable(e) }
+
+  // This comes first, since the damage may have cut a character in two.
+  sheet.check_for_zeros(contents) catch e { fail refusal(file, e) }
+  text = contents.utf8() else fail unreadable(io.error(file.path(), :not_utf8))
   parse(text) catch Mistake(e) { fail refusal(file, e) }
 }
+
+fn unreadable(error: io.Error) -> Failure { Failure { exit: :cannot_run, message: "{error}" } }
 
 fn refusal(file: cli.File, mistake: Mistake) -> Failure {
   Failure { exit: :refused, message: "{file}, line {mistake.line}: {mistake.message}" }

@@ -11,6 +11,17 @@ pub data Row { line: Int, cells: List<Text> }
 // `ignored_columns` names those that weren't read though they have something in them, in order.
 pub data Sheet { rows: List<Row>, ignored_columns: List<Text> }
 
+// A power cut can leave zero bytes in place of what was last written to a file.
+pub fn check_for_zeros(contents: [u8]) {
+  claim fails == contents.has(0)
+
+  at = contents.find(0) else return
+  fail Mistake {
+    line: 1 + contents[..at].count(byte => byte == '\n'),
+    message: "there's a zero byte, so the file is damaged or isn't in UTF-8",
+  }
+}
+
 // Returns each row's cells, trimmed and in the order of `columns`, whose names are in lower case.
 // After them come the cells of the `optional` columns, which are blank if the sheet has no such
 // column. Others are ignored, and so are blank rows, but no cell anywhere may have a line break.
@@ -56,7 +67,8 @@ fn read_rows(text: Str, columns: [Str], optional: [Str]) -> Sheet {
   Sheet { rows, ignored_columns }
 }
 
-// The first is in no file. It's for a header of one column, whose cells may hold any of the others.
+// No file that's accepted has the first. It's for a header of one column, whose cells may hold any
+// of the others.
 const separators: List<csv.Separator> = ['\0', ',', ';', '\t', '|']
 
 // The separator that finds the most of the columns in the header, and then the most headings. The
