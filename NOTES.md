@@ -1,10 +1,7 @@
 # Notes
 
 ## Open questions
-- What should happen when a bull that I've chosen for a cow is over my limit with her, or is chosen for
-  more cows than he can serve? The ticket says that she goes to him, but rules 1 and 2 forbid it, and
-  it doesn't name them. For now the cows' file is refused at her line, and no plan is printed. The
-  other ways are to leave her without a bull, or to let a choice override those rules.
+None.
 
 ## Rules that must always hold
 1. No cow is paired with a bull whose kinship with her is above my limit, whichever of her possible

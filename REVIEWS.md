@@ -1,5 +1,8 @@
 # Reviews
 
+The owner has answered questions 1 to 11 below. The bug, 1, 8, 9 and the lost zeros of 3 are mended,
+as README.md describes. The rest are settled as built.
+
 ## 2027-01-07, of ad3c185
 **No bug was found.**
 
