@@ -20,8 +20,30 @@ const records = """
   Pampa,M,,
   """
 
-fn with_tool(scene: fn()) {
-  scenarios.run(main, autostart: false, files: [("herd.csv", records)], scene)
+// The contents of herd.csv, groups.csv, bulls.csv and cows.csv. A file that's none isn't there.
+data Files { herd: Text = records, groups: Text? = none, bulls: Text? = none, cows: Text? = none }
+
+// Plays the scene on a new machine that has these files.
+fn Files.on_machine(self, scene: fn()) {
+  scenarios.run(main, autostart: false, () => {
+    write_file("herd.csv", @herd)
+    if @groups is some(text) { write_file("groups.csv", text) }
+    if @bulls is some(text) { write_file("bulls.csv", text) }
+    if @cows is some(text) { write_file("cows.csv", text) }
+    scene()
+  })
+}
+
+fn Files.run(self, command: Str) -> CommandResult {
+  var ended: CommandResult? = none
+  @on_machine(() => { ended = run_command(command) })
+  ended else panic("the scene was played")
+}
+
+// Plans for the listed bulls, and for the listed cows if that file is there.
+fn Files.plan(self, options: Str) -> CommandResult {
+  with_cows = if @cows is none { "" } else { " --cows cows.csv" }
+  @run("plan herd.csv --bulls bulls.csv{with_cows} {options}")
 }
 
 fn printed(lines: Str) -> CommandResult { CommandResult { stdout: "{lines}\n" } }
@@ -43,24 +65,18 @@ test "inbreeding lists every animal" with scenarios {
 
     shallow: fewer than 2 complete generations on record, so the true figure may be higher.
     """
-  with_tool(() => {
-    expect run_command("inbreeding herd.csv --generations 2") == printed(expected)
-  })
+  expect Files {}.run("inbreeding herd.csv --generations 2") == printed(expected)
 }
 
 test "three complete generations are needed unless the breeder says otherwise" with scenarios {
-  with_tool(() => {
-    expect run_command("inbreeding herd.csv").stdout.contains("1/8      2 shallow ")
-    expect not run_command("inbreeding herd.csv --generations 0").stdout.contains("shallow")
-  })
+  expect Files {}.run("inbreeding herd.csv").stdout.contains("1/8      2 shallow ")
+  expect not Files {}.run("inbreeding herd.csv --generations 0").stdout.contains("shallow")
 }
 
 test "ancestors are named from the breeder's threshold up" with scenarios {
-  with_tool(() => {
-    expect run_command("inbreeding herd.csv --close 12.5%").stdout.contains("Viejo 2x2")
-    expect not run_command("inbreeding herd.csv --close 12.51%").stdout.contains("Viejo 2x2")
-    expect run_command("inbreeding herd.csv --close 12.5").exit_code == 2
-  })
+  expect Files {}.run("inbreeding herd.csv --close 12.5%").stdout.contains("Viejo 2x2")
+  expect not Files {}.run("inbreeding herd.csv --close 12.51%").stdout.contains("Viejo 2x2")
+  expect Files {}.run("inbreeding herd.csv --close 12.5").exit_code == 2
 }
 
 test "a row names three ancestors, and counts the rest" with scenarios {
@@ -74,11 +90,8 @@ test "a row names three ancestors, and counts the rest" with scenarios {
     CD1,F,C,D
     CD2,M,C,D
     """
-  with_tool(() => {
-    write_file("herd.csv", double_cousins)
-    expect run_command("inbreeding herd.csv").stdout.lines()[1]
-      == "Cria       12.500%  1/8      3          A 3x3, B 3x3, C 3x3 and 1 more"
-  })
+  expect Files { herd: double_cousins }.run("inbreeding herd.csv").stdout.lines()[1]
+    == "Cria       12.500%  1/8      3          A 3x3, B 3x3, C 3x3 and 1 more"
 }
 
 // The shares are 1/8 each for Toro and Luna, and 1/16 for Viejo.
@@ -91,19 +104,14 @@ test "a row names an ancestor that's behind two other shared ancestors" with sce
     Pampa,M,Toro,Luna
     Alba,F,Toro,Luna
     """
-  with_tool(() => {
-    write_file("herd.csv", full_siblings)
-    expect run_command("inbreeding herd.csv --generations 2").stdout.lines()[1]
-      == "Cria       31.250%  5/16     2          Toro 2x2, Luna 2x2, Viejo 3x3"
-  })
+  expect Files { herd: full_siblings }.run("inbreeding herd.csv --generations 2").stdout.lines()[1]
+    == "Cria       31.250%  5/16     2          Toro 2x2, Luna 2x2, Viejo 3x3"
 }
 
 test "parents with no row are pointed out, and can't control the terminal" with scenarios {
-  with_tool(() => {
-    write_file("herd.csv", "id,sex,sire,dam\nLuna,F,Tor0,Mora\u{1b}[2J\n")
-    expect run_command("inbreeding herd.csv").stdout
-      .ends_with("These parents have no row, and are taken as founders: Tor0, Mora\u{fffd}[2J\n")
-  })
+  files = Files { herd: "id,sex,sire,dam\nLuna,F,Tor0,Mora\u{1b}[2J\n" }
+  expect files.run("inbreeding herd.csv").stdout
+    .ends_with("These parents have no row, and are taken as founders: Tor0, Mora\u{fffd}[2J\n")
 }
 
 test "kinship names the shared ancestors, with the largest share first" with scenarios {
@@ -120,11 +128,9 @@ test "kinship names the shared ancestors, with the largest share first" with sce
 
     shallow: fewer than 2 complete generations on record, so the true figure may be higher.
     """
-  with_tool(() => {
-    expect run_command("kinship herd.csv cria TORO --generations 2") == printed(expected)
-    expect run_command("kinship herd.csv Toro Cria").stdout
-      .starts_with("Kinship of Toro and Cria: 31.250% (5/16) shallow\n")
-  })
+  expect Files {}.run("kinship herd.csv cria TORO --generations 2") == printed(expected)
+  expect Files {}.run("kinship herd.csv Toro Cria").stdout
+    .starts_with("Kinship of Toro and Cria: 31.250% (5/16) shallow\n")
 }
 
 test "kinship says when no ancestor is shared" with scenarios {
@@ -137,15 +143,11 @@ test "kinship says when no ancestor is shared" with scenarios {
     Pampa   0
     Luna    1
     """
-  with_tool(() => {
-    expect run_command("kinship herd.csv Pampa Luna --generations 0") == printed(expected)
-  })
+  expect Files {}.run("kinship herd.csv Pampa Luna --generations 0") == printed(expected)
 }
 
 test "an animal that isn't in the pedigree is refused" with scenarios {
-  with_tool(() => {
-    expect run_command("kinship herd.csv Toro Lnua") == refused("Lnua isn't in the pedigree")
-  })
+  expect Files {}.run("kinship herd.csv Toro Lnua") == refused("Lnua isn't in the pedigree")
 }
 
 // Cria is Toro's daughter, so she needs Pampa's one place more than Luna does.
@@ -166,13 +168,8 @@ test "plan assigns the cows that are listed" with scenarios {
 
     shallow: fewer than 1 complete generation on record, so the true figure may be higher.
     """
-  with_tool(() => {
-    write_file("bulls.csv", "id,capacity\nToro,5\nPampa,1\n")
-    write_file("cows.csv", "id\nLuna\nCria\nNegra\n")
-    expect run_command(
-      "plan herd.csv --bulls bulls.csv --cows cows.csv --limit 1/8 --generations 1"
-    ) == printed(expected)
-  })
+  files = Files { bulls: "id,capacity\nToro,5\nPampa,1\n", cows: "id\nLuna\nCria\nNegra\n" }
+  expect files.plan("--limit 1/8 --generations 1") == printed(expected)
 }
 
 // A pairing that's over the limit has its ancestors named, even if it doesn't count as close.
@@ -194,37 +191,28 @@ test "plan says why cows are left out, and ends with 3" with scenarios {
     Toro      1         1
     Pampa     0         0
     """
-  with_tool(() => {
-    write_file("bulls.csv", "id,capacity\nToro,1\nPampa,0\n")
-    expect run_command("plan herd.csv --bulls bulls.csv --limit 12.5% --generations 0 --close 1/2")
-      == CommandResult { ..printed(expected), exit_code: 3 }
-  })
+  files = Files { bulls: "id,capacity\nToro,1\nPampa,0\n" }
+  expect files.plan("--limit 12.5% --generations 0 --close 1/2")
+    == CommandResult { ..printed(expected), exit_code: 3 }
 }
 
 // Toro has one complete generation, Cria two and Mora none. A limit of 0 leaves either cow out.
 test "the warning is given if just the bull is shallow, or just the cow" with scenarios {
   (cow, generations) = each(("Cria", 2), ("Mora", 1))
-  with_tool(() => {
-    write_file("bulls.csv", "id,capacity\nToro,1\n")
-    write_file("cows.csv", "id\n{cow}\n")
-    options = "--limit {each(0, 1)} --generations {generations}"
-    expect run_command("plan herd.csv --bulls bulls.csv --cows cows.csv {options}").stdout
-      .ends_with("on record, so the true figure may be higher.\n")
-  })
+  files = Files { bulls: "id,capacity\nToro,1\n", cows: "id\n{cow}\n" }
+  expect files.plan("--limit {each(0, 1)} --generations {generations}").stdout
+    .ends_with("on record, so the true figure may be higher.\n")
 }
 
 // Nothing is known of Pampa's parents, so he may be a close relative of Cria's.
 test "the figure at the top of a report is marked if it rests on a shallow pedigree"
     with scenarios {
-  with_tool(() => {
-    write_file("bulls.csv", "id,capacity\nPampa,1\n")
-    write_file("cows.csv", "id\nCria\n")
-    (command, line) = each(
-      ("kinship herd.csv Cria Pampa", "Kinship of Cria and Pampa"),
-      ("plan herd.csv --bulls bulls.csv --cows cows.csv --limit 0", "Mean calf inbreeding"),
-    )
-    expect run_command("{command} --generations 2").stdout.contains("{line}: 0.000% (0) shallow\n")
-  })
+  files = Files { bulls: "id,capacity\nPampa,1\n", cows: "id\nCria\n" }
+  (command, line) = each(
+    ("kinship herd.csv Cria Pampa", "Kinship of Cria and Pampa"),
+    ("plan herd.csv --bulls bulls.csv --cows cows.csv --limit 0", "Mean calf inbreeding"),
+  )
+  expect files.run("{command} --generations 2").stdout.contains("{line}: 0.000% (0) shallow\n")
 }
 
 test "plan copes with no bulls, and with no cows" with scenarios {
@@ -235,47 +223,37 @@ test "plan copes with no bulls, and with no cows" with scenarios {
     Left out  Why                   Least related  Calf inbreeding  Exactly  Cow depth  Bull depth  Close through
     Luna      no bull is available
     """
-  with_tool(() => {
-    command = "plan herd.csv --bulls bulls.csv --cows cows.csv --limit 0"
-    write_file("bulls.csv", "id,capacity\n")
-    write_file("cows.csv", "id\nLuna\n")
-    expect run_command(command) == CommandResult { ..printed(no_bulls), exit_code: 3 }
-    write_file("cows.csv", "id\n")
-    expect run_command(command) == printed("Cows with a bull: 0 of 0\nKinship limit: 0.000% (0)")
-  })
+  expect Files { bulls: "id,capacity\n", cows: "id\nLuna\n" }.plan("--limit 0")
+    == CommandResult { ..printed(no_bulls), exit_code: 3 }
+  expect Files { bulls: "id,capacity\n", cows: "id\n" }.plan("--limit 0")
+    == printed("Cows with a bull: 0 of 0\nKinship limit: 0.000% (0)")
 }
 
 test "plan needs a limit, and names the file that has a mistake" with scenarios {
-  with_tool(() => {
-    write_file("bulls.csv", "id,capacity\nLuna,5\n")
-    expect run_command("plan herd.csv --bulls bulls.csv").exit_code == 2
-    expect run_command("plan herd.csv --bulls bulls.csv --limit 0")
-      == refused("bulls.csv, line 2: Luna isn't a male")
-  })
+  files = Files { bulls: "id,capacity\nLuna,5\n" }
+  expect files.plan("").exit_code == 2
+  expect files.plan("--limit 0") == refused("bulls.csv, line 2: Luna isn't a male")
 }
 
 test "a loop is refused and shown" with scenarios {
-  with_tool(() => {
-    write_file("herd.csv", records.replace("Viejo,M,,", "Viejo,M,,Cria"))
-    write_file("bulls.csv", "id,capacity\nPampa,5\n")
-    command = each(
-      "inbreeding herd.csv",
-      "kinship herd.csv Pampa Mora",
-      "plan herd.csv --bulls bulls.csv --limit 1",
-    )
-    expect run_command(command) == refused(
-      "herd.csv, line 2: Viejo is its own ancestor: Viejo -> dam Cria -> sire Toro -> sire Viejo"
-    )
-  })
+  files = Files {
+    herd: records.replace("Viejo,M,,", "Viejo,M,,Cria"),
+    bulls: "id,capacity\nPampa,5\n",
+  }
+
+  command = each(
+    "inbreeding herd.csv",
+    "kinship herd.csv Pampa Mora",
+    "plan herd.csv --bulls bulls.csv --limit 1",
+  )
+  expect files.run(command) == refused(
+    "herd.csv, line 2: Viejo is its own ancestor: Viejo -> dam Cria -> sire Toro -> sire Viejo"
+  )
 }
 
 const runs_over = "a cell runs over more than one line: remove the line break or the stray quote"
 
-fn plan_for_toro(pedigree: Str) -> CommandResult {
-  write_file("herd.csv", pedigree)
-  write_file("bulls.csv", "id,capacity\nToro,5\n")
-  run_command("plan herd.csv --bulls bulls.csv --limit 1/16")
-}
+const only_toro = "id,capacity\nToro,5\n"
 
 // Without Luna's row, nothing shows that Alba is Toro's granddaughter.
 test "ditto marks can't swallow a row of the pedigree" with scenarios {
@@ -286,31 +264,25 @@ test "ditto marks can't swallow a row of the pedigree" with scenarios {
     Luna,F,Toro,Mora,"
     Alba,F,,Luna,
     """
-  with_tool(() => {
-    expect plan_for_toro(dittoed) == refused("herd.csv, line 3: {runs_over}")
-  })
+  expect Files { herd: dittoed, bulls: only_toro }.plan("--limit 1/16")
+    == refused("herd.csv, line 3: {runs_over}")
 }
 
 test "ditto marks can't swallow a listed cow or bull" with scenarios {
-  (file, dittoed) = each(
-    ("cows.csv", "id;paddock\r\nMora;north\r\nLuna;\"\r\nCria;\"\r\n"),
-    ("bulls.csv", "id,capacity,owner\nViejo,1,us\nToro,1,\"\nPampa,1,\"\n"),
-  )
-  with_tool(() => {
-    write_file("bulls.csv", "id,capacity\nToro,5\n")
-    write_file("cows.csv", "id\nNegra\n")
-    write_file(file, dittoed)
-    expect run_command("plan herd.csv --bulls bulls.csv --limit 1/16 --cows cows.csv")
-      == refused("{file}, line 3: {runs_over}")
-  })
+  cows = "id;paddock\r\nMora;north\r\nLuna;\"\r\nCria;\"\r\n"
+  expect Files { bulls: only_toro, cows }.plan("--limit 1/16")
+    == refused("cows.csv, line 3: {runs_over}")
+
+  bulls = "id,capacity,owner\nViejo,1,us\nToro,1,\"\nPampa,1,\"\n"
+  expect Files { bulls, cows: "id\nNegra\n" }.plan("--limit 1/16")
+    == refused("bulls.csv, line 3: {runs_over}")
 }
 
 // A spreadsheet exports a ditto mark as four quotes. This one makes Alba Toro's daughter.
 test "a ditto mark can't be a sire" with scenarios {
-  with_tool(() => {
-    expect plan_for_toro("id,sex,sire,dam\nToro,M,,\nLuna,F,Toro,Mora\nAlba,F,\"\"\"\",Negra\n")
-      == refused("herd.csv, line 4: the sire of Alba isn't a name")
-  })
+  herd = "id,sex,sire,dam\nToro,M,,\nLuna,F,Toro,Mora\nAlba,F,\"\"\"\",Negra\n"
+  expect Files { herd, bulls: only_toro }.plan("--limit 1/16")
+    == refused("herd.csv, line 4: the sire of Alba isn't a name")
 }
 
 test "two calves of an unknown sire aren't half siblings" with scenarios {
@@ -329,10 +301,8 @@ test "two calves of an unknown sire aren't half siblings" with scenarios {
 
     These parents have no row, and are taken as founders: Mora, Negra
     """
-  with_tool(() => {
-    expect plan_for_toro("id,sex,sire,dam\nToro,M,desconocido,Mora\nLuna,F,desconocido,Negra\n")
-      == printed(expected)
-  })
+  herd = "id,sex,sire,dam\nToro,M,desconocido,Mora\nLuna,F,desconocido,Negra\n"
+  expect Files { herd, bulls: only_toro }.plan("--limit 1/16") == printed(expected)
 }
 
 test "a mark for an unknown parent adds no depth, and can't be an id" with scenarios {
@@ -356,13 +326,9 @@ test "a mark for an unknown parent adds no depth, and can't be an id" with scena
 
     shallow: fewer than 1 complete generation on record, so the true figure may be higher.
     """
-  with_tool(() => {
-    write_file("herd.csv", marked)
-    expect run_command("inbreeding herd.csv --generations 1") == printed(expected)
-    write_file("herd.csv", "id,sex,sire,dam\nToro,M,,\ns/d,F,Toro,\n")
-    expect run_command("inbreeding herd.csv")
-      == refused(`herd.csv, line 3: "s/d" can't be an animal's id`)
-  })
+  expect Files { herd: marked }.run("inbreeding herd.csv --generations 1") == printed(expected)
+  expect Files { herd: "id,sex,sire,dam\nToro,M,,\ns/d,F,Toro,\n" }.run("inbreeding herd.csv")
+    == refused(`herd.csv, line 3: "s/d" can't be an animal's id`)
 }
 
 test "a name that only contains a mark is a name, and a note may hold quotes" with scenarios {
@@ -383,21 +349,17 @@ test "a name that only contains a mark is a name, and a note may hold quotes" wi
 
     These parents have no row, and are taken as founders: NN-12, Ñ, 407
     """
-  with_tool(() => {
-    write_file("herd.csv", tagged)
-    expect run_command("kinship herd.csv Toro Luna --generations 1") == printed(expected)
-  })
+  expect Files { herd: tagged }.run("kinship herd.csv Toro Luna --generations 1")
+    == printed(expected)
 }
 
 test "a file that can't be read ends the run with 2" with scenarios {
-  with_tool(() => {
-    expect run_command("inbreeding x")
-      == CommandResult { exit_code: 2, stderr: "herd: \"x\": no such file or folder\n" }
-  })
+  expect Files {}.run("inbreeding x")
+    == CommandResult { exit_code: 2, stderr: "herd: \"x\": no such file or folder\n" }
 }
 
 test "a reader that goes away ends the run quietly" with scenarios {
-  with_tool(() => {
+  Files {}.on_machine(() => {
     process = start_command("inbreeding herd.csv")
     process.close_output()
     expect process.wait_for_exit(1m) == 141
@@ -423,11 +385,11 @@ fn drawn_setting(seed: u32, is_grouped: Bool) -> Setting {
   }
 }
 
-fn run_on(setting: Setting, command: Str) -> CommandResult {
-  groups = setting.groups else []
-  write_file("herd.csv", as_csv(setting.animals, groups))
-  write_file("groups.csv", groups_csv(setting.animals, groups))
-  run_command("{command} {setting.options()}")
+fn herd_files(setting: Setting) -> Files {
+  Files {
+    herd: as_csv(setting.animals, setting.groups else []),
+    groups: setting.groups.map(groups => groups_csv(setting.animals, groups)),
+  }
 }
 
 test "all that inbreeding prints matches the models" (seed: u32) with scenarios {
@@ -445,10 +407,8 @@ test "all that inbreeding prints matches the models" (seed: u32) with scenarios 
     shown.push(at)
   }
 
-  with_tool(() => {
-    run = run_on(setting, "inbreeding herd.csv")
-    expect run.exit_code == 0 and sections_of(run.stdout) == [rows] + setting.foot(shown)
-  })
+  ended = herd_files(setting).run("inbreeding herd.csv {setting.options()}")
+  expect ended.exit_code == 0 and sections_of(ended.stdout) == [rows] + setting.foot(shown)
 }
 
 test "all that kinship prints matches the models" (seed: u32, a: u8, b: u8) with scenarios {
@@ -473,10 +433,8 @@ test "all that kinship prints matches the models" (seed: u32, a: u8, b: u8) with
       ["A{other}", setting.depth_cell(other)],
     ],
   ]
-  with_tool(() => {
-    run = run_on(setting, "kinship herd.csv A{one} A{other}")
-    expect run.exit_code == 0 and sections_of(run.stdout) == sections + setting.foot([one, other])
-  })
+  ended = herd_files(setting).run("kinship herd.csv A{one} A{other} {setting.options()}")
+  expect ended.exit_code == 0 and sections_of(ended.stdout) == sections + setting.foot([one, other])
 }
 
 // Some of the herd's cows and bulls, in an order that isn't the pedigree's.
@@ -555,21 +513,21 @@ fn Drawn.report(self, mates: [Size?]) -> List<List<Cells>> {
   [summary] + [served, left_out, bulls].filter(rows => rows.size > 1) + @setting.foot(shown)
 }
 
-fn Drawn.run_plan(self, cows_file: Str, typed_limit: Str) -> CommandResult {
-  write_file("cows.csv", cows_file)
-  write_file(
-    "bulls.csv",
-    "id,capacity\n"
-      + List.filled_by(@bulls.size, at => "A{@bulls[at]},{@capacities[at]}\n").join(""),
-  )
-  run_on(@setting, "plan herd.csv --bulls bulls.csv --cows cows.csv --limit {typed_limit}")
+fn season_files(drawn: Drawn) -> Files {
+  Drawn { setting, cows, bulls, capacities, .. } = drawn
+  bull_rows = List.filled_by(bulls.size, at => "A{bulls[at]},{capacities[at]}\n")
+  Files {
+    ..herd_files(setting),
+    bulls: "id,capacity\n" + bull_rows.join(""),
+    cows: "id\n" + cows.map(cow => "A{cow}\n").join(""),
+  }
 }
 
 // Several plans may be equally good, so the pairs are taken from the report, and then judged.
 // `choices` has the animal that was chosen for each cow, if any.
-fn Drawn.expect_best_plan(self, run: CommandResult, choices: [Size?]) {
+fn Drawn.expect_best_plan(self, ended: CommandResult, choices: [Size?]) {
   Drawn { setting, cows, bulls, capacities, limit } = self
-  sections = sections_of(run.stdout)
+  sections = sections_of(ended.stdout)
   rows = sections.filter(section => section[0][0] == "Cow").flat_map(section => copy section)
   mates =
     cows.map(cow => bulls.filter(bull => rows.any(row => row[..2] == ["A{cow}", "A{bull}"])).min())
@@ -600,18 +558,16 @@ fn Drawn.expect_best_plan(self, run: CommandResult, choices: [Size?]) {
   }))
 
   expect (left_out, total) == best_score(kinships, edit room, limit)
-  expect run.exit_code == if left_out == 0 { 0 } else { 3 }
+  expect ended.exit_code == if left_out == 0 { 0 } else { 3 }
 }
 
 test "the plan that's printed is the best within the limits, and the rest matches the models" (
   seed: u32,
 ) with scenarios {
   drawn = drawn_season(seed, each(false, true))
-  cows_file = "id\n" + drawn.cows.map(cow => "A{cow}\n").join("")
-  with_tool(() => {
-    run = drawn.run_plan(cows_file, figure_cells(drawn.limit)[Int(seed) % 2])
-    drawn.expect_best_plan(run, List<Size?>.filled(drawn.cows.size, none))
-  })
+  limit = figure_cells(drawn.limit)[Int(seed) % 2]
+  ended = season_files(drawn).plan("--limit {limit} {drawn.setting.options()}")
+  drawn.expect_best_plan(ended, List<Size?>.filled(drawn.cows.size, none))
 }
 
 // What's wrong with the last of these choices for the first cows, if anything.
@@ -645,29 +601,26 @@ test "the plan is the best around the choices, or the first that clashes is refu
     cows_file.add("A{cow},{cell}\n")
   }
 
-  with_tool(() => {
-    run = drawn.run_plan(cows_file, figure_cells(drawn.limit)[1])
-    if clashes.first() is some(first) {
-      expect run == refused("cows.csv, {first}")
-    } else {
-      drawn.expect_best_plan(run, choices)
-    }
-  })
+  files = Files { ..season_files(drawn), cows: cows_file }
+  limit = figure_cells(drawn.limit)[1]
+  ended = files.plan("--limit {limit} {drawn.setting.options()}")
+  if clashes.first() is some(first) {
+    expect ended == refused("cows.csv, {first}")
+  } else {
+    drawn.expect_best_plan(ended, choices)
+  }
 }
 
 test "a column bull with no name in it gives exactly the report without it" (seed: u32)
     with scenarios {
   drawn = drawn_season(seed, each(false, true))
-  var rng = random.new(seed), plain = "id\n", marked = "id,bull\n"
-  for cow in drawn.cows {
-    plain.add("A{cow}\n")
-    marked.add("A{cow},{unknown_mark(edit rng)}\n")
-  }
+  var rng = random.new(seed), marked = "id,bull\n"
+  for cow in drawn.cows { marked.add("A{cow},{unknown_mark(edit rng)}\n") }
 
-  with_tool(() => {
-    expected = drawn.run_plan(plain, "1/8")
-    expect expected.exit_code is 0 | 3 and drawn.run_plan(marked, "1/8") == expected
-  })
+  plain = season_files(drawn)
+  options = "--limit 1/8 {drawn.setting.options()}"
+  expected = plain.plan(options)
+  expect expected.exit_code is 0 | 3 and Files { ..plain, cows: marked }.plan(options) == expected
 }
 
 test "a mark for an unknown parent gives exactly the report that a blank gives" (seed: u32)
@@ -686,14 +639,10 @@ test "a mark for an unknown parent gives exactly the report that a blank gives" 
     "kinship herd.csv A0 A{setting.animals.size - 1}",
     "plan herd.csv --bulls bulls.csv --limit 1/8",
   )
-  with_tool(() => {
-    write_file("bulls.csv", "id,capacity\n" + bulls.map(bull => "A{bull},2\n").join(""))
-    write_file("herd.csv", blank)
-    expected = run_command(command)
-    expect expected.exit_code is 0 | 3
-    write_file("herd.csv", marked)
-    expect run_command(command) == expected
-  })
+  bulls_file = "id,capacity\n" + bulls.map(bull => "A{bull},2\n").join("")
+  expected = Files { herd: blank, bulls: bulls_file }.run(command)
+  expect expected.exit_code is 0 | 3
+  expect Files { herd: marked, bulls: bulls_file }.run(command) == expected
 }
 
 test "inbreeding is averaged over a group's bulls" with scenarios {
@@ -723,12 +672,12 @@ test "inbreeding is averaged over a group's bulls" with scenarios {
 
     Figures are averages over the possible sires.
     """
-  with_tool(() => {
-    write_file("herd.csv", pedigree)
-    write_file("groups.csv", "group,bull\nNorte,Toro\nNorte,Pampa\nNorte,Indio\nSur,Pampa\n")
-    expect run_command("inbreeding herd.csv --groups groups.csv --generations 2")
-      == printed(expected)
-  })
+  files = Files {
+    herd: pedigree,
+    groups: "group,bull\nNorte,Toro\nNorte,Pampa\nNorte,Indio\nSur,Pampa\n",
+  }
+
+  expect files.run("inbreeding herd.csv --groups groups.csv --generations 2") == printed(expected)
 }
 
 test "a loop through a possible sire is refused and shown" with scenarios {
@@ -738,13 +687,9 @@ test "a loop through a possible sire is refused and shown" with scenarios {
     Luna,F,Norte,Mora
     Rayo,M,Toro,Luna
     """
-  with_tool(() => {
-    write_file("herd.csv", pedigree)
-    write_file("groups.csv", "group,bull\nNorte,Toro\nNorte,Rayo\n")
-    expect run_command("inbreeding herd.csv --groups groups.csv") == refused(
-      "herd.csv, line 3: Luna is its own ancestor: Luna -> possible sire Rayo -> dam Luna"
-    )
-  })
+  files = Files { herd: pedigree, groups: "group,bull\nNorte,Toro\nNorte,Rayo\n" }
+  expect files.run("inbreeding herd.csv --groups groups.csv")
+    == refused("herd.csv, line 3: Luna is its own ancestor: Luna -> possible sire Rayo -> dam Luna")
 }
 
 test "a mistake in the groups names their file" with scenarios {
@@ -754,25 +699,24 @@ test "a mistake in the groups names their file" with scenarios {
     Pampa,M,,
     Luna,F,Norte,Mora
     """
-  with_tool(() => {
-    write_file("herd.csv", pedigree)
-    write_file("groups.csv", "group,bull\nNorte,Toro\nSur,Toro\nNorte,Pampa\n NORTE ,toro\n")
-    expect run_command("inbreeding herd.csv --groups groups.csv")
-      == refused("groups.csv, line 5: toro is listed twice in NORTE")
-  })
+  files = Files {
+    herd: pedigree,
+    groups: "group,bull\nNorte,Toro\nSur,Toro\nNorte,Pampa\n NORTE ,toro\n",
+  }
+
+  expect files.run("inbreeding herd.csv --groups groups.csv")
+    == refused("groups.csv, line 5: toro is listed twice in NORTE")
 }
 
 test "the groups' file is read like the others, and a group isn't an animal" with scenarios {
-  with_tool(() => {
-    command = "kinship herd.csv Toro Norte --groups groups.csv"
-    expect run_command(command).exit_code == 2
-    write_file("groups.csv", "group,id\nNorte,Toro\n")
-    expect run_command(command) == refused("groups.csv, line 1: there's no column named bull")
-    write_file("groups.csv", "Bull;notes;GROUP\nToro;\";Norte\nPampa;\";Norte\n")
-    expect run_command(command) == refused("groups.csv, line 2: {runs_over}")
-    write_file("groups.csv", "Bull;notes;GROUP\r\n;;\r\nToro;;Norte\r\n")
-    expect run_command(command) == refused("Norte isn't in the pedigree")
-  })
+  command = "kinship herd.csv Toro Norte --groups groups.csv"
+  expect Files {}.run(command).exit_code == 2
+  expect Files { groups: "group,id\nNorte,Toro\n" }.run(command)
+    == refused("groups.csv, line 1: there's no column named bull")
+  expect Files { groups: "Bull;notes;GROUP\nToro;\";Norte\nPampa;\";Norte\n" }.run(command)
+    == refused("groups.csv, line 2: {runs_over}")
+  expect Files { groups: "Bull;notes;GROUP\r\n;;\r\nToro;;Norte\r\n" }.run(command)
+    == refused("Norte isn't in the pedigree")
 }
 
 test "a daughter of one of three bulls has a kinship of 1/12 with each, and 1/4 at worst"
@@ -801,12 +745,9 @@ test "a daughter of one of three bulls has a kinship of 1/12 with each, and 1/4 
 
     Figures are averages over the possible sires.
     """
-  with_tool(() => {
-    write_file("herd.csv", pedigree)
-    write_file("groups.csv", "group,bull\nNorte,Toro\nNorte,Pampa\nNorte,Indio\n")
-    expect run_command("kinship herd.csv Luna Toro --groups groups.csv --generations 1")
-      == printed(expected)
-  })
+  files = Files { herd: pedigree, groups: norte }
+  expect files.run("kinship herd.csv Luna Toro --groups groups.csv --generations 1")
+    == printed(expected)
 }
 
 test "two calves of one group have their sires drawn separately" with scenarios {
@@ -836,12 +777,13 @@ test "two calves of one group have their sires drawn separately" with scenarios 
 
     Figures are averages over the possible sires.
     """
-  with_tool(() => {
-    write_file("herd.csv", pedigree)
-    write_file("groups.csv", "group,bull\nNorte,Toro\nNorte,Pampa\nSur,Pampa\nSur,Indio\n")
-    expect run_command("kinship herd.csv Rayo Luna --groups groups.csv --generations 1")
-      == printed(expected)
-  })
+  files = Files {
+    herd: pedigree,
+    groups: "group,bull\nNorte,Toro\nNorte,Pampa\nSur,Pampa\nSur,Indio\n",
+  }
+
+  expect files.run("kinship herd.csv Rayo Luna --groups groups.csv --generations 1")
+    == printed(expected)
 }
 
 test "a dam's settled sire is also behind her son" with scenarios {
@@ -868,12 +810,13 @@ test "a dam's settled sire is also behind her son" with scenarios {
 
     Figures are averages over the possible sires.
     """
-  with_tool(() => {
-    write_file("herd.csv", pedigree)
-    write_file("groups.csv", "group,bull\nNorte,Toro\nNorte,Pampa\nSur,Pampa\nSur,Indio\n")
-    expect run_command("kinship herd.csv Luna Rayo --groups groups.csv --generations 1")
-      == printed(expected)
-  })
+  files = Files {
+    herd: pedigree,
+    groups: "group,bull\nNorte,Toro\nNorte,Pampa\nSur,Pampa\nSur,Indio\n",
+  }
+
+  expect files.run("kinship herd.csv Luna Rayo --groups groups.csv --generations 1")
+    == printed(expected)
 }
 
 // Luna's average with either bull is within the limit, but each may be her sire.
@@ -909,18 +852,15 @@ test "the limit applies to the kinship at worst" with scenarios {
 
     Figures are averages over the possible sires.
     """
-  with_tool(() => {
-    write_file("herd.csv", pedigree)
-    write_file(
-      "groups.csv",
-      "group,bull\nNorte,Toro\nNorte,Pampa\nNorte,Indio\nNorte,Bayo\nNorte,Moro\n",
-    )
-    write_file("bulls.csv", "id,capacity\nToro,3\nPampa,3\n")
-    write_file("cows.csv", "id\nLuna\nPerla\nAlba\n")
-    expect run_command(
-      "plan herd.csv --bulls bulls.csv --cows cows.csv --limit 1/16 --groups groups.csv --generations 0"
-    ) == CommandResult { ..printed(expected), exit_code: 3 }
-  })
+  files = Files {
+    herd: pedigree,
+    groups: "group,bull\nNorte,Toro\nNorte,Pampa\nNorte,Indio\nNorte,Bayo\nNorte,Moro\n",
+    bulls: "id,capacity\nToro,3\nPampa,3\n",
+    cows: "id\nLuna\nPerla\nAlba\n",
+  }
+
+  expect files.plan("--limit 1/16 --groups groups.csv --generations 0")
+    == CommandResult { ..printed(expected), exit_code: 3 }
 }
 
 test "doubts further back stay averaged in a plan" with scenarios {
@@ -957,18 +897,14 @@ test "doubts further back stay averaged in a plan" with scenarios {
 
     Figures are averages over the possible sires.
     """
-  with_tool(() => {
-    write_file("herd.csv", pedigree)
-    write_file(
-      "groups.csv",
-      "group,bull\nNorte,Toro\nNorte,Pampa\nNorte,Indio\nSur,Moro\nSur,Bayo\nSur,Gaucho\nSur,Zaino\n",
-    )
-    write_file("bulls.csv", "id,capacity\nToro,2\nRayo,2\n")
-    write_file("cows.csv", "id\nAlba\nPerla\n")
-    expect run_command(
-      "plan herd.csv --bulls bulls.csv --cows cows.csv --limit 1/8 --groups groups.csv --generations 1"
-    ) == printed(expected)
-  })
+  files = Files {
+    herd: pedigree,
+    groups: "group,bull\nNorte,Toro\nNorte,Pampa\nNorte,Indio\nSur,Moro\nSur,Bayo\nSur,Gaucho\nSur,Zaino\n",
+    bulls: "id,capacity\nToro,2\nRayo,2\n",
+    cows: "id\nAlba\nPerla\n",
+  }
+
+  expect files.plan("--limit 1/8 --groups groups.csv --generations 1") == printed(expected)
 }
 
 // Luna's average is lower with Toro, who may be her sire, than with her two half brothers.
@@ -982,14 +918,10 @@ test "the least related bull is the lowest at worst, and then the first listed" 
     Rayo,M,,Mora
     Bayo,M,,Mora
     """
-  with_tool(() => {
-    write_file("herd.csv", pedigree)
-    write_file("groups.csv", "group,bull\nNorte,Toro\nNorte,Pampa\nNorte,Indio\n")
-    write_file("bulls.csv", "id,capacity\nToro,1\nBayo,1\nRayo,1\n")
-    run = run_command("plan herd.csv --bulls bulls.csv --limit 1/10 --groups groups.csv")
-    expect sections_of(run.stdout)[1][1][..6]
-      == ["Luna", "over the limit", "Bayo", "12.500%", "1/8", "12.500%"]
-  })
+  files = Files { herd: pedigree, groups: norte, bulls: "id,capacity\nToro,1\nBayo,1\nRayo,1\n" }
+  ended = files.plan("--limit 1/10 --groups groups.csv")
+  expect sections_of(ended.stdout)[1][1][..6]
+    == ["Luna", "over the limit", "Bayo", "12.500%", "1/8", "12.500%"]
 }
 
 // What's left of a report without the lines and the column that --groups adds.
@@ -1023,13 +955,13 @@ test "a group of one bull gives the same figures and pairings as naming him" (se
     "kinship herd.csv A0 A{animals.size - 1}",
     "plan herd.csv --bulls bulls.csv --limit 1/8",
   )
-  with_tool(() => {
-    write_file("bulls.csv", "id,capacity\n" + bulls.map(bull => "A{bull},2\n").join(""))
-    named = run_on(setting, command)
-    grouped = run_on(Setting { ..setting, animals, groups }, command)
-    expect named.exit_code is 0 | 3 and grouped.exit_code == named.exit_code
-    expect without_additions(grouped.stdout) == sections_of(named.stdout)
-  })
+  bulls_file = "id,capacity\n" + bulls.map(bull => "A{bull},2\n").join("")
+  in_groups = Setting { ..setting, animals, groups }
+  named = Files { ..herd_files(setting), bulls: bulls_file }.run("{command} {setting.options()}")
+  grouped =
+    Files { ..herd_files(in_groups), bulls: bulls_file }.run("{command} {in_groups.options()}")
+  expect named.exit_code is 0 | 3 and grouped.exit_code == named.exit_code
+  expect without_additions(grouped.stdout) == sections_of(named.stdout)
 }
 
 // Luna is Toro's daughter, and Alba his granddaughter.
@@ -1059,13 +991,7 @@ const grouped_ranch = """
   Rayo,M,Toro,Negra
   """
 
-fn plan_with(pedigree: Str, bull_rows: Str, cows: Str, options: Str) -> CommandResult {
-  write_file("herd.csv", pedigree)
-  write_file("groups.csv", "group,bull\nNorte,Toro\nNorte,Pampa\nNorte,Indio\n")
-  write_file("bulls.csv", "id,capacity\n{bull_rows}")
-  write_file("cows.csv", cows)
-  run_command("plan herd.csv --bulls bulls.csv --cows cows.csv {options}")
-}
+const norte = "group,bull\nNorte,Toro\nNorte,Pampa\nNorte,Indio\n"
 
 test "a cow goes to her chosen bull, though another is less related" with scenarios {
   expected = """
@@ -1085,10 +1011,8 @@ test "a cow goes to her chosen bull, though another is less related" with scenar
     shallow: fewer than 1 complete generation on record, so the true figure may be higher.
     """
   cows = "id,bull\nLuna,\nMora,\nAlba,Toro\n"
-  with_tool(() => {
-    expect plan_with(small_ranch, "Toro,1\nIndio,2\n", cows, "--limit 1/8 --generations 1")
-      == printed(expected)
-  })
+  files = Files { herd: small_ranch, bulls: "id,capacity\nToro,1\nIndio,2\n", cows }
+  expect files.plan("--limit 1/8 --generations 1") == printed(expected)
 }
 
 // The herd of sample/herd.csv.
@@ -1133,10 +1057,8 @@ test "the column is found by name, and a mark for unknown leaves the choice to t
     These columns of the cows' file were ignored: paddock
     """
   cows = "Bull;id;paddock\r\n TRUENO ;Alba;north\r\n-;Brisa;north\r\npampa;Canela;south\r\ns/d;Dalia;south\r\n"
-  with_tool(() => {
-    expect plan_with(sample_ranch, "Pampa,2\nTrueno,2\n", cows, "--limit 1/4 --generations 2")
-      == printed(expected)
-  })
+  files = Files { herd: sample_ranch, bulls: "id,capacity\nPampa,2\nTrueno,2\n", cows }
+  expect files.plan("--limit 1/4 --generations 2") == printed(expected)
 }
 
 test "a choice may leave another cow without a bull" with scenarios {
@@ -1156,10 +1078,9 @@ test "a choice may leave another cow without a bull" with scenarios {
     Indio     1         1
     """
   cows = "id,bull\nLuna,\nOvera,Indio\n"
-  with_tool(() => {
-    expect plan_with(small_ranch, "Toro,1\nIndio,1\n", cows, "--limit 1/16 --generations 0")
-      == CommandResult { ..printed(expected), exit_code: 3 }
-  })
+  files = Files { herd: small_ranch, bulls: "id,capacity\nToro,1\nIndio,1\n", cows }
+  expect files.plan("--limit 1/16 --generations 0")
+    == CommandResult { ..printed(expected), exit_code: 3 }
 }
 
 test "a bull can be chosen when there are groups" with scenarios {
@@ -1181,14 +1102,8 @@ test "a bull can be chosen when there are groups" with scenarios {
     Figures are averages over the possible sires.
     """
   cows = "id,bull\nMora,\nLuna,Rayo\n"
-  with_tool(() => {
-    expect plan_with(
-      grouped_ranch,
-      "Rayo,1\nBayo,1\n",
-      cows,
-      "--limit 1/8 --generations 1 --groups groups.csv",
-    ) == printed(expected)
-  })
+  files = Files { herd: grouped_ranch, groups: norte, bulls: "id,capacity\nRayo,1\nBayo,1\n", cows }
+  expect files.plan("--limit 1/8 --generations 1 --groups groups.csv") == printed(expected)
 }
 
 test "a column with no name in it chooses nothing" with scenarios {
@@ -1206,10 +1121,8 @@ test "a column with no name in it chooses nothing" with scenarios {
     Indio     1         1
     """
   cows = "id,bull\nLuna,?\nOvera,\n"
-  with_tool(() => {
-    expect plan_with(small_ranch, "Toro,1\nIndio,1\n", cows, "--limit 1/16 --generations 0")
-      == printed(expected)
-  })
+  files = Files { herd: small_ranch, bulls: "id,capacity\nToro,1\nIndio,1\n", cows }
+  expect files.plan("--limit 1/16 --generations 0") == printed(expected)
 }
 
 test "a chosen bull has to be in the bulls' file, and there's one column for him" with scenarios {
@@ -1217,18 +1130,20 @@ test "a chosen bull has to be in the bulls' file, and there's one column for him
     ("id,bull\nLuna,Indio\nMora,Bayo\n", "line 3: Bayo isn't in the list of bulls"),
     ("id,bull,Bull\nMora,Toro,Indio\n", "line 1: two columns are named bull"),
   )
-  with_tool(() => {
-    expect plan_with(small_ranch, "Toro,2\nIndio,2\n", cows, "--limit 1/4 --generations 0")
-      == refused("cows.csv, {message}")
-  })
+  files = Files { herd: small_ranch, bulls: "id,capacity\nToro,2\nIndio,2\n", cows }
+  expect files.plan("--limit 1/4 --generations 0") == refused("cows.csv, {message}")
 }
 
 test "a group can't be chosen" with scenarios {
-  options = "--limit 1/4 --generations 0 --groups groups.csv"
-  with_tool(() => {
-    expect plan_with(grouped_ranch, "Toro,2\nPampa,2\nIndio,2\n", "id,bull\nMora,Norte\n", options)
-      == refused("cows.csv, line 2: Norte isn't in the list of bulls")
-  })
+  files = Files {
+    herd: grouped_ranch,
+    groups: norte,
+    bulls: "id,capacity\nToro,2\nPampa,2\nIndio,2\n",
+    cows: "id,bull\nMora,Norte\n",
+  }
+
+  expect files.plan("--limit 1/4 --generations 0 --groups groups.csv")
+    == refused("cows.csv, line 2: Norte isn't in the list of bulls")
 }
 
 test "a choice that breaks the limit or a capacity is refused at its line" with scenarios {
@@ -1241,27 +1156,32 @@ test "a choice that breaks the limit or a capacity is refused at its line" with 
     ("Mora,Bayo\n", "line 2: Bayo is chosen for more cows than his capacity of 0"),
     ("Luna,Toro\nMora,Pampa\n", "line 3: Pampa isn't in the list of bulls"),
   )
-  with_tool(() => {
-    expect plan_with(small_ranch, "Toro,1\nIndio,9\nBayo,0\n", "id,bull\n{rows}", "--limit 1/8")
-      == refused("cows.csv, {message}")
-  })
+  files = Files {
+    herd: small_ranch,
+    bulls: "id,capacity\nToro,1\nIndio,9\nBayo,0\n",
+    cows: "id,bull\n{rows}",
+  }
+
+  expect files.plan("--limit 1/8") == refused("cows.csv, {message}")
 }
 
 // Their average is 1/24.
 test "a choice is held to the limit at worst" with scenarios {
-  options = "--limit 1/16 --groups groups.csv"
-  with_tool(() => {
-    expect plan_with(grouped_ranch, "Rayo,1\nBayo,1\n", "id,bull\nLuna,Rayo\n", options)
-      == refused("cows.csv, line 2: the kinship of Luna and Rayo is over the limit at worst")
-  })
+  files = Files {
+    herd: grouped_ranch,
+    groups: norte,
+    bulls: "id,capacity\nRayo,1\nBayo,1\n",
+    cows: "id,bull\nLuna,Rayo\n",
+  }
+
+  expect files.plan("--limit 1/16 --groups groups.csv")
+    == refused("cows.csv, line 2: the kinship of Luna and Rayo is over the limit at worst")
 }
 
 // Luna's sire is one of the bulls in Norte, and Toro and Bayo are both available.
-fn plan_for_luna(groups: Str) -> CommandResult {
-  write_file("herd.csv", "id,sex,sire,dam\nToro,M,,\nBayo,M,,\nLuna,F,Norte,\n")
-  write_file("bulls.csv", "id,capacity\nToro,5\nBayo,5\n")
-  write_file("groups.csv", groups)
-  run_command("plan herd.csv --bulls bulls.csv --groups groups.csv --limit 0 --generations 0")
+const luna_of_norte = Files {
+  herd: "id,sex,sire,dam\nToro,M,,\nBayo,M,,\nLuna,F,Norte,\n",
+  bulls: "id,capacity\nToro,5\nBayo,5\n",
 }
 
 test "a misspelled group is listed as no calf's sire" with scenarios {
@@ -1281,18 +1201,17 @@ test "a misspelled group is listed as no calf's sire" with scenarios {
 
     Figures are averages over the possible sires.
     """
-  with_tool(() => {
-    expect plan_for_luna("group,bull\nNorte,Bayo\nNrote,Toro\n") == printed(expected)
-  })
+  files = Files { ..luna_of_norte, groups: "group,bull\nNorte,Bayo\nNrote,Toro\n" }
+  expect files.plan("--groups groups.csv --limit 0 --generations 0") == printed(expected)
 }
 
 // A drawn season's four files, each as its rows of cells, for a test to make slips in.
-type Files { herd: List<Cells>, groups: List<Cells>, bulls: List<Cells>, cows: List<Cells> }
+type Sheets { herd: List<Cells>, groups: List<Cells>, bulls: List<Cells>, cows: List<Cells> }
 
-fn drawn_files(seed: u32) -> Files {
+fn drawn_sheets(seed: u32) -> Sheets {
   Drawn { setting, cows, bulls, .. } = drawn_season(seed, true)
   groups = setting.groups else []
-  Files {
+  Sheets {
     herd: rows_of(as_csv(setting.animals, groups)),
     groups: rows_of(groups_csv(setting.animals, groups)),
     bulls: rows_of("id,capacity\n" + bulls.map(bull => "A{bull},6\n").join("")),
@@ -1306,11 +1225,13 @@ fn rows_of(text: Str) -> List<Cells> {
 
 fn text_of(rows: [Cells]) -> Text { rows.map(row => "{row.join(",")}\n").join("") }
 
-fn Files.write(self) {
-  write_file("herd.csv", text_of(@herd))
-  write_file("groups.csv", text_of(@groups))
-  write_file("bulls.csv", text_of(@bulls))
-  write_file("cows.csv", text_of(@cows))
+fn Sheets.files(self) -> Files {
+  Files {
+    herd: text_of(@herd),
+    groups: text_of(@groups),
+    bulls: text_of(@bulls),
+    cows: text_of(@cows),
+  }
 }
 
 const every_command: List<Text> = [
@@ -1320,23 +1241,20 @@ const every_command: List<Text> = [
 ]
 
 test "every report lists just the groups that no sire's cell names" (seed: u32) with scenarios {
-  var rng = random.new(seed), files = drawn_files(seed), childless = List<Text>()
-  rng.shuffle(edit files.groups[1..])
-  for edit row in files.groups[1..] {
+  var rng = random.new(seed), sheets = drawn_sheets(seed), childless = List<Text>()
+  rng.shuffle(edit sheets.groups[1..])
+  for edit row in sheets.groups[1..] {
     name = row[0] + pick(edit rng, ["", "", "X"])
     row[0] = pick(edit rng, [name, name.lower_ascii()])
     is_listed = childless.any(listed => listed.upper_ascii() == name)
-    if not is_listed and not files.herd.any(calf => calf[2] == name) { childless.push(row[0]) }
+    if not is_listed and not sheets.herd.any(calf => calf[2] == name) { childless.push(row[0]) }
   }
 
-  with_tool(() => {
-    files.write()
-    run = run_command(every_command[each(0..3)])
-    expect run.exit_code is 0 | 3
-    expect run.stdout.lines()
-        .filter_map(line => line.strip_prefix("These groups are no calf's sire: "))
-      == if childless.is_empty() { [] } else { [childless.join(", ")] }
-  })
+  ended = sheets.files().run(every_command[each(0..3)])
+  expect ended.exit_code is 0 | 3
+  expect ended.stdout.lines()
+      .filter_map(line => line.strip_prefix("These groups are no calf's sire: "))
+    == if childless.is_empty() { [] } else { [childless.join(", ")] }
 }
 
 test "the cows' ignored columns are listed, unless they're empty, and the bulls' aren't"
@@ -1358,14 +1276,13 @@ test "the cows' ignored columns are listed, unless they're empty, and the bulls'
 
     These columns of the cows' file were ignored: toro, column 3
     """
-  with_tool(() => {
-    write_file("herd.csv", sample_ranch)
-    write_file("bulls.csv", "id,capacity,notes\nPampa,2,lame\nTrueno,2,\n")
-    write_file("cows.csv", "id,toro,,notes,bull\nAlba,Trueno,, ,\nDalia,,north,,\n")
-    expect run_command(
-      "plan herd.csv --bulls bulls.csv --cows cows.csv --limit 1/4 --generations 2"
-    ) == printed(expected)
-  })
+  files = Files {
+    herd: sample_ranch,
+    bulls: "id,capacity,notes\nPampa,2,lame\nTrueno,2,\n",
+    cows: "id,toro,,notes,bull\nAlba,Trueno,, ,\nDalia,,north,,\n",
+  }
+
+  expect files.plan("--limit 1/4 --generations 2") == printed(expected)
 }
 
 test "the foot has the founders, the groups, their columns and then the cows'" with scenarios {
@@ -1393,18 +1310,14 @@ test "the foot has the founders, the groups, their columns and then the cows'" w
 
     Figures are averages over the possible sires.
     """
-  with_tool(() => {
-    write_file("herd.csv", "id,sex,sire,dam\nToro,M,,\nBayo,M,,\nLuna,F,Norte,Mora\n")
-    write_file("bulls.csv", "id,capacity\nToro,5\nBayo,5\n")
-    write_file("cows.csv", "id,nombre;bull\nLuna,La Luna;Bayo\n")
-    write_file(
-      "groups.csv",
-      "group,bull, Bull 2 ,\nSur,Toro,,\nNorte,Bayo,Toro,\n SUR ,Bayo,,\nEste,Toro,,\n",
-    )
-    expect run_command(
-      "plan herd.csv --bulls bulls.csv --cows cows.csv --groups groups.csv --limit 1/4 --generations 1"
-    ) == printed(expected)
-  })
+  files = Files {
+    herd: "id,sex,sire,dam\nToro,M,,\nBayo,M,,\nLuna,F,Norte,Mora\n",
+    groups: "group,bull, Bull 2 ,\nSur,Toro,,\nNorte,Bayo,Toro,\n SUR ,Bayo,,\nEste,Toro,,\n",
+    bulls: "id,capacity\nToro,5\nBayo,5\n",
+    cows: "id,nombre;bull\nLuna,La Luna;Bayo\n",
+  }
+
+  expect files.plan("--groups groups.csv --limit 1/4 --generations 1") == printed(expected)
 }
 
 // Puts columns that aren't read among a file's own, and returns how those with something in them
@@ -1437,7 +1350,7 @@ const empty_cells: List<Text> = ["", " ", "\u{a0}"]
 test "a column that's ignored is listed if it has something in it, and changes nothing else" (
   seed: u32,
 ) with scenarios {
-  plain = drawn_files(seed)
+  plain = drawn_sheets(seed)
   var rng = random.new(seed), wider = copy plain
   _ = add_columns(edit rng, edit wider.herd)
   _ = add_columns(edit rng, edit wider.bulls)
@@ -1454,14 +1367,10 @@ test "a column that's ignored is listed if it has something in it, and changes n
     added.add("These columns of the cows' file were ignored: {of_cows.join(", ")}\n\n")
   }
 
-  with_tool(() => {
-    plain.write()
-    before = run_command(command)
-    expect before.exit_code is 0 | 3
-    wider.write()
-    stdout = before.stdout.replace("Figures are averages", "{added}Figures are averages")
-    expect run_command(command) == CommandResult { ..before, stdout }
-  })
+  before = plain.files().run(command)
+  expect before.exit_code is 0 | 3
+  stdout = before.stdout.replace("Figures are averages", "{added}Figures are averages")
+  expect wider.files().run(command) == CommandResult { ..before, stdout }
 }
 
 test "a name or a mark is the same with other spaces, or with invisible characters" with scenarios {
@@ -1485,21 +1394,15 @@ test "a name or a mark is the same with other spaces, or with invisible characte
     Luna,F,don\u{a0} toro,sin\u{a0}dato
     Perla,F,Ba\u{ad}yo \u{200b},
     """
-  with_tool(() => {
-    write_file("herd.csv", pedigree)
-    write_file("bulls.csv", "id,capacity\nDon  Toro,1\nBayo,1\n")
-    expect run_command("plan herd.csv --bulls bulls.csv --limit 0 --generations 0")
-      == printed(expected)
-  })
+  files = Files { herd: pedigree, bulls: "id,capacity\nDon  Toro,1\nBayo,1\n" }
+  expect files.plan("--limit 0 --generations 0") == printed(expected)
 }
 
 test "a sire's name that was pasted is still her father's" with scenarios {
   pasted = each("Don\u{a0}Toro", "Don  Toro", "Don Toro\u{200b}")
-  with_tool(() => {
-    write_file("herd.csv", "id,sex,sire,dam\nDon Toro,M,,\nLuna,F,{pasted},\n")
-    expect run_command("kinship herd.csv Luna 'Don Toro' --generations 0").stdout
-      .starts_with("Kinship of Luna and Don Toro: 25.000% (1/4)\n")
-  })
+  files = Files { herd: "id,sex,sire,dam\nDon Toro,M,,\nLuna,F,{pasted},\n" }
+  expect files.run("kinship herd.csv Luna 'Don Toro' --generations 0").stdout
+    .starts_with("Kinship of Luna and Don Toro: 25.000% (1/4)\n")
 }
 
 // Disguises the headings, and the cells in these columns.
@@ -1516,8 +1419,8 @@ fn disguise(edit rng: random.Rng, edit rows: [Cells], columns: [Size]) {
 // The ids and the groups' own names are left alone, since a report spells them as they're written.
 test "format characters and spaces in names, headings and marks never change a report" (seed: u32)
     with scenarios {
-  drawn = drawn_files(seed)
-  var plain = Files {
+  drawn = drawn_sheets(seed)
+  var plain = Sheets {
     herd: in_two_words(drawn.herd),
     groups: in_two_words(drawn.groups),
     bulls: in_two_words(drawn.bulls),
@@ -1536,13 +1439,9 @@ test "format characters and spaces in names, headings and marks never change a r
   disguise(edit rng, edit pasted.cows, [0, 1])
 
   command = every_command[each(0..3)]
-  with_tool(() => {
-    plain.write()
-    expected = run_command(command.replace("A0", "'Don A0'"))
-    expect expected.exit_code is 0 | 3
-    pasted.write()
-    expect run_command(command.replace("A0", "'{disguised(edit rng, "Don A0")}'")) == expected
-  })
+  expected = plain.files().run(command.replace("A0", "'Don A0'"))
+  expect expected.exit_code is 0 | 3
+  expect pasted.files().run(command.replace("A0", "'{disguised(edit rng, "Don A0")}'")) == expected
 }
 
 fn in_two_words(rows: [Cells]) -> List<Cells> {
@@ -1550,12 +1449,9 @@ fn in_two_words(rows: [Cells]) -> List<Cells> {
 }
 
 test "a sire's tag that has lost its zeros is refused" with scenarios {
-  with_tool(() => {
-    write_file("herd.csv", "id,sex,sire,dam\n007,M,,\nLuna,F,7,\n")
-    write_file("bulls.csv", "id,capacity\n007,5\n")
-    expect run_command("plan herd.csv --bulls bulls.csv --limit 0")
-      == refused("herd.csv, line 3: the sire of Luna, 7, has no row, but 007 has")
-  })
+  files = Files { herd: "id,sex,sire,dam\n007,M,,\nLuna,F,7,\n", bulls: "id,capacity\n007,5\n" }
+  expect files.plan("--limit 0")
+    == refused("herd.csv, line 3: the sire of Luna, 7, has no row, but 007 has")
 }
 
 test "two tags that both have rows are two animals, whatever their zeros" with scenarios {
@@ -1571,34 +1467,30 @@ test "two tags that both have rows are two animals, whatever their zeros" with s
 
     These parents have no row, and are taken as founders: 012, 120
     """
-  with_tool(() => {
-    write_file("herd.csv", "id,sex,sire,dam\n007,M,0,012\n7,M,0,120\nLuna,F,7,012\n")
-    expect run_command("kinship herd.csv Luna 007 --generations 0") == printed(expected)
-  })
+  files = Files { herd: "id,sex,sire,dam\n007,M,0,012\n7,M,0,120\nLuna,F,7,012\n" }
+  expect files.run("kinship herd.csv Luna 007 --generations 0") == printed(expected)
 }
 
 const zero_byte = "there's a zero byte, so the file is damaged or isn't in UTF-8"
 
 test "a row that has turned to zero bytes is refused" with scenarios {
-  with_tool(() => {
-    expect plan_for_luna("group,bull\nNorte,Bayo\n" + "\0".repeat(11))
-      == refused("groups.csv, line 3: {zero_byte}")
-  })
+  files = Files { ..luna_of_norte, groups: "group,bull\nNorte,Bayo\n" + "\0".repeat(11) }
+  expect files.plan("--groups groups.csv --limit 0 --generations 0")
+    == refused("groups.csv, line 3: {zero_byte}")
 }
 
 // The second is cut in the middle of its ñ, so that the file isn't UTF-8 either.
 test "a sire's name that's cut short by zero bytes is refused" with scenarios {
   cut = "Toño".bytes[..each(2, 3)]
-  with_tool(() => {
+  luna_of_norte.on_machine(() => {
     write_file("herd.csv", concat(["id,sex,dam,sire\nToro,M,,\nBayo,M,,\nLuna,F,,", cut, "\0\0\0"]))
-    write_file("bulls.csv", "id,capacity\nToro,5\nBayo,5\n")
     expect run_command("plan herd.csv --bulls bulls.csv --limit 0")
       == refused("herd.csv, line 4: {zero_byte}")
   })
 }
 
 test "a file that isn't UTF-8, and has no zero byte, can't be read" with scenarios {
-  with_tool(() => {
+  Files {}.on_machine(() => {
     write_file("herd.csv", concat(["id,sex,sire,dam\nTo", [0xf1], "o,M,,\n"]))
     expect run_command("inbreeding herd.csv")
       == CommandResult { exit_code: 2, stderr: "herd: \"herd.csv\": it isn't UTF-8 text\n" }
@@ -1607,12 +1499,12 @@ test "a file that isn't UTF-8, and has no zero byte, can't be read" with scenari
 
 test "zero bytes anywhere in any of the files are refused at their line" (seed: u32)
     with scenarios {
-  files = drawn_files(seed)
+  sheets = drawn_sheets(seed)
   (name, rows) = each(
-    ("herd.csv", files.herd),
-    ("groups.csv", files.groups),
-    ("bulls.csv", files.bulls),
-    ("cows.csv", files.cows),
+    ("herd.csv", sheets.herd),
+    ("groups.csv", sheets.groups),
+    ("bulls.csv", sheets.bulls),
+    ("cows.csv", sheets.cows),
   )
 
   // They take the place of some bytes or of none, in a line that may be blank or have a mistake.
@@ -1625,8 +1517,7 @@ test "zero bytes anywhere in any of the files are refused at their line" (seed: 
   contents.insert(start, 0)
   for at in start..min(start + rng.below(30), contents.size) { contents[at] = 0 }
 
-  with_tool(() => {
-    files.write()
+  sheets.files().on_machine(() => {
     write_file(name, contents)
     expect run_command(every_command[2]) == refused("{name}, line {damaged + 1}: {zero_byte}")
   })
