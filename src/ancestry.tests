@@ -1,7 +1,6 @@
 import ./herd { Herd }
-import ./samples {
-  everyone, grouped_pedigree, lines_up, model_kinship, model_share, namings, tangled_pedigree,
-}
+import ./models { lines_up, model_kinship, model_share, namings }
+import ./samples { everyone, grouped_pedigree, tangled_pedigree }
 
 const family = """
   id,sex,sire,dam

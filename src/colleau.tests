@@ -1,7 +1,8 @@
 // The claims cover the calls that return. These show that calls do, and that the claims' definition
 // of kinship agrees with the tests' own.
 import ./fraction { Fraction }
-import ./samples { as_exact, everyone, model_inbreeding, model_kinship, tangled_pedigree }
+import ./models { as_exact, model_inbreeding, model_kinship }
+import ./samples { everyone, tangled_pedigree }
 
 fn Reckoner.exact(self, figure: Nat) -> Text {
   Fraction { numerator: figure, denominator: @unit }.exact()

@@ -1,5 +1,6 @@
 import ./herd { Herd }
-import ./samples { everyone, grouped_pedigree, model_depth, namings }
+import ./models { model_depth, namings }
+import ./samples { everyone, grouped_pedigree }
 
 // The cow's sire has two complete generations, but her dam has only one.
 const lopsided = """

@@ -1,8 +1,6 @@
 // What the reports should say of a drawn pedigree, worked out from the models alone.
+import ./models { average, certain, lines_up, model_depth, model_kinship, model_share, model_worst }
 import ./pedigree { Animal, Group }
-import ./samples {
-  average, certain, lines_up, model_depth, model_kinship, model_share, model_worst,
-}
 
 pub type Cells = List<Text>
 

@@ -1,7 +1,7 @@
 import random
-import ./samples {
-  as_csv, disguised, grouped_pedigree, groups_csv, namings, pick, tangled_pedigree, unknown_mark,
-}
+import ./disguises { disguised, unknown_mark }
+import ./models { namings }
+import ./samples { as_csv, grouped_pedigree, groups_csv, pick, tangled_pedigree }
 
 fn read(rows: Str) -> Herd { Herd.read("id,sex,sire,dam\n{rows}") }
 

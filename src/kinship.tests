@@ -1,9 +1,7 @@
 // These tests call the real Python.
 import big { Nat }
-import ./samples {
-  as_exact, average, everyone, grouped_pedigree, model_inbreeding, model_kinship, model_share,
-  namings, tangled_pedigree,
-}
+import ./models { as_exact, average, model_inbreeding, model_kinship, model_share, namings }
+import ./samples { everyone, grouped_pedigree, tangled_pedigree }
 
 // Each generation is a brother and a sister, out of the pair before.
 fn full_sibling_line(generations: Size) -> Pedigree {

@@ -1,12 +1,11 @@
 // These tests run the real main, and the real Python, on a simulated machine.
 import random
 import server/scenarios { CommandResult, run_command, start_command, write_file }
+import ./disguises { disguised, unknown_mark }
 import ./expected { Cells, Setting, figure_cells, in_full, sections_of }
+import ./models { best_score, certain, namings }
 import ./pedigree { Group }
-import ./samples {
-  as_csv, best_score, certain, disguised, grouped_pedigree, groups_csv, namings, pick,
-  tangled_pedigree, unknown_mark,
-}
+import ./samples { as_csv, grouped_pedigree, groups_csv, pick, tangled_pedigree }
 
 // Toro and Luna are half siblings by Viejo, and Cria is their calf.
 const records = """

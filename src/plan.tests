@@ -2,7 +2,8 @@ import big { Nat }
 import random
 import ./fraction { Fraction }
 import ./kinship { Table }
-import ./samples { best_score, season_of }
+import ./models { best_score }
+import ./samples { season_of }
 
 const no_limit = Fraction(1, 1)
 

@@ -1,5 +1,6 @@
 import ./kinship { table_of }
-import ./samples { as_exact, everyone, grouped_pedigree, model_worst, namings }
+import ./models { as_exact, model_worst, namings }
+import ./samples { everyone, grouped_pedigree }
 
 test "a kinship at worst is the highest average that settling the two sires gives" (seed: u32) {
   pedigree = grouped_pedigree(seed)
