@@ -125,3 +125,82 @@ fn Setting.behind_calf(self, parents: [Size], ancestor: Size) -> Int {
   lines = @ways.flat_map(way => parents.flat_map(parent => lines_up(way, parent, ancestor)))
   1 + (lines.map(line => line.size).min() else panic("it's shared"))
 }
+
+// Some of the herd's cows and bulls, in an order that isn't the pedigree's.
+pub data Drawn {
+  setting: Setting,
+  cows: List<Size>,
+  bulls: List<Size>,
+  capacities: List<Int>,
+  limit: Int,
+}
+
+fn Drawn.pairing_cells(self, cow: Size, bull: Size) -> Cells {
+  figure = @setting.kinship(cow, bull)
+  worst = @setting.worst(cow, bull)
+  var cells =
+    [@setting.name(bull)] + figure_cells(figure) + @setting.if_grouped(figure_cells(worst)[0])
+  cells += [@setting.depth_cell(cow), @setting.depth_cell(bull)]
+  if figure >= @setting.close or worst > @limit { cells += @setting.ancestors_cell([bull], cow) }
+  cells
+}
+
+// The whole report of a plan that has these mates.
+pub fn Drawn.report(self, mates: [Size?]) -> List<List<Cells>> {
+  var figures: Cells = ["Calf inbreeding", "Exactly"]
+  figures += @setting.if_grouped(Text("At worst"))
+  figures += ["Cow depth", "Bull depth", "Close through"]
+  var served: List<Cells> = [["Cow", "Bull"] + figures]
+  var left_out: List<Cells> = [["Left out", "Why", "Least related"] + figures]
+  var bulls: List<Cells> = [["Bull", "Cows", "Capacity"]]
+  var shown = List<Size>(), mated = List<Size>(), available = List<Size>(), total = 0
+  for at, bull in @bulls {
+    bulls.push([@setting.name(bull), "{mates.count(mate => mate == bull)}", "{@capacities[at]}"])
+    if @capacities[at] > 0 { available.push(bull) }
+  }
+
+  for at, cow in @cows {
+    if mates[at] is some(bull) {
+      served.push([@setting.name(cow)] + @pairing_cells(cow, bull))
+      mated += [cow, bull]
+      shown += [cow, bull]
+      total += @setting.kinship(cow, bull)
+    } else if available.min_by(bull => @setting.worst(cow, bull)) is some(bull) {
+      why: Text = if @setting.worst(cow, bull) > @limit {
+        "over the limit"
+      } else {
+        "her bulls are full"
+      }
+
+      left_out.push([@setting.name(cow), why] + @pairing_cells(cow, bull))
+      shown += [cow, bull]
+    } else {
+      left_out.push([@setting.name(cow), "no bull is available"])
+    }
+  }
+
+  calves = served.size - 1
+  var summary: List<Cells> = [
+    ["Cows with a bull: {calves} of {@cows.size}"],
+    ["Kinship limit: {in_full(@limit)}"],
+  ]
+  if calves > 0 {
+    summary.push(["Mean calf inbreeding: {in_full(total, calves)}{@setting.mark(mated)}"])
+  }
+
+  [summary] + [served, left_out, bulls].filter(rows => rows.size > 1) + @setting.foot(shown)
+}
+
+// What's wrong with the last of these choices for the first cows, if anything.
+pub fn Drawn.clash(self, choices: [Size?]) -> Text? {
+  cow = @cows[choices.size - 1]
+  bull = try choices[choices.size - 1]
+  if @setting.worst(cow, bull) > @limit {
+    at_worst = if @setting.groups is none { "" } else { " at worst" }
+    return "the kinship of A{cow} and A{bull} is over the limit{at_worst}"
+  }
+
+  capacity = @capacities[@bulls.find(bull) else panic("he's listed")]
+  if choices.count(choice => choice == bull) <= capacity { return none }
+  "A{bull} is chosen for more cows than his capacity of {capacity}"
+}
