@@ -159,6 +159,24 @@ test "a sex has to be given" {
   }
 }
 
+const records = """
+  id,sex,sire,dam
+  Viejo,M,,
+  Mora,F,,
+  Negra,F,,
+  Toro,M,Viejo,Mora
+  Luna,F,Viejo,Negra
+  Cria,F,Toro,Luna
+  Pampa,M,,
+  """
+
+test "damaged records are read or refused, and never crash" (position: u16, new_byte: u8?) {
+  var input = copy records.bytes
+  index = Int(position) % input.size
+  if new_byte is some(byte) { input[index] = byte } else { input.truncate(index) }
+  _ = Herd.read(input.utf8_lossy()) catch _ { return }
+}
+
 // Whether the animal turns up among its own ancestors, in as many generations as there are animals.
 fn is_own_ancestor(animals: [Animal], animal: Size) -> Bool {
   var generation: List<Size> = [animal]

@@ -365,13 +365,6 @@ test "a reader that goes away ends the run quietly" with scenarios {
   })
 }
 
-test "damaged records are read or refused, and never crash" (position: u16, new_byte: u8?) {
-  var input = copy records.bytes
-  index = Int(position) % input.size
-  if new_byte is some(byte) { input[index] = byte } else { input.truncate(index) }
-  _ = Herd.read(input.utf8_lossy()) catch _ { return }
-}
-
 fn drawn_setting(seed: u32, is_grouped: Bool) -> Setting {
   var rng = random.new(seed)
   pedigree = if is_grouped { grouped_pedigree(seed) } else { tangled_pedigree(seed) }
