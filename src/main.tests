@@ -1,14 +1,18 @@
-// These tests run the real main, and the real Python, on a simulated machine.
+// Runs the real main, and the real Python, on a simulated machine. The tests here are of the
+// command line, and end_to_end/ has a file of such tests for each of the program's rules.
 import random
 import server/scenarios { CommandResult, run_command, start_command, write_file }
 import ./disguises { disguised, unknown_mark }
 import ./expected { Cells, Drawn, Setting, figure_cells, in_full, sections_of }
-import ./models { best_score, certain, namings }
 import ./pedigree { Group }
-import ./samples { as_csv, grouped_pedigree, groups_csv, pick, tangled_pedigree }
+import ./samples { as_csv, pick }
+import ./end_to_end/ranches {
+  Sheets, drawn_season, drawn_setting, drawn_sheets, every_command, expect_best_plan, herd_files,
+  luna_of_norte, norte, only_toro, sample_ranch, season_files,
+}
 
 // Toro and Luna are half siblings by Viejo, and Cria is their calf.
-const records = """
+pub const records = """
   id,sex,sire,dam
   Viejo,M,,
   Mora,F,,
@@ -20,10 +24,15 @@ const records = """
   """
 
 // The contents of herd.csv, groups.csv, bulls.csv and cows.csv. A file that's none isn't there.
-data Files { herd: Text = records, groups: Text? = none, bulls: Text? = none, cows: Text? = none }
+pub data Files {
+  herd: Text = records,
+  groups: Text? = none,
+  bulls: Text? = none,
+  cows: Text? = none,
+}
 
 // Plays the scene on a new machine that has these files.
-fn Files.on_machine(self, scene: fn()) {
+pub fn Files.on_machine(self, scene: fn()) {
   scenarios.run(main, autostart: false, () => {
     write_file("herd.csv", @herd)
     if @groups is some(text) { write_file("groups.csv", text) }
@@ -33,21 +42,21 @@ fn Files.on_machine(self, scene: fn()) {
   })
 }
 
-fn Files.run(self, command: Str) -> CommandResult {
+pub fn Files.run(self, command: Str) -> CommandResult {
   var ended: CommandResult? = none
   @on_machine(() => { ended = run_command(command) })
   ended else panic("the scene was played")
 }
 
 // Plans for the listed bulls, and for the listed cows if that file is there.
-fn Files.plan(self, options: Str) -> CommandResult {
+pub fn Files.plan(self, options: Str) -> CommandResult {
   with_cows = if @cows is none { "" } else { " --cows cows.csv" }
   @run("plan herd.csv --bulls bulls.csv{with_cows} {options}")
 }
 
-fn printed(lines: Str) -> CommandResult { CommandResult { stdout: "{lines}\n" } }
+pub fn printed(lines: Str) -> CommandResult { CommandResult { stdout: "{lines}\n" } }
 
-fn refused(message: Str) -> CommandResult {
+pub fn refused(message: Str) -> CommandResult {
   CommandResult { exit_code: 1, stderr: "herd: {message}\n" }
 }
 
@@ -252,8 +261,6 @@ test "a loop is refused and shown" with scenarios {
 
 const runs_over = "a cell runs over more than one line: remove the line break or the stray quote"
 
-const only_toro = "id,capacity\nToro,5\n"
-
 // Without Luna's row, nothing shows that Alba is Toro's granddaughter.
 test "ditto marks can't swallow a row of the pedigree" with scenarios {
   dittoed = """
@@ -365,25 +372,6 @@ test "a reader that goes away ends the run quietly" with scenarios {
   })
 }
 
-fn drawn_setting(seed: u32, is_grouped: Bool) -> Setting {
-  var rng = random.new(seed)
-  pedigree = if is_grouped { grouped_pedigree(seed) } else { tangled_pedigree(seed) }
-  Setting {
-    animals: pedigree.animals,
-    ways: namings(pedigree.animals, pedigree.groups),
-    groups: if is_grouped { pedigree.groups } else { none },
-    needed: rng.below(4),
-    close: rng.below(5) * certain / 16,
-  }
-}
-
-fn herd_files(setting: Setting) -> Files {
-  Files {
-    herd: as_csv(setting.animals, setting.groups else []),
-    groups: setting.groups.map(groups => groups_csv(setting.animals, groups)),
-  }
-}
-
 test "all that inbreeding prints matches the models" (seed: u32) with scenarios {
   setting = drawn_setting(seed, each(false, true))
   var rows: List<Cells> = [["Animal", "Inbreeding", "Exactly", "Depth", "Close through"]]
@@ -429,72 +417,13 @@ test "all that kinship prints matches the models" (seed: u32, a: u8, b: u8) with
   expect ended.exit_code == 0 and sections_of(ended.stdout) == sections + setting.foot([one, other])
 }
 
-fn drawn_season(seed: u32, is_grouped: Bool) -> Drawn {
-  setting = drawn_setting(seed, is_grouped)
-  var rng = random.new(~seed)
-  var animals = List.filled_by(setting.animals.size, i => Size(i))
-  rng.shuffle(edit animals)
-  cows = copy animals.filter(animal => setting.animals[animal].sex == :female).first_items(6)
-  bulls = copy animals.filter(animal => setting.animals[animal].sex == :male).first_items(3)
-  capacities = bulls.map(_ => rng.below(4))
-  Drawn { setting, cows, bulls, capacities, limit: rng.below(6) * certain / 16 }
-}
-
-fn season_files(drawn: Drawn) -> Files {
-  Drawn { setting, cows, bulls, capacities, .. } = drawn
-  bull_rows = List.filled_by(bulls.size, at => "A{bulls[at]},{capacities[at]}\n")
-  Files {
-    ..herd_files(setting),
-    bulls: "id,capacity\n" + bull_rows.join(""),
-    cows: "id\n" + cows.map(cow => "A{cow}\n").join(""),
-  }
-}
-
-// Several plans may be equally good, so the pairs are taken from the report, and then judged.
-// `choices` has the animal that was chosen for each cow, if any.
-fn Drawn.expect_best_plan(self, ended: CommandResult, choices: [Size?]) {
-  Drawn { setting, cows, bulls, capacities, limit } = self
-  sections = sections_of(ended.stdout)
-  rows = sections.filter(section => section[0][0] == "Cow").flat_map(section => copy section)
-  mates =
-    cows.map(cow => bulls.filter(bull => rows.any(row => row[..2] == ["A{cow}", "A{bull}"])).min())
-  expect sections == @report(mates)
-
-  var left_out = 0, total = 0, undecided = List<Size>()
-  for at, cow in cows {
-    expect setting.kinship(cow, mates[at]) <= limit
-    if mates[at] is some(bull) { expect setting.worst(cow, bull) <= limit }
-    if choices[at] is not none {
-      expect mates[at] == choices[at]
-      continue
-    }
-
-    undecided.push(cow)
-    if mates[at] is none { left_out += 1 }
-    total += setting.kinship(cow, mates[at])
-  }
-
-  var room = copy capacities
-  for at, bull in bulls {
-    expect mates.count(mate => mate == bull) <= capacities[at]
-    room[at] -= choices.count(choice => choice == bull)
-  }
-
-  kinships = undecided.map(cow => bulls.map(bull => {
-    if setting.worst(cow, bull) > limit { limit + 1 } else { setting.kinship(cow, bull) }
-  }))
-
-  expect (left_out, total) == best_score(kinships, edit room, limit)
-  expect ended.exit_code == if left_out == 0 { 0 } else { 3 }
-}
-
 test "the plan that's printed is the best within the limits, and the rest matches the models" (
   seed: u32,
 ) with scenarios {
   drawn = drawn_season(seed, each(false, true))
   limit = figure_cells(drawn.limit)[Int(seed) % 2]
   ended = season_files(drawn).plan("--limit {limit} {drawn.setting.options()}")
-  drawn.expect_best_plan(ended, List<Size?>.filled(drawn.cows.size, none))
+  expect_best_plan(drawn, ended, List<Size?>.filled(drawn.cows.size, none))
 }
 
 test "the plan is the best around the choices, or the first that clashes is refused" (seed: u32)
@@ -520,7 +449,7 @@ test "the plan is the best around the choices, or the first that clashes is refu
   if clashes.first() is some(first) {
     expect ended == refused("cows.csv, {first}")
   } else {
-    drawn.expect_best_plan(ended, choices)
+    expect_best_plan(drawn, ended, choices)
   }
 }
 
@@ -904,8 +833,6 @@ const grouped_ranch = """
   Rayo,M,Toro,Negra
   """
 
-const norte = "group,bull\nNorte,Toro\nNorte,Pampa\nNorte,Indio\n"
-
 test "a cow goes to her chosen bull, though another is less related" with scenarios {
   expected = """
     Cows with a bull: 3 of 3
@@ -927,26 +854,6 @@ test "a cow goes to her chosen bull, though another is less related" with scenar
   files = Files { herd: small_ranch, bulls: "id,capacity\nToro,1\nIndio,2\n", cows }
   expect files.plan("--limit 1/8 --generations 1") == printed(expected)
 }
-
-// The herd of sample/herd.csv.
-const sample_ranch = """
-  id,sex,sire,dam
-  Viejo,M,,
-  Indio,M,,
-  Mora,F,,
-  Negra,F,,
-  Overa,F,,
-  Toro,M,Viejo,Mora
-  Luna,F,Viejo,Negra
-  Zaino,M,Indio,Overa
-  Perla,F,Indio,Negra
-  Pampa,M,Zaino,Luna
-  Trueno,M,Toro,Perla
-  Alba,F,Toro,Luna
-  Brisa,F,Zaino,Perla
-  Canela,F,Zaino,Mora
-  Dalia,F,Toro,
-  """
 
 test "the column is found by name, and a mark for unknown leaves the choice to the plan"
     with scenarios {
@@ -1091,12 +998,6 @@ test "a choice is held to the limit at worst" with scenarios {
     == refused("cows.csv, line 2: the kinship of Luna and Rayo is over the limit at worst")
 }
 
-// Luna's sire is one of the bulls in Norte, and Toro and Bayo are both available.
-const luna_of_norte = Files {
-  herd: "id,sex,sire,dam\nToro,M,,\nBayo,M,,\nLuna,F,Norte,\n",
-  bulls: "id,capacity\nToro,5\nBayo,5\n",
-}
-
 test "a misspelled group is listed as no calf's sire" with scenarios {
   expected = """
     Cows with a bull: 1 of 1
@@ -1117,41 +1018,6 @@ test "a misspelled group is listed as no calf's sire" with scenarios {
   files = Files { ..luna_of_norte, groups: "group,bull\nNorte,Bayo\nNrote,Toro\n" }
   expect files.plan("--groups groups.csv --limit 0 --generations 0") == printed(expected)
 }
-
-// A drawn season's four files, each as its rows of cells, for a test to make slips in.
-type Sheets { herd: List<Cells>, groups: List<Cells>, bulls: List<Cells>, cows: List<Cells> }
-
-fn drawn_sheets(seed: u32) -> Sheets {
-  Drawn { setting, cows, bulls, .. } = drawn_season(seed, true)
-  groups = setting.groups else []
-  Sheets {
-    herd: rows_of(as_csv(setting.animals, groups)),
-    groups: rows_of(groups_csv(setting.animals, groups)),
-    bulls: rows_of("id,capacity\n" + bulls.map(bull => "A{bull},6\n").join("")),
-    cows: rows_of("id,bull\n" + cows.map(cow => "A{cow},\n").join("")),
-  }
-}
-
-fn rows_of(text: Str) -> List<Cells> {
-  text.lines().map(line => line.split(',').map(cell => Text(cell)))
-}
-
-fn text_of(rows: [Cells]) -> Text { rows.map(row => "{row.join(",")}\n").join("") }
-
-fn Sheets.files(self) -> Files {
-  Files {
-    herd: text_of(@herd),
-    groups: text_of(@groups),
-    bulls: text_of(@bulls),
-    cows: text_of(@cows),
-  }
-}
-
-const every_command: List<Text> = [
-  "inbreeding herd.csv --groups groups.csv",
-  "kinship herd.csv A0 A0 --groups groups.csv",
-  "plan herd.csv --groups groups.csv --bulls bulls.csv --cows cows.csv --limit 1",
-]
 
 test "every report lists just the groups that no sire's cell names" (seed: u32) with scenarios {
   var rng = random.new(seed), sheets = drawn_sheets(seed), childless = List<Text>()
