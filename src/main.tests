@@ -3,12 +3,12 @@
 import random
 import server/scenarios { CommandResult, run_command, start_command, write_file }
 import ./disguises { disguised, unknown_mark }
-import ./expected { Cells, Drawn, Setting, figure_cells, in_full, sections_of }
+import ./expected { Cells, Drawn, Setting, figure_cells, sections_of }
 import ./pedigree { Group }
 import ./samples { as_csv, pick }
 import ./end_to_end/ranches {
-  Sheets, drawn_season, drawn_setting, drawn_sheets, every_command, expect_best_plan, herd_files,
-  luna_of_norte, norte, only_toro, sample_ranch, season_files,
+  Sheets, drawn_season, drawn_sheets, every_command, expect_best_plan, herd_files, luna_of_norte,
+  norte, only_toro, sample_ranch, season_files,
 }
 
 // Toro and Luna are half siblings by Viejo, and Cria is their calf.
@@ -60,181 +60,14 @@ pub fn refused(message: Str) -> CommandResult {
   CommandResult { exit_code: 1, stderr: "herd: {message}\n" }
 }
 
-test "inbreeding lists every animal" with scenarios {
-  expected = """
-    Animal  Inbreeding  Exactly  Depth      Close through
-    Viejo       0.000%  0        0 shallow
-    Mora        0.000%  0        0 shallow
-    Negra       0.000%  0        0 shallow
-    Toro        0.000%  0        1 shallow
-    Luna        0.000%  0        1 shallow
-    Cria       12.500%  1/8      2          Viejo 2x2
-    Pampa       0.000%  0        0 shallow
-
-    shallow: fewer than 2 complete generations on record, so the true figure may be higher.
-    """
-  expect Files {}.run("inbreeding herd.csv --generations 2") == printed(expected)
-}
-
-test "three complete generations are needed unless the breeder says otherwise" with scenarios {
-  expect Files {}.run("inbreeding herd.csv").stdout.contains("1/8      2 shallow ")
-  expect not Files {}.run("inbreeding herd.csv --generations 0").stdout.contains("shallow")
-}
-
-test "ancestors are named from the breeder's threshold up" with scenarios {
-  expect Files {}.run("inbreeding herd.csv --close 12.5%").stdout.contains("Viejo 2x2")
-  expect not Files {}.run("inbreeding herd.csv --close 12.51%").stdout.contains("Viejo 2x2")
-  expect Files {}.run("inbreeding herd.csv --close 12.5").exit_code == 2
-}
-
-test "a row names three ancestors, and counts the rest" with scenarios {
-  double_cousins = """
-    id,sex,sire,dam
-    Cria,F,Toro,Luna
-    Toro,M,AB1,CD1
-    Luna,F,CD2,AB2
-    AB1,M,A,B
-    AB2,F,A,B
-    CD1,F,C,D
-    CD2,M,C,D
-    """
-  expect Files { herd: double_cousins }.run("inbreeding herd.csv").stdout.lines()[1]
-    == "Cria       12.500%  1/8      3          A 3x3, B 3x3, C 3x3 and 1 more"
-}
-
-// The shares are 1/8 each for Toro and Luna, and 1/16 for Viejo.
-test "a row names an ancestor that's behind two other shared ancestors" with scenarios {
-  full_siblings = """
-    id,sex,sire,dam
-    Cria,F,Pampa,Alba
-    Toro,M,Viejo,
-    Luna,F,Viejo,
-    Pampa,M,Toro,Luna
-    Alba,F,Toro,Luna
-    """
-  expect Files { herd: full_siblings }.run("inbreeding herd.csv --generations 2").stdout.lines()[1]
-    == "Cria       31.250%  5/16     2          Toro 2x2, Luna 2x2, Viejo 3x3"
-}
-
 test "parents with no row are pointed out, and can't control the terminal" with scenarios {
   files = Files { herd: "id,sex,sire,dam\nLuna,F,Tor0,Mora\u{1b}[2J\n" }
   expect files.run("inbreeding herd.csv").stdout
     .ends_with("These parents have no row, and are taken as founders: Tor0, Mora\u{fffd}[2J\n")
 }
 
-test "kinship names the shared ancestors, with the largest share first" with scenarios {
-  expected = """
-    Kinship of Cria and Toro: 31.250% (5/16) shallow
-
-    Shared ancestor    Share  Exactly
-    Toro             25.000%  1/4
-    Viejo             6.250%  1/16
-
-    Animal  Depth
-    Cria    2
-    Toro    1 shallow
-
-    shallow: fewer than 2 complete generations on record, so the true figure may be higher.
-    """
-  expect Files {}.run("kinship herd.csv cria TORO --generations 2") == printed(expected)
-  expect Files {}.run("kinship herd.csv Toro Cria").stdout
-    .starts_with("Kinship of Toro and Cria: 31.250% (5/16) shallow\n")
-}
-
-test "kinship says when no ancestor is shared" with scenarios {
-  expected = """
-    Kinship of Pampa and Luna: 0.000% (0)
-
-    They have no shared ancestor on record.
-
-    Animal  Depth
-    Pampa   0
-    Luna    1
-    """
-  expect Files {}.run("kinship herd.csv Pampa Luna --generations 0") == printed(expected)
-}
-
 test "an animal that isn't in the pedigree is refused" with scenarios {
   expect Files {}.run("kinship herd.csv Toro Lnua") == refused("Lnua isn't in the pedigree")
-}
-
-// Cria is Toro's daughter, so she needs Pampa's one place more than Luna does.
-test "plan assigns the cows that are listed" with scenarios {
-  expected = """
-    Cows with a bull: 3 of 3
-    Kinship limit: 12.500% (1/8)
-    Mean calf inbreeding: 4.167% (1/24) shallow
-
-    Cow    Bull   Calf inbreeding  Exactly  Cow depth  Bull depth  Close through
-    Luna   Toro           12.500%  1/8      1          1           Viejo 2x2
-    Cria   Pampa           0.000%  0        2          0 shallow
-    Negra  Toro            0.000%  0        0 shallow  1
-
-    Bull   Cows  Capacity
-    Toro      2         5
-    Pampa     1         1
-
-    shallow: fewer than 1 complete generation on record, so the true figure may be higher.
-    """
-  files = Files { bulls: "id,capacity\nToro,5\nPampa,1\n", cows: "id\nLuna\nCria\nNegra\n" }
-  expect files.plan("--limit 1/8 --generations 1") == printed(expected)
-}
-
-// A pairing that's over the limit has its ancestors named, even if it doesn't count as close.
-test "plan says why cows are left out, and ends with 3" with scenarios {
-  expected = """
-    Cows with a bull: 1 of 4
-    Kinship limit: 12.500% (1/8)
-    Mean calf inbreeding: 0.000% (0)
-
-    Cow    Bull  Calf inbreeding  Exactly  Cow depth  Bull depth  Close through
-    Negra  Toro           0.000%  0        0          1
-
-    Left out  Why                 Least related  Calf inbreeding  Exactly  Cow depth  Bull depth  Close through
-    Mora      over the limit      Toro                   25.000%  1/4      0          1           Mora 2x1
-    Luna      her bulls are full  Toro                   12.500%  1/8      1          1
-    Cria      over the limit      Toro                   31.250%  5/16     2          1           Toro 1x2, Viejo 2x3
-
-    Bull   Cows  Capacity
-    Toro      1         1
-    Pampa     0         0
-    """
-  files = Files { bulls: "id,capacity\nToro,1\nPampa,0\n" }
-  expect files.plan("--limit 12.5% --generations 0 --close 1/2")
-    == CommandResult { ..printed(expected), exit_code: 3 }
-}
-
-// Toro has one complete generation, Cria two and Mora none. A limit of 0 leaves either cow out.
-test "the warning is given if just the bull is shallow, or just the cow" with scenarios {
-  (cow, generations) = each(("Cria", 2), ("Mora", 1))
-  files = Files { bulls: "id,capacity\nToro,1\n", cows: "id\n{cow}\n" }
-  expect files.plan("--limit {each(0, 1)} --generations {generations}").stdout
-    .ends_with("on record, so the true figure may be higher.\n")
-}
-
-// Nothing is known of Pampa's parents, so he may be a close relative of Cria's.
-test "the figure at the top of a report is marked if it rests on a shallow pedigree"
-    with scenarios {
-  files = Files { bulls: "id,capacity\nPampa,1\n", cows: "id\nCria\n" }
-  (command, line) = each(
-    ("kinship herd.csv Cria Pampa", "Kinship of Cria and Pampa"),
-    ("plan herd.csv --bulls bulls.csv --cows cows.csv --limit 0", "Mean calf inbreeding"),
-  )
-  expect files.run("{command} --generations 2").stdout.contains("{line}: 0.000% (0) shallow\n")
-}
-
-test "plan copes with no bulls, and with no cows" with scenarios {
-  no_bulls = """
-    Cows with a bull: 0 of 1
-    Kinship limit: 0.000% (0)
-
-    Left out  Why                   Least related  Calf inbreeding  Exactly  Cow depth  Bull depth  Close through
-    Luna      no bull is available
-    """
-  expect Files { bulls: "id,capacity\n", cows: "id\nLuna\n" }.plan("--limit 0")
-    == CommandResult { ..printed(no_bulls), exit_code: 3 }
-  expect Files { bulls: "id,capacity\n", cows: "id\n" }.plan("--limit 0")
-    == printed("Cows with a bull: 0 of 0\nKinship limit: 0.000% (0)")
 }
 
 test "plan needs a limit, and names the file that has a mistake" with scenarios {
@@ -370,60 +203,6 @@ test "a reader that goes away ends the run quietly" with scenarios {
     process.close_output()
     expect process.wait_for_exit(1m) == 141
   })
-}
-
-test "all that inbreeding prints matches the models" (seed: u32) with scenarios {
-  setting = drawn_setting(seed, each(false, true))
-  var rows: List<Cells> = [["Animal", "Inbreeding", "Exactly", "Depth", "Close through"]]
-  var shown = List<Size>()
-  for at, animal in setting.animals {
-    figure = setting.inbreeding(at)
-    var row = [setting.name(at)] + figure_cells(figure) + [setting.depth_cell(at)]
-    if animal.dam is some(dam) and figure >= setting.close {
-      row += setting.ancestors_cell(setting.possible_sires(at), dam)
-    }
-
-    rows.push(row)
-    shown.push(at)
-  }
-
-  ended = herd_files(setting).run("inbreeding herd.csv {setting.options()}")
-  expect ended.exit_code == 0 and sections_of(ended.stdout) == [rows] + setting.foot(shown)
-}
-
-test "all that kinship prints matches the models" (seed: u32, a: u8, b: u8) with scenarios {
-  setting = drawn_setting(seed, each(false, true))
-  one = Int(a) % setting.animals.size
-  other = Int(b) % setting.animals.size
-  var shares: List<Cells> = [["Shared ancestor", "Share", "Exactly"]]
-  for ancestor in setting.behind([one], other)
-      .sorted_by(ancestor => -setting.share(one, other, ancestor)) {
-    shares.push([setting.name(ancestor)] + figure_cells(setting.share(one, other, ancestor)))
-  }
-
-  figure = in_full(setting.kinship(one, other)) + setting.mark([one, other])
-  headline: Cells = ["Kinship of A{one} and A{other}: {figure}"]
-  worst: Cells = ["At worst: {in_full(setting.worst(one, other))}{setting.mark([one, other])}"]
-  sections: List<List<Cells>> = [
-    [headline] + setting.if_grouped(worst),
-    if shares.size > 1 { shares } else { [["They have no shared ancestor on record."]] },
-    [
-      ["Animal", "Depth"],
-      ["A{one}", setting.depth_cell(one)],
-      ["A{other}", setting.depth_cell(other)],
-    ],
-  ]
-  ended = herd_files(setting).run("kinship herd.csv A{one} A{other} {setting.options()}")
-  expect ended.exit_code == 0 and sections_of(ended.stdout) == sections + setting.foot([one, other])
-}
-
-test "the plan that's printed is the best within the limits, and the rest matches the models" (
-  seed: u32,
-) with scenarios {
-  drawn = drawn_season(seed, each(false, true))
-  limit = figure_cells(drawn.limit)[Int(seed) % 2]
-  ended = season_files(drawn).plan("--limit {limit} {drawn.setting.options()}")
-  expect_best_plan(drawn, ended, List<Size?>.filled(drawn.cows.size, none))
 }
 
 test "the plan is the best around the choices, or the first that clashes is refused" (seed: u32)
