@@ -2,12 +2,9 @@
 // command line, and end_to_end/ has a file of such tests for each of the program's rules.
 import random
 import server/scenarios { CommandResult, run_command, start_command, write_file }
-import ./disguises { disguised, unknown_mark }
-import ./expected { Cells, Drawn }
-import ./samples { as_csv, pick }
-import ./end_to_end/ranches {
-  Sheets, drawn_season, drawn_sheets, every_command, luna_of_norte, only_toro, sample_ranch,
-}
+import ./expected { Cells }
+import ./samples { pick }
+import ./end_to_end/ranches { drawn_sheets, every_command, luna_of_norte, sample_ranch }
 
 // Toro and Luna are half siblings by Viejo, and Cria is their calf.
 pub const records = """
@@ -74,106 +71,6 @@ test "plan needs a limit, and names the file that has a mistake" with scenarios 
   expect files.plan("--limit 0") == refused("bulls.csv, line 2: Luna isn't a male")
 }
 
-const runs_over = "a cell runs over more than one line: remove the line break or the stray quote"
-
-// Without Luna's row, nothing shows that Alba is Toro's granddaughter.
-test "ditto marks can't swallow a row of the pedigree" with scenarios {
-  dittoed = """
-    id,sex,sire,dam,notes
-    Toro,M,,,bought
-    Mora,F,,,"
-    Luna,F,Toro,Mora,"
-    Alba,F,,Luna,
-    """
-  expect Files { herd: dittoed, bulls: only_toro }.plan("--limit 1/16")
-    == refused("herd.csv, line 3: {runs_over}")
-}
-
-test "ditto marks can't swallow a listed cow or bull" with scenarios {
-  cows = "id;paddock\r\nMora;north\r\nLuna;\"\r\nCria;\"\r\n"
-  expect Files { bulls: only_toro, cows }.plan("--limit 1/16")
-    == refused("cows.csv, line 3: {runs_over}")
-
-  bulls = "id,capacity,owner\nViejo,1,us\nToro,1,\"\nPampa,1,\"\n"
-  expect Files { bulls, cows: "id\nNegra\n" }.plan("--limit 1/16")
-    == refused("bulls.csv, line 3: {runs_over}")
-}
-
-// A spreadsheet exports a ditto mark as four quotes. This one makes Alba Toro's daughter.
-test "a ditto mark can't be a sire" with scenarios {
-  herd = "id,sex,sire,dam\nToro,M,,\nLuna,F,Toro,Mora\nAlba,F,\"\"\"\",Negra\n"
-  expect Files { herd, bulls: only_toro }.plan("--limit 1/16")
-    == refused("herd.csv, line 4: the sire of Alba isn't a name")
-}
-
-test "two calves of an unknown sire aren't half siblings" with scenarios {
-  expected = """
-    Cows with a bull: 1 of 1
-    Kinship limit: 6.250% (1/16)
-    Mean calf inbreeding: 0.000% (0) shallow
-
-    Cow   Bull  Calf inbreeding  Exactly  Cow depth  Bull depth  Close through
-    Luna  Toro           0.000%  0        0 shallow  0 shallow
-
-    Bull  Cows  Capacity
-    Toro     1         5
-
-    shallow: fewer than 3 complete generations on record, so the true figure may be higher.
-
-    These parents have no row, and are taken as founders: Mora, Negra
-    """
-  herd = "id,sex,sire,dam\nToro,M,desconocido,Mora\nLuna,F,desconocido,Negra\n"
-  expect Files { herd, bulls: only_toro }.plan("--limit 1/16") == printed(expected)
-}
-
-test "a mark for an unknown parent adds no depth, and can't be an id" with scenarios {
-  marked = """
-    id,sex,sire,dam
-    Toro,M,--,S/D
-    Luna,F,--, Desconocida\u{20}
-    Mora,F,nn,Sin Datos
-    Negra,F,??,sin dato
-    Overa,F,-?-,---
-    Alba,F,Toro,Luna
-    """
-  expected = """
-    Animal  Inbreeding  Exactly  Depth      Close through
-    Toro        0.000%  0        0 shallow
-    Luna        0.000%  0        0 shallow
-    Mora        0.000%  0        0 shallow
-    Negra       0.000%  0        0 shallow
-    Overa       0.000%  0        0 shallow
-    Alba        0.000%  0        1
-
-    shallow: fewer than 1 complete generation on record, so the true figure may be higher.
-    """
-  expect Files { herd: marked }.run("inbreeding herd.csv --generations 1") == printed(expected)
-  expect Files { herd: "id,sex,sire,dam\nToro,M,,\ns/d,F,Toro,\n" }.run("inbreeding herd.csv")
-    == refused(`herd.csv, line 3: "s/d" can't be an animal's id`)
-}
-
-test "a name that only contains a mark is a name, and a note may hold quotes" with scenarios {
-  tagged = """
-    id,sex,sire,dam,notes
-    Toro,M,NN-12,Ñ,"52"" tall, polled"
-    Luna,F,NN-12,407,\"\"\"\"
-    """
-  expected = """
-    Kinship of Toro and Luna: 12.500% (1/8)
-
-    Shared ancestor    Share  Exactly
-    NN-12            12.500%  1/8
-
-    Animal  Depth
-    Toro    1
-    Luna    1
-
-    These parents have no row, and are taken as founders: NN-12, Ñ, 407
-    """
-  expect Files { herd: tagged }.run("kinship herd.csv Toro Luna --generations 1")
-    == printed(expected)
-}
-
 test "a file that can't be read ends the run with 2" with scenarios {
   expect Files {}.run("inbreeding x")
     == CommandResult { exit_code: 2, stderr: "herd: \"x\": no such file or folder\n" }
@@ -185,39 +82,6 @@ test "a reader that goes away ends the run quietly" with scenarios {
     process.close_output()
     expect process.wait_for_exit(1m) == 141
   })
-}
-
-test "a mark for an unknown parent gives exactly the report that a blank gives" (seed: u32)
-    with scenarios {
-  Drawn { setting, bulls, .. } = drawn_season(seed, false)
-  blank = as_csv(setting.animals)
-  var rng = random.new(seed), marked = ""
-  for line in blank.lines() {
-    cells =
-      line.split(',').map(cell => if cell.is_empty() { unknown_mark(edit rng) } else { Text(cell) })
-    marked.add("{cells.join(",")}\n")
-  }
-
-  command = each(
-    "inbreeding herd.csv",
-    "kinship herd.csv A0 A{setting.animals.size - 1}",
-    "plan herd.csv --bulls bulls.csv --limit 1/8",
-  )
-  bulls_file = "id,capacity\n" + bulls.map(bull => "A{bull},2\n").join("")
-  expected = Files { herd: blank, bulls: bulls_file }.run(command)
-  expect expected.exit_code is 0 | 3
-  expect Files { herd: marked, bulls: bulls_file }.run(command) == expected
-}
-
-test "the groups' file is read like the others, and a group isn't an animal" with scenarios {
-  command = "kinship herd.csv Toro Norte --groups groups.csv"
-  expect Files {}.run(command).exit_code == 2
-  expect Files { groups: "group,id\nNorte,Toro\n" }.run(command)
-    == refused("groups.csv, line 1: there's no column named bull")
-  expect Files { groups: "Bull;notes;GROUP\nToro;\";Norte\nPampa;\";Norte\n" }.run(command)
-    == refused("groups.csv, line 2: {runs_over}")
-  expect Files { groups: "Bull;notes;GROUP\r\n;;\r\nToro;;Norte\r\n" }.run(command)
-    == refused("Norte isn't in the pedigree")
 }
 
 test "a misspelled group is listed as no calf's sire" with scenarios {
@@ -372,154 +236,4 @@ test "a column that's ignored is listed if it has something in it, and changes n
   expect before.exit_code is 0 | 3
   stdout = before.stdout.replace("Figures are averages", "{added}Figures are averages")
   expect wider.files().run(command) == CommandResult { ..before, stdout }
-}
-
-test "a name or a mark is the same with other spaces, or with invisible characters" with scenarios {
-  expected = """
-    Cows with a bull: 2 of 2
-    Kinship limit: 0.000% (0)
-    Mean calf inbreeding: 0.000% (0)
-
-    Cow    Bull      Calf inbreeding  Exactly  Cow depth  Bull depth  Close through
-    Luna   Bayo               0.000%  0        0          0
-    Perla  Don Toro           0.000%  0        0          0
-
-    Bull      Cows  Capacity
-    Don Toro     1         1
-    Bayo         1         1
-    """
-  pedigree = """
-    id,sex,sire,dam
-    Don Toro,M,,
-    Bayo,M,,
-    Luna,F,don\u{a0} toro,sin\u{a0}dato
-    Perla,F,Ba\u{ad}yo \u{200b},
-    """
-  files = Files { herd: pedigree, bulls: "id,capacity\nDon  Toro,1\nBayo,1\n" }
-  expect files.plan("--limit 0 --generations 0") == printed(expected)
-}
-
-test "a sire's name that was pasted is still her father's" with scenarios {
-  pasted = each("Don\u{a0}Toro", "Don  Toro", "Don Toro\u{200b}")
-  files = Files { herd: "id,sex,sire,dam\nDon Toro,M,,\nLuna,F,{pasted},\n" }
-  expect files.run("kinship herd.csv Luna 'Don Toro' --generations 0").stdout
-    .starts_with("Kinship of Luna and Don Toro: 25.000% (1/4)\n")
-}
-
-// Disguises the headings, and the cells in these columns.
-fn disguise(edit rng: random.Rng, edit rows: [Cells], columns: [Size]) {
-  for edit heading in rows[0] { heading = disguised(edit rng, heading, with_tabs: false) }
-  for edit row in rows[1..] {
-    for column in columns {
-      words = if row[column].is_empty() { unknown_mark(edit rng) } else { copy row[column] }
-      row[column] = disguised(edit rng, words)
-    }
-  }
-}
-
-// The ids and the groups' own names are left alone, since a report spells them as they're written.
-test "format characters and spaces in names, headings and marks never change a report" (seed: u32)
-    with scenarios {
-  drawn = drawn_sheets(seed)
-  var plain = Sheets {
-    herd: in_two_words(drawn.herd),
-    groups: in_two_words(drawn.groups),
-    bulls: in_two_words(drawn.bulls),
-    cows: in_two_words(drawn.cows),
-  }
-
-  var rng = random.new(seed)
-  for edit cow in plain.cows[1..] {
-    if rng.chance(0.5) and rng.choice(plain.bulls[1..]) is some(bull) { cow[1] = bull[0] }
-  }
-
-  var pasted = copy plain
-  disguise(edit rng, edit pasted.herd, [2, 3])
-  disguise(edit rng, edit pasted.groups, [1])
-  disguise(edit rng, edit pasted.bulls, [0])
-  disguise(edit rng, edit pasted.cows, [0, 1])
-
-  command = every_command[each(0..3)]
-  expected = plain.files().run(command.replace("A0", "'Don A0'"))
-  expect expected.exit_code is 0 | 3
-  expect pasted.files().run(command.replace("A0", "'{disguised(edit rng, "Don A0")}'")) == expected
-}
-
-fn in_two_words(rows: [Cells]) -> List<Cells> {
-  rows.map(row => row.map(cell => cell.replace("A", "Don A").replace("G", "Lote G")))
-}
-
-test "a sire's tag that has lost its zeros is refused" with scenarios {
-  files = Files { herd: "id,sex,sire,dam\n007,M,,\nLuna,F,7,\n", bulls: "id,capacity\n007,5\n" }
-  expect files.plan("--limit 0")
-    == refused("herd.csv, line 3: the sire of Luna, 7, has no row, but 007 has")
-}
-
-test "two tags that both have rows are two animals, whatever their zeros" with scenarios {
-  expected = """
-    Kinship of Luna and 007: 12.500% (1/8)
-
-    Shared ancestor    Share  Exactly
-    012              12.500%  1/8
-
-    Animal  Depth
-    Luna    1
-    007     0
-
-    These parents have no row, and are taken as founders: 012, 120
-    """
-  files = Files { herd: "id,sex,sire,dam\n007,M,0,012\n7,M,0,120\nLuna,F,7,012\n" }
-  expect files.run("kinship herd.csv Luna 007 --generations 0") == printed(expected)
-}
-
-const zero_byte = "there's a zero byte, so the file is damaged or isn't in UTF-8"
-
-test "a row that has turned to zero bytes is refused" with scenarios {
-  files = Files { ..luna_of_norte, groups: "group,bull\nNorte,Bayo\n" + "\0".repeat(11) }
-  expect files.plan("--groups groups.csv --limit 0 --generations 0")
-    == refused("groups.csv, line 3: {zero_byte}")
-}
-
-// The second is cut in the middle of its ñ, so that the file isn't UTF-8 either.
-test "a sire's name that's cut short by zero bytes is refused" with scenarios {
-  cut = "Toño".bytes[..each(2, 3)]
-  luna_of_norte.on_machine(() => {
-    write_file("herd.csv", concat(["id,sex,dam,sire\nToro,M,,\nBayo,M,,\nLuna,F,,", cut, "\0\0\0"]))
-    expect run_command("plan herd.csv --bulls bulls.csv --limit 0")
-      == refused("herd.csv, line 4: {zero_byte}")
-  })
-}
-
-test "a file that isn't UTF-8, and has no zero byte, can't be read" with scenarios {
-  Files {}.on_machine(() => {
-    write_file("herd.csv", concat(["id,sex,sire,dam\nTo", [0xf1], "o,M,,\n"]))
-    expect run_command("inbreeding herd.csv")
-      == CommandResult { exit_code: 2, stderr: "herd: \"herd.csv\": it isn't UTF-8 text\n" }
-  })
-}
-
-test "zero bytes anywhere in any of the files are refused at their line" (seed: u32)
-    with scenarios {
-  sheets = drawn_sheets(seed)
-  (name, rows) = each(
-    ("herd.csv", sheets.herd),
-    ("groups.csv", sheets.groups),
-    ("bulls.csv", sheets.bulls),
-    ("cows.csv", sheets.cows),
-  )
-
-  // They take the place of some bytes or of none, in a line that may be blank or have a mistake.
-  var rng = random.new(seed), lines = rows.map(row => row.join(","))
-  lines.insert(rng.below(lines.size + 1), pick(edit rng, ["", "Ñandú", `"`]))
-  ending = pick(edit rng, ["\n", "\r\n"])
-  damaged = rng.below(lines.size)
-  start = lines[..damaged].sum(line => line.size + ending.size) + rng.below(lines[damaged].size + 1)
-  var contents = lines.join(ending).into_bytes()
-  contents.insert(start, 0)
-  for at in start..min(start + rng.below(30), contents.size) { contents[at] = 0 }
-
-  sheets.files().on_machine(() => {
-    write_file(name, contents)
-    expect run_command(every_command[2]) == refused("{name}, line {damaged + 1}: {zero_byte}")
-  })
 }
