@@ -328,6 +328,13 @@ test "a group can't be a dam, though a loop is shown first" {
     == "3: Toro is its own ancestor: Toro -> possible sire Toro"
 }
 
+test "a group as a dam comes after her calf's sire, and after any earlier row's parents" {
+  expect grouped_refusal("Toro,M,,\nLuna,F,Mora,Norte\nMora,F,,\n", "Norte,Toro\n")
+    == "3: the sire of Luna, Mora, is a female"
+  expect grouped_refusal("Toro,M,,\nAlba,F,,Toro\nLuna,F,,Norte\n", "Norte,Toro\n")
+    == "3: the dam of Alba, Toro, is a male"
+}
+
 test "a loop that's entered at a group is shown from the bull" {
   rows = "Cria,F,Norte,\nToro,M,,\nLuna,F,Norte,\nRayo,M,Toro,Luna\n"
   expect grouped_refusal(rows, "Norte,Toro\nNorte,Rayo\n")

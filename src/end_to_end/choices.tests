@@ -210,6 +210,22 @@ test "a choice is held to the limit at worst" with scenarios {
     == refused("cows.csv, line 2: the kinship of Luna and Rayo is over the limit at worst")
 }
 
+test "a choice that breaks both is refused for the limit, and else for the capacity"
+    with scenarios {
+  (rows, limit, message) = each(
+    ("Luna,Rayo\n", "1/16", "line 3: the kinship of Luna and Rayo is over the limit at worst"),
+    ("\nLuna,rayo\n", "1/8", "line 4: Rayo is chosen for more cows than his capacity of 1"),
+  )
+  files = Files {
+    herd: grouped_ranch.replace("Bayo,M,,\n", ""),
+    groups: norte,
+    bulls: "id,capacity\nRayo,1\n",
+    cows: "id,bull\nMora,Rayo\n{rows}",
+  }
+
+  expect files.plan("--groups groups.csv --limit {limit}") == refused("cows.csv, {message}")
+}
+
 test "the plan is the best around the choices, or the first that clashes is refused" (seed: u32)
     with scenarios {
   drawn = drawn_season(seed, each(false, true))

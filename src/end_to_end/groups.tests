@@ -286,6 +286,29 @@ test "a group of one bull gives the same figures and pairings as naming him" (se
   expect without_additions(grouped.stdout) == sections_of(named.stdout)
 }
 
+test "a groups' file with no rows still adds to the report" with scenarios {
+  expected = """
+    Cows with a bull: 0 of 1
+    Kinship limit: 6.250% (1/16)
+
+    Left out  Why                   Least related  Calf inbreeding  Exactly  At worst  Cow depth  Bull depth  Close through
+    Luna      no bull is available
+
+    Bull  Cows  Capacity
+    Toro     0         0
+
+    Figures are averages over the possible sires.
+    """
+  files = Files {
+    herd: "id,sex,sire,dam\nToro,M,,\nLuna,F,Toro,\n",
+    groups: "group,bull\n",
+    bulls: "id,capacity\nToro,0\n",
+  }
+
+  expect files.plan("--groups groups.csv --limit 6.25%")
+    == CommandResult { ..printed(expected), exit_code: 3 }
+}
+
 test "a mistake in the groups names their file" with scenarios {
   pedigree = """
     id,sex,sire,dam

@@ -50,6 +50,43 @@ test "plan says why cows are left out, and ends with 3" with scenarios {
     == CommandResult { ..printed(expected), exit_code: 3 }
 }
 
+test "a left-out cow's row counts her other ancestors, and may alone bring the warning"
+    with scenarios {
+  herd = """
+    id,sex,sire,dam
+    Toro,M,AB1,CD1
+    Luna,F,CD2,AB2
+    AB1,M,A,B
+    AB2,F,A,B
+    CD1,F,C,D
+    CD2,M,C,D
+    Overa,F,E,F
+    Sol,F,Toro,
+    """
+  expected = """
+    Cows with a bull: 1 of 3
+    Kinship limit: 6.250% (1/16)
+    Mean calf inbreeding: 0.000% (0)
+
+    Cow    Bull  Calf inbreeding  Exactly  Cow depth  Bull depth  Close through
+    Overa  Toro           0.000%  0        1          2
+
+    Left out  Why             Least related  Calf inbreeding  Exactly  Cow depth  Bull depth  Close through
+    Luna      over the limit  Toro                   12.500%  1/8      2          2           A 3x3, B 3x3, C 3x3 and 1 more
+    Sol       over the limit  Toro                   25.000%  1/4      0 shallow  2           Toro 1x2
+
+    Bull  Cows  Capacity
+    Toro     1         3
+
+    shallow: fewer than 1 complete generation on record, so the true figure may be higher.
+
+    These parents have no row, and are taken as founders: A, B, C, D, E, F
+    """
+  files = Files { herd, bulls: "id|capacity\nToro|3\n", cows: "id\nLuna\nOvera\nSol\n" }
+  expect files.plan("--limit 0.0625 --close 1/2 --generations 1")
+    == CommandResult { ..printed(expected), exit_code: 3 }
+}
+
 test "plan copes with no bulls, and with no cows" with scenarios {
   no_bulls = """
     Cows with a bull: 0 of 1

@@ -1,7 +1,7 @@
 // Every line that isn't blank is read as a row, or its file is refused.
 import random
 import server/scenarios { CommandResult, run_command, write_file }
-import /src/main { Files, refused }
+import /src/main { Files, printed, refused }
 import /src/samples { pick }
 import ./ranches { drawn_sheets, every_command, luna_of_norte, only_toro }
 
@@ -39,6 +39,27 @@ test "the groups' file is read like the others, and a group isn't an animal" wit
     == refused("groups.csv, line 2: {runs_over}")
   expect Files { groups: "Bull;notes;GROUP\r\n;;\r\nToro;;Norte\r\n" }.run(command)
     == refused("Norte isn't in the pedigree")
+}
+
+test "each file has its own separator, and a list of one column has none" with scenarios {
+  expected = """
+    Cows with a bull: 1 of 1
+    Kinship limit: 0.000% (0)
+    Mean calf inbreeding: 0.000% (0)
+
+    Cow             Bull  Calf inbreeding  Exactly  Cow depth  Bull depth  Close through
+    Luna, la negra  Toro           0.000%  0        0          0
+
+    Bull  Cows  Capacity
+    Toro     1         1
+    """
+  files = Files {
+    herd: "id;sex;sire;dam\nToro;male;;\nLuna, la negra;female;;\n",
+    bulls: "id\tcapacity\nToro\t1\n",
+    cows: "\nid\n;;\nLuna, la negra\n",
+  }
+
+  expect files.plan("--limit 0 --generations 0") == printed(expected)
 }
 
 const zero_byte = "there's a zero byte, so the file is damaged or isn't in UTF-8"
