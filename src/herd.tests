@@ -3,10 +3,20 @@ import ./disguises { disguised, unknown_mark }
 import ./models { namings }
 import ./samples { as_csv, grouped_pedigree, groups_csv, pick, tangled_pedigree }
 
-fn read(rows: Str) -> Herd { Herd.read("id,sex,sire,dam\n{rows}") }
+// `members` has the rows of the groups' file, if there is one.
+fn read(rows: Str, members: Str? = none) -> Herd {
+  groups = members.map(text => read_groups("group,bull\n{text}"))
+  Herd.read("id,sex,sire,dam\n{rows}", groups)
+}
 
-fn refusal(rows: Str) -> Text {
-  _ = read(rows) catch Mistake(e) { return "{e.line}: {e.message}" }
+fn refusal(rows: Str, members: Str? = none) -> Text {
+  _ = read(rows, members) catch e {
+    return match e {
+      Mistake(mistake) => "{mistake.line}: {mistake.message}"
+      InGroups(InGroups { mistake }) => "groups {mistake.line}: {mistake.message}"
+    }
+  }
+
   "accepted"
 }
 
@@ -191,6 +201,30 @@ fn is_own_ancestor(animals: [Animal], animal: Size) -> Bool {
   false
 }
 
+// The message's steps have to start at the animal of its line, and follow the records back to it.
+fn expect_loop(mistake: Mistake, animals: [Animal], groups: [Group] = []) {
+  start = mistake.line - 2
+  steps = mistake.message.split_text(" -> ").list()
+  expect steps[0] == "A{start} is its own ancestor: A{start}" and steps.size >= 2
+  var animal = start
+  for step in steps[1..] {
+    (role, number) = step.cut('A')
+    parent = number?.to_int() else panic("a step names an animal")
+    expect step == "{role}A{parent}"
+    Animal { sire, dam, .. } = animals[animal]
+    expect match role {
+      "sire " => sire == parent
+      "dam " => dam == parent
+      "possible sire " => sire is some(group) and groups[group - animals.size].bulls.has(parent)
+      else => false
+    }
+
+    animal = parent
+  }
+
+  expect animal == start
+}
+
 test "a file is read as written, or else refused with a loop that's in it" (seed: u32) {
   // Giving an animal another parent, of the right sex, may or may not close a loop.
   var rng = random.new(~seed), animals = copy tangled_pedigree(seed).animals
@@ -209,46 +243,17 @@ test "a file is read as written, or else refused with a loop that's in it" (seed
 
   herd = Herd.read(as_csv(animals)) catch Mistake(mistake) {
     expect has_loop
-
-    // The message's steps start at the animal of its line, and follow the file back to it.
-    start = mistake.line - 2
-    steps = mistake.message.split_text(" -> ").list()
-    expect steps[0] == "A{start} is its own ancestor: A{start}" and steps.size >= 2
-    var animal = start
-    for step in steps[1..] {
-      (role, name) = step.cut(' ')
-      expect role == "sire" or role == "dam"
-      parent = if role == "sire" { animals[animal].sire } else { animals[animal].dam }
-      animal = parent else panic("a step leads to a parent that's on record")
-      expect name == "A{animal}"
-    }
-
-    expect animal == start
+    expect_loop(mistake, animals)
     return
   }
 
   expect not has_loop and herd.pedigree.animals == animals
 }
 
-fn read_grouped(rows: Str, members: Str) -> Herd {
-  Herd.read("id,sex,sire,dam\n{rows}", read_groups("group,bull\n{members}"))
-}
-
-fn grouped_refusal(rows: Str, members: Str) -> Text {
-  _ = read_grouped(rows, members) catch e {
-    return match e {
-      Mistake(mistake) => "{mistake.line}: {mistake.message}"
-      InGroups(InGroups { mistake }) => "groups {mistake.line}: {mistake.message}"
-    }
-  }
-
-  "accepted"
-}
-
 const paddock = "Toro,M,Viejo,\nPampa,M,,\nLuna,F,Norte,Mora\n"
 
 test "a group is matched like an id, and is neither an animal nor a founder" {
-  herd = read_grouped(paddock, " NORTE ,toro\nSur,Toro\nnorte,Viejo\n")
+  herd = read(paddock, " NORTE ,toro\nSur,Toro\nnorte,Viejo\n")
   expect herd.pedigree.animals.map(animal => copy animal.name)
     == ["Toro", "Pampa", "Luna", "Viejo", "Mora"]
   expect herd.pedigree.groups.map(group => copy group.bulls) == [[0, 3], [0]]
@@ -294,7 +299,7 @@ test "a parent is refused exactly when its number has a row, but its own spellin
 }
 
 test "a group, or a founder, may have another's number" {
-  expect grouped_refusal("007,M,,\nLuna,F,7,\n", "7,007\n") == "accepted"
+  expect refusal("007,M,,\nLuna,F,7,\n", "7,007\n") == "accepted"
   expect refusal("Alba,F,007,\nLuna,F,7,\n") == "accepted"
 }
 
@@ -317,27 +322,27 @@ test "a mistake in the groups is refused, even in one that no calf uses" {
     ("norte,TORO", "TORO is listed twice in norte"),
   ]
   for (row, message) in cases {
-    expect grouped_refusal(paddock, "Norte,Toro\n{row}\n?,?\n") == "groups 3: {message}"
+    expect refusal(paddock, "Norte,Toro\n{row}\n?,?\n") == "groups 3: {message}"
   }
 }
 
 test "a group can't be a dam, though a loop is shown first" {
-  expect grouped_refusal("Toro,M,Sol,Norte\n", "Norte,Toro\n")
+  expect refusal("Toro,M,Sol,Norte\n", "Norte,Toro\n")
     == "2: the dam of Toro, Norte, is a group of bulls"
-  expect grouped_refusal("Luna,F,,Norte\nToro,M,Norte,\n", "Norte,Toro\n")
+  expect refusal("Luna,F,,Norte\nToro,M,Norte,\n", "Norte,Toro\n")
     == "3: Toro is its own ancestor: Toro -> possible sire Toro"
 }
 
 test "a group as a dam comes after her calf's sire, and after any earlier row's parents" {
-  expect grouped_refusal("Toro,M,,\nLuna,F,Mora,Norte\nMora,F,,\n", "Norte,Toro\n")
+  expect refusal("Toro,M,,\nLuna,F,Mora,Norte\nMora,F,,\n", "Norte,Toro\n")
     == "3: the sire of Luna, Mora, is a female"
-  expect grouped_refusal("Toro,M,,\nAlba,F,,Toro\nLuna,F,,Norte\n", "Norte,Toro\n")
+  expect refusal("Toro,M,,\nAlba,F,,Toro\nLuna,F,,Norte\n", "Norte,Toro\n")
     == "3: the dam of Alba, Toro, is a male"
 }
 
 test "a loop that's entered at a group is shown from the bull" {
   rows = "Cria,F,Norte,\nToro,M,,\nLuna,F,Norte,\nRayo,M,Toro,Luna\n"
-  expect grouped_refusal(rows, "Norte,Toro\nNorte,Rayo\n")
+  expect refusal(rows, "Norte,Toro\nNorte,Rayo\n")
     == "5: Rayo is its own ancestor: Rayo -> dam Luna -> possible sire Rayo"
 }
 
@@ -355,25 +360,7 @@ test "groups are read as written, or refused if any naming has a loop" (seed: u3
   rows = read_groups(groups_csv(animals, groups))
   herd = Herd.read(as_csv(animals, groups), rows) catch Mistake(mistake) {
     expect has_loop
-    start = mistake.line - 2
-    steps = mistake.message.split_text(" -> ").list()
-    expect steps[0] == "A{start} is its own ancestor: A{start}" and steps.size >= 2
-    var animal = start
-    for step in steps[1..] {
-      (role, number) = step.cut('A')
-      parent = number?.to_int() else panic("a step names an animal")
-      Animal { sire, dam, .. } = animals[animal]
-      expect match role {
-        "sire " => sire == parent
-        "dam " => dam == parent
-        "possible sire " => sire is some(group) and groups[group - animals.size].bulls.has(parent)
-        else => false
-      }
-
-      animal = parent
-    }
-
-    expect animal == start
+    expect_loop(mistake, animals, groups)
     return
   }
 

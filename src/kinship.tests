@@ -72,21 +72,6 @@ test "a table of part of the herd has the same kinships" (seed: u32, split: u8) 
   }
 }
 
-test "each ancestor's share is what counting Wright's paths gives" (seed: u32, a: u8, b: u8) {
-  pedigree = tangled_pedigree(seed)
-  one = Int(a) % pedigree.animals.size
-  other = Int(b) % pedigree.animals.size
-  expected = everyone(pedigree)
-    .map(ancestor => (ancestor, model_share(pedigree.animals, one, other, ancestor)))
-    .filter(((_, share)) => share > 0)
-    .sorted_by(((_, share)) => -share)
-    .map(((ancestor, share)) => (ancestor, as_exact(share)))
-
-  found = relationship(pedigree, one, other)
-  expect found.shares.map(share => (share.ancestor, share.kinship.exact())) == expected
-  expect relationship(pedigree, other, one) == found
-}
-
 // These figures are Python's, and have passed the check. So both calculations are compared.
 test "each kinship and inbreeding is the average over all ways of naming the sires" (seed: u32) {
   pedigree = grouped_pedigree(seed)
@@ -103,8 +88,13 @@ test "each kinship and inbreeding is the average over all ways of naming the sir
   }
 }
 
-test "each share is the average over all ways of naming the sires" (seed: u32, a: u8, b: u8) {
-  pedigree = grouped_pedigree(seed)
+// A pedigree with no groups has just one way of naming its sires.
+test "each share is what counting Wright's paths gives, on average over all namings" (
+  seed: u32,
+  a: u8,
+  b: u8,
+) {
+  pedigree = if each(false, true) { grouped_pedigree(seed) } else { tangled_pedigree(seed) }
   ways = namings(pedigree.animals, pedigree.groups)
   one = Int(a) % pedigree.animals.size
   other = Int(b) % pedigree.animals.size
