@@ -3,12 +3,12 @@
 
 The places are too few and the limit is low, so cows compete for bulls and some are left out.
 """
-import os
 import random
-import subprocess
 from collections import Counter
 from fractions import Fraction
 from functools import cache
+
+from program import run, write
 
 GENERATIONS, COWS, BULLS, CAPACITY = 10, 2000, 60, 30
 LIMIT = Fraction(1, 100)
@@ -34,18 +34,6 @@ def kinship(one, other):
         return (1 + kinship(*parents[one])) / 2
     older, younger = sorted([one, other], key=birth_order.get)
     return sum(kinship(parent, older) for parent in parents[younger]) / 2
-
-
-def write(path, header, rows):
-    with open(path, "w") as file:
-        print(header, *rows, sep="\n", file=file)
-
-
-def run(arguments, exit_code):
-    """Returns each section of the output, as rows of words."""
-    done = subprocess.run([os.environ["PROGRAM"], *arguments.split()], capture_output=True, text=True)
-    assert done.returncode == exit_code, done.stderr
-    return [[line.split() for line in section.splitlines()] for section in done.stdout.split("\n\n")]
 
 
 rows = [f"{name},{'M' if name[0] == 'B' else 'F'},{sire},{dam}" for name, (sire, dam) in parents.items()]

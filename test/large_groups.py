@@ -3,11 +3,11 @@
 
 Old bulls and their possible dams are listed too, so some pairs are each other's ancestors.
 """
-import os
 import random
-import subprocess
 from fractions import Fraction
 from functools import cache
+
+from program import run, write
 
 GENERATIONS, COWS, BULLS, GROUPS = 12, 400, 24, 5
 LIMIT = Fraction(1, 16)
@@ -52,19 +52,6 @@ def percent(figure):
     return f"{thousandths // 1000}.{thousandths % 1000:03}%"
 
 
-def write(path, header, rows):
-    with open(path, "w") as file:
-        print(header, *rows, sep="\n", file=file)
-
-
-def run(arguments, exit_code):
-    """Returns each section of the output, as rows of words."""
-    command = [os.environ["PROGRAM"], *arguments.split(), "--groups", "groups.csv"]
-    done = subprocess.run(command, capture_output=True, text=True)
-    assert done.returncode == exit_code, done.stderr
-    return [[line.split() for line in section.splitlines()] for section in done.stdout.split("\n\n")]
-
-
 listed_bulls, listed_cows = males[-3 * BULLS::3], females[-3 * COWS:]
 rng.shuffle(rows)
 write("herd.csv", "id,sex,sire,dam", rows)
@@ -72,12 +59,12 @@ write("groups.csv", "group,bull", [f"{group},{bull}" for group in groups for bul
 write("bulls.csv", "id,capacity", [f"{bull},45" for bull in listed_bulls])
 write("cows.csv", "id", listed_cows)
 
-animals = run("inbreeding herd.csv", 0)[0][1:]
+animals = run("inbreeding herd.csv --groups groups.csv", 0)[0][1:]
 assert len(animals) == len(sires)
 for name, _, exactly, *_ in rng.sample(animals, 50):
     assert Fraction(exactly) == 2 * kinship(name, name) - 1, name
 
-sections = run(f"plan herd.csv --bulls bulls.csv --cows cows.csv --limit {LIMIT}", 3)
+sections = run(f"plan herd.csv --groups groups.csv --bulls bulls.csv --cows cows.csv --limit {LIMIT}", 3)
 served, left_out = sections[1][1:], sections[2][1:]
 assert sorted(row[0] for row in served + left_out) == sorted(listed_cows)
 for cow, bull, _, exactly, at_worst, *_ in rng.sample(served, 50):
@@ -86,6 +73,6 @@ for cow, bull, _, exactly, at_worst, *_ in rng.sample(served, 50):
 
 bull = males[-1]
 granddam = dams[sires[bull][0]]
-sections = run(f"kinship herd.csv {granddam} {bull}", 0)
+sections = run(f"kinship herd.csv {granddam} {bull} --groups groups.csv", 0)
 assert sections[0][1][3] == f"({worst(granddam, bull)})"
 assert sum(Fraction(row[2]) for row in sections[1][1:]) == kinship(granddam, bull)
