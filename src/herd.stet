@@ -1,5 +1,4 @@
 // Turns the breeder's parent records into a pedigree, and finds its animals by name.
-import unicode
 import ./pedigree { Animal, Group, Loop, Pedigree, Sex }
 import ./sheet { Mistake, Row, Sheet }
 import ./spelling
@@ -17,29 +16,6 @@ pub type Herd {
 
 // A mistake in the groups' file, which can only be checked along with the pedigree.
 pub data InGroups { mistake: Mistake }
-
-// Whether a cell is blank, or has any other mark for an unknown parent.
-pub fn names_nobody(cell: Str) -> Bool { is_unknown_mark(spelling.key(cell)) }
-
-// How herd books write "not recorded". Reading one as a name would make all founders siblings.
-fn is_unknown_mark(key: Str) -> Bool {
-  unknown_words.has(key) or key.bytes.all(byte => byte is '-' | '?')  // That includes a blank.
-}
-
-const unknown_words: List<Text> = [
-  "0", "na", "n/a", "unknown", "desconocido", "desconocida", "s/d", "sin dato", "sin datos", "nn",
-]
-
-// A name needs a letter or a digit, so that a ditto mark can't become an animal. Unicode's modifier
-// letters don't count, since some are just quotes.
-fn is_name(cell: Str) -> Bool {
-  for char in cell.chars {
-    is_letter = unicode.is_letter(char) and unicode.category(char) != :modifier_letter
-    if is_letter or unicode.is_digit(char) { return true }
-  }
-
-  false
-}
 
 table sex_named(word: Str) -> Sex? {
   "m" or "male"   => :male
@@ -114,11 +90,8 @@ type Roll {
 fn Roll.add_row(edit self, row: Row) {
   line = row.line
   name = row.cells[0]
-  key = spelling.key(name)
-  if is_unknown_mark(key) or not is_name(name) {
-    fail Mistake { line, message: "\"{name}\" can't be an animal's id" }
-  }
-
+  key = spelling.key_if_name(name)
+    else fail Mistake { line, message: "\"{name}\" can't be an animal's id" }
   if @positions.has(key) { fail Mistake { line, message: "{name} already has a row" } }
   sex = sex_named(row.cells[1].lower_ascii())
     else fail Mistake { line, message: "the sex of {name} has to be M or F" }
@@ -133,8 +106,7 @@ fn Roll.add_row(edit self, row: Row) {
 
 // Adds the parent as a founder if it has no row. Returns none if it's unknown or a group.
 fn Roll.parent_named(edit self, name: Str, sex: Sex, group_keys: Set<Text>) -> Size? {
-  key = spelling.key(name)
-  if is_unknown_mark(key) { return none }
+  key = try spelling.key_if_known(name)
   if @positions.get(key) is some(position) { return position }
   if group_keys.has(key) { return none }
 
@@ -148,11 +120,8 @@ fn Roll.parent_named(edit self, name: Str, sex: Sex, group_keys: Set<Text>) -> S
 fn Roll.add_member(edit self, row: Row) {
   line = row.line
   name = row.cells[0]
-  key = spelling.key(name)
-  if is_unknown_mark(key) or not is_name(name) {
-    fail Mistake { line, message: "\"{name}\" can't be a group's name" }
-  }
-
+  key = spelling.key_if_name(name)
+    else fail Mistake { line, message: "\"{name}\" can't be a group's name" }
   if @positions.has(key) {
     fail Mistake { line, message: "{name} has a row in the pedigree, so it can't be a group" }
   }
@@ -191,7 +160,7 @@ fn Roll.check_parents(self, child: Size, line: Int) {
 fn Roll.check_parent(self, position: Size, sex: Sex, child: Str, line: Int) {
   parent = @animals[position]
   role = if sex == :male { "sire" } else { "dam" }
-  if not is_name(parent.name) {
+  if not spelling.has_letter_or_digit(parent.name) {
     fail Mistake { line, message: "the {role} of {child} isn't a name" }
   }
 

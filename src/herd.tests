@@ -1,4 +1,5 @@
 import random
+import unicode
 import ./disguises { disguised, unknown_mark }
 import ./models { namings }
 import ./samples { as_csv, grouped_pedigree, groups_csv, pick, tangled_pedigree }

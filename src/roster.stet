@@ -1,7 +1,8 @@
 // Reads the breeder's lists of this season's bulls and cows.
-import ./herd { Herd, names_nobody }
+import ./herd { Herd }
 import ./pedigree { Sex }
 import ./sheet { Mistake, Row, Sheet }
+import ./spelling { names_nobody }
 
 pub data Bull { animal: Size, capacity: Size }
 
