@@ -27,45 +27,24 @@ pub fn read_groups(text: Str) -> Sheet { sheet.read(text, ["group", "bull"]) }
 
 pub fn Herd.read(text: Str, groups: Sheet? = none) -> Herd {
   rows = sheet.read(text, ["id", "sex", "sire", "dam"]).rows
-  var roll = Roll {}
-  for row in rows { roll.add_row(row) }
-
   members = groups?.rows else []
-  group_keys = Set.of(members.map(row => spelling.key(row.cells[0])))
-  for child, row in rows {
-    sire = roll.parent_named(row.cells[2], :male, group_keys)
-    dam = roll.parent_named(row.cells[3], :female, group_keys)
-    roll.animals[child].sire = sire
-    roll.animals[child].dam = dam
-  }
+  var roll = Roll { group_keys: Set.of(members.map(row => spelling.key(row.cells[0]))) }
 
-  // Groups are numbered on from the animals, so their calves have to wait until those are all
-  // known.
+  // A parent's row may come after its calf's, and a group's bull may be a parent that has no row.
+  for row in rows { roll.add_id(row) }
+  for calf, row in rows { roll.add_parents(calf, row) }
   for row in members {
     roll.add_member(row) catch mistake { fail InGroups { mistake } }
   }
 
-  for child, row in rows {
-    if roll.group_named(row.cells[2]) is some(group) { roll.animals[child].sire = group }
-  }
-
   // Loops are looked for first, so that a mistake in a parent can't keep one from being shown.
-  sound = Pedigree(roll.animals, roll.groups) catch Loop(found) {
-    fail loop_mistake(roll.animals, rows, found)
+  pedigree = Pedigree(roll.animals(), roll.groups) catch Loop(found) {
+    fail loop_mistake(roll.animals(), rows, found)
   }
 
-  for child, row in rows {
-    roll.check_parents(child, row.line)
-    if roll.group_named(row.cells[3]) is not none {
-      fail Mistake {
-        line: row.line,
-        message: "the dam of {row.cells[0]}, {row.cells[3]}, is a group of bulls",
-      }
-    }
-  }
-
+  if roll.first_bad_parent is some(mistake) { fail mistake }
   Herd {
-    pedigree: sound,
+    pedigree,
     row_count: rows.size,
     has_groups_file: groups is not none,
     ignored_group_columns: groups?.ignored_columns else [],
@@ -77,17 +56,30 @@ pub fn Herd.find(self, name: Str) -> Size? { @positions.get(spelling.key(name)) 
 
 pub fn Herd.name(self, animal: Size) -> Str { @pedigree.animals[animal].name }
 
+// What a parent's cell names. A group is known by its key until all the animals have been read,
+// since the pedigree numbers the groups on from them.
+type Parent = unknown | animal(position: Size) | group(key: Text)
+
+table Role | sex: Sex {
+  sire     | :male
+  dam      | :female
+}
+
+type Record { name: Text, sex: Sex, sire: Parent = :unknown, dam: Parent = :unknown }
+
 // The animals and groups that have been read so far, and where each is in its list.
 type Roll {
-  animals: List<Animal> = [],
+  records: List<Record> = [],
   positions: Map<Text, Size> = Map(),
   row_count: Size = 0,
   ids_by_number: Map<Text, Text> = Map(),  // The first row's id, by its digits after any zeros.
+  first_bad_parent: Mistake? = none,
+  group_keys: Set<Text>,  // Those of the whole groups' file, even before its rows are added.
   groups: List<Group> = [],
   group_positions: Map<Text, Size> = Map(),
 }
 
-fn Roll.add_row(edit self, row: Row) {
+fn Roll.add_id(edit self, row: Row) {
   line = row.line
   name = row.cells[0]
   key = spelling.key_if_name(name)
@@ -96,24 +88,55 @@ fn Roll.add_row(edit self, row: Row) {
   sex = sex_named(row.cells[1].lower_ascii())
     else fail Mistake { line, message: "the sex of {name} has to be M or F" }
 
-  @positions[key] = @animals.size
-  @animals.push(Animal { name, sex })
+  @positions[key] = @records.size
+  @records.push(Record { name, sex })
   @row_count += 1
   if spelling.without_leading_zeros(name) is some(number) and not @ids_by_number.has(number) {
     @ids_by_number[number] = name
   }
 }
 
-// Adds the parent as a founder if it has no row. Returns none if it's unknown or a group.
-fn Roll.parent_named(edit self, name: Str, sex: Sex, group_keys: Set<Text>) -> Size? {
-  key = try spelling.key_if_known(name)
-  if @positions.get(key) is some(position) { return position }
-  if group_keys.has(key) { return none }
+// Reads a row's sire and dam, once all the ids are known.
+fn Roll.add_parents(edit self, calf: Size, row: Row) {
+  sire = @parent_named(row.cells[2], :sire)
+  dam = @parent_named(row.cells[3], :dam)
+  if @first_bad_parent is none {
+    problem = @problem_with(sire, :sire, row) else @problem_with(dam, :dam, row)
+    @first_bad_parent = problem.map(message => Mistake { line: row.line, message })
+  }
 
-  position = @animals.size
+  @records[calf].sire = sire
+  @records[calf].dam = dam
+}
+
+// Adds the parent as a founder if it's neither a known animal nor a group.
+fn Roll.parent_named(edit self, name: Str, role: Role) -> Parent {
+  key = spelling.key_if_known(name) else return :unknown
+  if @positions.get(key) is some(position) { return :animal(position) }
+  if @group_keys.has(key) { return :group(key) }
+
+  position = @records.size
   @positions[key] = position
-  @animals.push(Animal { name, sex })
-  position
+  @records.push(Record { name, sex: role.sex })
+  :animal(position)
+}
+
+// Why this can't be the sire or the dam in that row, if it can't.
+fn Roll.problem_with(self, parent: Parent, role: Role, row: Row) -> Text? {
+  calf = row.cells[0]
+  if parent is :group(_) and role is :dam {
+    return "the dam of {calf}, {row.cells[3]}, is a group of bulls"
+  }
+
+  :animal(position) = parent else return none
+  Record { name, sex, .. } = @records[position]
+  if not spelling.has_letter_or_digit(name) { return "the {role.name} of {calf} isn't a name" }
+  if sex != role.sex { return "the {role.name} of {calf}, {name}, is a {sex.name}" }
+  if position < @row_count { return none }
+
+  // A spreadsheet drops a tag's leading zeros, which would make one animal into two.
+  id = try @ids_by_number.get(try spelling.without_leading_zeros(name))
+  "the {role.name} of {calf}, {name}, has no row, but {id} has"
 }
 
 // Adds a row of the groups' file, once all the animals are known.
@@ -130,7 +153,7 @@ fn Roll.add_member(edit self, row: Row) {
   if bull_name.is_empty() { fail Mistake { line, message: "the bull is blank" } }
   bull = @positions.get(spelling.key(bull_name))
     else fail Mistake { line, message: "{bull_name} isn't an animal in the pedigree" }
-  if @animals[bull].sex != :male { fail Mistake { line, message: "{bull_name} isn't a male" } }
+  if @records[bull].sex != :male { fail Mistake { line, message: "{bull_name} isn't a male" } }
 
   if @group_positions.get(key) is some(group) {
     edit bulls = @groups[group].bulls
@@ -145,34 +168,22 @@ fn Roll.add_member(edit self, row: Row) {
   }
 }
 
-// The group's position in the pedigree.
-fn Roll.group_named(self, name: Str) -> Size? {
-  if @groups.is_empty() { return none }
-  @animals.size + try @group_positions.get(spelling.key(name))
+// The records as a pedigree has them, once the groups have been added.
+fn Roll.animals(self) -> List<Animal> {
+  @records.map(record => Animal {
+    name: record.name,
+    sex: record.sex,
+    sire: @entry_of(record.sire, :sire),
+    dam: @entry_of(record.dam, :dam),
+  })
 }
 
-fn Roll.check_parents(self, child: Size, line: Int) {
-  Animal { name, sire, dam, .. } = @animals[child]
-  if sire is some(parent) and parent < @animals.size { @check_parent(parent, :male, name, line) }
-  if dam is some(parent) { @check_parent(parent, :female, name, line) }
-}
-
-fn Roll.check_parent(self, position: Size, sex: Sex, child: Str, line: Int) {
-  parent = @animals[position]
-  role = if sex == :male { "sire" } else { "dam" }
-  if not spelling.has_letter_or_digit(parent.name) {
-    fail Mistake { line, message: "the {role} of {child} isn't a name" }
-  }
-
-  if parent.sex != sex {
-    fail Mistake { line, message: "the {role} of {child}, {parent.name}, is a {parent.sex.name}" }
-  }
-
-  // A spreadsheet drops a tag's leading zeros, which would make one animal into two.
-  if position >= @row_count
-      and spelling.without_leading_zeros(parent.name) is some(number)
-      and @ids_by_number.get(number) is some(id) {
-    fail Mistake { line, message: "the {role} of {child}, {parent.name}, has no row, but {id} has" }
+fn Roll.entry_of(self, parent: Parent, role: Role) -> Size? {
+  match parent {
+    :unknown => none
+    :animal(position) => position
+    :group(_) if role is :dam => none  // That's a mistake of its own, and no step in a loop.
+    :group(key) => @records.size + (@group_positions.get(key) else panic("its rows were added"))
   }
 }
 
