@@ -33,38 +33,79 @@ pub fn read(text: Str, columns: [Str], optional: [Str] = []) -> Sheet {
 
 fn read_rows(text: Str, columns: [Str], optional: [Str]) -> Sheet {
   var reader = csv.reader(text, separator_of(text, columns))
-  headings = read_headings(edit reader)
-  header = copy reader.row
-  positions = columns.map(column => position_of(column, headings, reader.line))
-  optional_positions = optional.map(column => find_column(column, headings, reader.line))
+  header = read_header(edit reader)
+  positions = columns.map(column => some(header.position_of(column)))
+    + optional.map(column => header.find(column))
 
-  var rows = List<Row>(), is_filled = List.filled(headings.size, false)
+  var rows = List<Row>(), ignored = Ignored(header, positions)
   while next_filled(edit reader) {
-    if reader.row.size != headings.size {
+    if reader.row.size != header.headings.size {
       fail csv.ParseError { line: reader.line, kind: :wrong_cell_count }
     }
 
-    var cells: List<Text> = positions.map(position => copy unicode.trim(reader.row[position]))
-    for position in optional_positions {
-      cells.push(if position is some(at) { unicode.trim(reader.row[at]) } else { "" })
-    }
-
-    rows.push(Row { line: reader.line, cells })
-    for at, cell in reader.row {
-      is_filled[at] = is_filled[at] or not unicode.trim(cell).is_empty()
-    }
+    rows.push(Row { line: reader.line, cells: cells_at(reader.row, positions) })
+    ignored.look_at(reader.row)
   }
 
-  var ignored_columns = List<Text>()
-  for at, heading in headings {
-    if is_filled[at] and not positions.has(at) and not optional_positions.has(at) {
-      ignored_columns.push(
-        if heading.is_empty() { "column {at + 1}" } else { unicode.trim(header[at]) }
-      )
-    }
+  Sheet { rows, ignored_columns: ignored.filled_names() }
+}
+
+fn cells_at(row: [Text], positions: [Size?]) -> List<Text> {
+  positions.map(position => if position is some(at) { Text(unicode.trim(row[at])) } else { "" })
+}
+
+// The first row that isn't blank. It has no headings if there's no such row.
+type Header { line: Int, headings: List<Heading> }
+
+type Heading { written: Text, key: Text }
+
+fn read_header(edit reader: csv.Reader) -> Header {
+  if not next_filled(edit reader) { return Header { line: reader.line, headings: [] } }
+  Header {
+    line: reader.line,
+    headings: reader.row.map(cell => Heading {
+      written: unicode.trim(cell),
+      key: spelling.key(cell),
+    }),
+  }
+}
+
+fn Header.position_of(self, column: Str) -> Size {
+  @find(column) else fail Mistake { line: @line, message: "there's no column named {column}" }
+}
+
+fn Header.find(self, column: Str) -> Size? {
+  if @headings.count(heading => heading.key == column) > 1 {
+    fail Mistake { line: @line, message: "two columns are named {column}" }
   }
 
-  Sheet { rows, ignored_columns }
+  @headings.find_where(heading => heading.key == column)
+}
+
+// The columns that aren't read, and whether any row so far has had something in each.
+type Ignored { columns: List<IgnoredColumn> }
+
+type IgnoredColumn { position: Size, name: Text, is_filled: Bool = false }
+
+fn Ignored.new(header: Header, read_positions: [Size?]) -> Ignored {
+  var columns = List<IgnoredColumn>()
+  for position, heading in header.headings {
+    if read_positions.has(position) { continue }
+    name = if heading.key.is_empty() { "column {position + 1}" } else { copy heading.written }
+    columns.push(IgnoredColumn { position, name })
+  }
+
+  Ignored { columns }
+}
+
+fn Ignored.look_at(edit self, row: [Text]) {
+  for edit column in @columns {
+    column.is_filled = column.is_filled or not unicode.trim(row[column.position]).is_empty()
+  }
+}
+
+fn Ignored.filled_names(self) -> List<Text> {
+  @columns.filter(column => column.is_filled).map(column => copy column.name)
 }
 
 // No file that's accepted has the first. It's for a header of one column, whose cells may hold any
@@ -78,13 +119,9 @@ fn separator_of(text: Str, columns: [Str]) -> csv.Separator {
     var reader = csv.reader(text, separator)
 
     // Quotes may fit only another separator, but a line break in them is a mistake with any.
-    headings = read_headings(edit reader) catch csv.ParseError(_) { [] }
-    (columns.count(column => headings.any(heading => heading == column)), headings.size)
+    headings = read_header(edit reader).headings catch csv.ParseError(_) { [] }
+    (columns.count(column => headings.any(heading => heading.key == column)), headings.size)
   }) else never
-}
-
-fn read_headings(edit reader: csv.Reader) -> List<Text> {
-  if next_filled(edit reader) { reader.row.map(cell => spelling.key(cell)) } else { [] }
 }
 
 // Moves to the next row that isn't blank, if there is one.
@@ -128,17 +165,4 @@ fn is_blank(cell: Str) -> Bool {
   }
 
   true
-}
-
-fn position_of(column: Str, headings: [Text], line: Int) -> Size {
-  find_column(column, headings, line)
-    else fail Mistake { line, message: "there's no column named {column}" }
-}
-
-fn find_column(column: Str, headings: [Text], line: Int) -> Size? {
-  if headings.count(heading => heading == column) > 1 {
-    fail Mistake { line, message: "two columns are named {column}" }
-  }
-
-  headings.find_where(heading => heading == column)
 }
