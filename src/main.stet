@@ -90,7 +90,7 @@ type Failure { exit: Exit, message: Text }
 fn load<T: Owned>(file: cli.File, parse: fn(Str) -> T fails Mistake | Failure) -> T {
   contents = io.read(file.path()) catch e { fail unreadable(e) }
 
-  // This comes first, since the damage may have cut a character in two.
+  // This can't wait for `sheet.read`, since the damage may have cut a character in two.
   sheet.check_for_zeros(contents) catch e { fail refusal(file, e) }
   text = contents.utf8() else fail unreadable(io.error(file.path(), :not_utf8))
   parse(text) catch Mistake(e) { fail refusal(file, e) }

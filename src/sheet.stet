@@ -26,6 +26,7 @@ pub fn check_for_zeros(contents: [u8]) {
 // After them come the cells of the `optional` columns, which are blank if the sheet has no such
 // column. Others are ignored, and so are blank rows, but no cell anywhere may have a line break.
 pub fn read(text: Str, columns: [Str], optional: [Str] = []) -> Sheet {
+  check_for_zeros(text)
   read_rows(text, columns, optional) catch csv.ParseError(e) {
     fail Mistake { line: e.line, message: "{e.kind.message()}" }
   }
@@ -108,14 +109,16 @@ fn Ignored.filled_names(self) -> List<Text> {
   @columns.filter(column => column.is_filled).map(column => copy column.name)
 }
 
-// No file that's accepted has the first. It's for a header of one column, whose cells may hold any
-// of the others.
-const separators: List<csv.Separator> = ['\0', ',', ';', '\t', '|']
+const separators: List<csv.Separator> = [',', ';', '\t', '|']
+
+// A sheet of one column has no separator, so its cells may hold any of them. The library always
+// needs one, so it's given a zero byte, which `read` has ruled out.
+const no_separator: csv.Separator = '\0'
 
 // The separator that finds the most of the columns in the header, and then the most headings. The
 // library's guess doesn't know the columns, so the ones that are ignored can mislead it.
 fn separator_of(text: Str, columns: [Str]) -> csv.Separator {
-  separators.max_by(separator => {
+  ([no_separator] + separators).max_by(separator => {
     var reader = csv.reader(text, separator)
 
     // Quotes may fit only another separator, but a line break in them is a mistake with any.

@@ -94,6 +94,12 @@ test "a row of separators is blank in a list of one column too" {
   expect read("id\n{each(", ,", ";;")}\nLuna\n", ["id"]).rows == [Row { line: 3, cells: ["Luna"] }]
 }
 
+test "a zero byte is neither blank nor a separator" {
+  text = each("id\n\0\nLuna\n", "id,sire\n\0,\nLuna,Toro\n", "\nid\0sire\nLuna\0Toro\n")
+  expect refusal(text)
+    == Mistake { line: 2, message: "there's a zero byte, so the file is damaged or isn't in UTF-8" }
+}
+
 const awkward: List<Text> = [
   "a, b, c, d, e, f", "a; b; c; d; e; f", "a\tb\tc\td\te\tf", "a|b|c|d|e|f", "sire, dam",
   "52\" tall", "\"",
