@@ -5,6 +5,7 @@ import system
 import ./fraction { Fraction }
 import ./herd { Herd, InGroups, read_groups }
 import ./mating { Mating }
+import ./plan_report
 import ./report { Standards }
 import ./roster { CowList }
 import ./sheet { Mistake }
@@ -131,7 +132,7 @@ fn plan(herd: Herd, planning: Planning, standards: Standards) -> Exit {
     fail refusal(planning.cows else panic("the choices came from it"), e)
   }
 
-  print(mating.report(standards, ignored_columns))
+  print(plan_report.text(mating, standards, ignored_columns))
   if mating.serves_every_cow() { :done } else { :cows_left_out }
 }
 

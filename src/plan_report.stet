@@ -1,0 +1,187 @@
+// What the plan command prints.
+import big { Nat }
+import unicode
+import ./depth { Depth, are_depths }
+import ./fraction { Fraction }
+import ./herd { Herd }
+import ./mating { Mating }
+import ./report {
+  Standards, ancestors_cell, depth_cell, line, shows_depth, shows_kinship, shows_name,
+}
+import ./season { Season, count_cows }
+import ./textbook
+
+pub fn text(mating: Mating, standards: Standards, ignored_cow_columns: [Text]) -> Text {
+  depths = depth.depths(mating.herd.pedigree, standards.generations)
+  var figures: List<Text> = [
+    "Calf inbreeding", "Exactly", "Cow depth", "Bull depth", "Close through",
+  ]
+  var alignments: List<unicode.Align> = [:left, :left, :right]
+  if mating.herd.has_groups_file {
+    figures.insert(2, "At worst")
+    alignments.extend([:left, :right])
+  }
+
+  var served: List<List<Text>> = [["Cow", "Bull"] + figures]
+  var left_out: List<List<Text>> = [["Left out", "Why", "Least related"] + figures]
+  var shown = List<Depth>()
+  for cow, mate in mating.plan.mates {
+    if mate is some(bull) {
+      served.push(served_row(mating, cow, bull, depths, standards))
+    } else {
+      left_out.push(left_out_row(mating, cow, depths, standards))
+    }
+
+    bull = mate else least_related(mating, cow) else continue
+    shown.extend([depths[mating.cows[cow].animal], depths[mating.bulls[bull].animal]])
+  }
+
+  report.sections([
+    summary(mating, depths),
+    table_unless_empty(served, alignments),
+    table_unless_empty(left_out, [unicode.Align.left] + alignments),
+    table_unless_empty(bull_rows(mating), [:left, :right, :right]),
+    report.shallow_warning(shown, standards),
+    report.foot(mating.herd, ignored_cow_columns),
+  ])
+}
+
+// Whether the cells name the bull, and give his kinship with the cow, the same at worst if there
+// are groups, her mark and then his.
+spec fn shows_pairing(mating: Mating, cells: [Text], cow: Int, bull: Int, needed: Size) -> Bool {
+  depths_at = if mating.herd.has_groups_file { 4 } else { 3 }
+  if not (cells.size == depths_at + 3
+      and 0 <= cow < mating.cows.size
+      and 0 <= bull < mating.bulls.size) {
+    return false
+  }
+
+  sire = mating.bulls[bull].animal
+  dam = mating.cows[cow].animal
+  shows_name(cells[0], mating.herd, sire)
+    and shows_kinship(cells[1], cells[2], mating.herd, dam, sire)
+    and (if mating.herd.has_groups_file { shows_worst(cells[3], mating.herd, dam, sire) })
+    and shows_depth(cells[depths_at], mating.herd, dam, needed)
+    and shows_depth(cells[depths_at + 1], mating.herd, sire, needed)
+}
+
+spec fn shows_worst(percent: [u8], herd: Herd, cow: Int, bull: Int) -> Bool {
+  any figure: Fraction {
+    textbook.is_worst(figure, herd.pedigree, cow, bull) and figure.is_rounded_as(percent)
+  }
+}
+
+fn served_row(
+  mating: Mating,
+  cow: Size,
+  bull: Size,
+  depths: [Depth],
+  standards: Standards,
+) -> List<Text> {
+  require cow < mating.cows.size
+  proved require mating.plan.mates[cow] == bull
+  proved require are_depths(depths, mating.herd.pedigree, standards.generations)
+  claim result.size == (if mating.herd.has_groups_file { 8 } else { 7 })
+    and shows_name(result[0], mating.herd, mating.cows[cow].animal)
+  claim shows_pairing(mating, result[1..], cow, bull, standards.generations)
+
+  name: Text = mating.herd.name(mating.cows[cow].animal)
+  [name] + pairing_cells(mating, cow, bull, depths, standards)
+}
+
+fn left_out_row(mating: Mating, cow: Size, depths: [Depth], standards: Standards) -> List<Text> {
+  require cow < mating.cows.size
+  proved require mating.plan.mates[cow] is none
+  proved require are_depths(depths, mating.herd.pedigree, standards.generations)
+  claim result.size >= 2 and shows_name(result[0], mating.herd, mating.cows[cow].animal)
+  claim result.size == 2 or any bull in 0..mating.bulls.size {
+    shows_pairing(mating, result[2..], cow, bull, standards.generations)
+  }
+
+  name: Text = mating.herd.name(mating.cows[cow].animal)
+  bull = least_related(mating, cow) else return [name, "no bull is available"]
+  why: Text = if mating.plan.season.allows(cow, bull) {
+    "her bulls are full"
+  } else {
+    "over the limit"
+  }
+
+  [name, why] + pairing_cells(mating, cow, bull, depths, standards)
+}
+
+// The cow's least related bull at worst, of those that can serve any cows.
+fn least_related(mating: Mating, cow: Size) -> Size? {
+  row = mating.plan.season.at_worst().numerators[cow]
+  var best: Size? = none
+  for bull, kinship in row {
+    if mating.bulls[bull].capacity == 0 { continue }
+    if best is some(known) and row[known].compare(kinship) <= 0 { continue }
+    best = bull
+  }
+
+  best
+}
+
+fn pairing_cells(
+  mating: Mating,
+  cow: Size,
+  bull: Size,
+  depths: [Depth],
+  standards: Standards,
+) -> List<Text> {
+  proved require are_depths(depths, mating.herd.pedigree, standards.generations)
+  claim shows_pairing(mating, result, cow, bull, standards.generations)
+
+  sire = mating.bulls[bull].animal
+  dam = mating.cows[cow].animal
+  kinship = mating.plan.season.kinships.at(cow, bull)
+  is_close = standards.is_close(kinship) or not mating.plan.season.allows(cow, bull)
+  var cells: List<Text> = [
+    mating.herd.name(sire),
+    kinship.percent(),
+    kinship.exact(),
+    depth_cell(depths[dam]),
+    depth_cell(depths[sire]),
+    if is_close { ancestors_cell(mating.herd, sire, dam) } else { "" },
+  ]
+  if mating.plan.season.worst is some(table) { cells.insert(3, table.at(cow, bull).percent()) }
+  cells
+}
+
+fn summary(mating: Mating, depths: [Depth]) -> Text {
+  Season { kinships, limit, .. } = mating.plan.season
+  var total = Nat.zero(), served = 0, rests_on = List<Depth>()
+  for cow, mate in mating.plan.mates {
+    bull = mate else continue
+    total = total.add(kinships.numerators[cow][bull])
+    served += 1
+    rests_on.extend([depths[mating.cows[cow].animal], depths[mating.bulls[bull].animal]])
+  }
+
+  var text = line("Cows with a bull: {served} of {mating.cows.size}")
+  text += line("Kinship limit: {limit.in_full()}")
+  if served > 0 {
+    mean = Fraction { numerator: total, denominator: kinships.denominator }.divided_by(served)
+    text += line("Mean calf inbreeding: {report.marked_figure(mean, rests_on)}")
+  }
+
+  text
+}
+
+fn bull_rows(mating: Mating) -> List<List<Text>> {
+  var rows: List<List<Text>> = [["Bull", "Cows", "Capacity"]]
+  for at, bull in mating.bulls {
+    rows.push([
+      mating.herd.name(bull.animal),
+      "{count_cows(mating.plan.mates, at)}",
+      "{bull.capacity}",
+    ])
+  }
+
+  rows
+}
+
+// The first row is the headings.
+fn table_unless_empty(rows: [List<Text>], alignments: [unicode.Align]) -> Text {
+  if rows.size > 1 { unicode.format_table(rows, alignments) } else { "" }
+}
