@@ -11,20 +11,27 @@ import ./report {
 import ./season { Season, count_cows }
 import ./textbook
 
+// The columns about a pairing, which follow the bull's name in both tables of cows.
+table Column | heading: Str      | alignment: unicode.Align {
+  inbreeding | "Calf inbreeding" | :right
+  exactly    | "Exactly"         | :left
+  at_worst   | "At worst"        | :right
+  cow_depth  | "Cow depth"       | :left
+  bull_depth | "Bull depth"      | :left
+  through    | "Close through"   | :left
+}
+
+fn columns_for(herd: Herd) -> List<Column> {
+  if herd.has_groups_file {
+    [:inbreeding, :exactly, :at_worst, :cow_depth, :bull_depth, :through]
+  } else {
+    [:inbreeding, :exactly, :cow_depth, :bull_depth, :through]
+  }
+}
+
 pub fn text(mating: Mating, standards: Standards, ignored_cow_columns: [Text]) -> Text {
   depths = depth.depths(mating.herd.pedigree, standards.generations)
-  var figures: List<Text> = [
-    "Calf inbreeding", "Exactly", "Cow depth", "Bull depth", "Close through",
-  ]
-  var alignments: List<unicode.Align> = [:left, :left, :right]
-  if mating.herd.has_groups_file {
-    figures.insert(2, "At worst")
-    alignments.extend([:left, :right])
-  }
-
-  var served: List<List<Text>> = [["Cow", "Bull"] + figures]
-  var left_out: List<List<Text>> = [["Left out", "Why", "Least related"] + figures]
-  var shown = List<Depth>()
+  var served = List<List<Text>>(), left_out = List<List<Text>>(), shown = List<Depth>()
   for cow, mate in mating.plan.mates {
     if mate is some(bull) {
       served.push(served_row(mating, cow, bull, depths, standards))
@@ -38,12 +45,21 @@ pub fn text(mating: Mating, standards: Standards, ignored_cow_columns: [Text]) -
 
   report.sections([
     summary(mating, depths),
-    table_unless_empty(served, alignments),
-    table_unless_empty(left_out, [unicode.Align.left] + alignments),
-    table_unless_empty(bull_rows(mating), [:left, :right, :right]),
+    cow_table(mating.herd, ["Cow", "Bull"], served),
+    cow_table(mating.herd, ["Left out", "Why", "Least related"], left_out),
+    bull_table(mating),
     report.shallow_warning(shown, standards),
     report.foot(mating.herd, ignored_cow_columns),
   ])
+}
+
+fn cow_table(herd: Herd, first_headings: [Text], rows: [List<Text>]) -> Text {
+  if rows.is_empty() { return "" }
+  columns = columns_for(herd)
+  unicode.format_table(
+    [first_headings + columns.map(column => Text(column.heading))] + rows,
+    first_headings.map(_ => unicode.Align.left) + columns.map(column => column.alignment),
+  )
 }
 
 // Whether the cells name the bull, and give his kinship with the cow, the same at worst if there
@@ -134,18 +150,18 @@ fn pairing_cells(
 
   sire = mating.bulls[bull].animal
   dam = mating.cows[cow].animal
-  kinship = mating.plan.season.kinships.at(cow, bull)
-  is_close = standards.is_close(kinship) or not mating.plan.season.allows(cow, bull)
-  var cells: List<Text> = [
-    mating.herd.name(sire),
-    kinship.percent(),
-    kinship.exact(),
-    depth_cell(depths[dam]),
-    depth_cell(depths[sire]),
-    if is_close { ancestors_cell(mating.herd, sire, dam) } else { "" },
-  ]
-  if mating.plan.season.worst is some(table) { cells.insert(3, table.at(cow, bull).percent()) }
-  cells
+  season = mating.plan.season
+  kinship = season.kinships.at(cow, bull)
+  is_close = standards.is_close(kinship) or not season.allows(cow, bull)
+  name: Text = mating.herd.name(sire)
+  [name] + columns_for(mating.herd).map(column => match column {
+    :inbreeding => kinship.percent()
+    :exactly => kinship.exact()
+    :at_worst => season.at_worst().at(cow, bull).percent()
+    :cow_depth => depth_cell(depths[dam])
+    :bull_depth => depth_cell(depths[sire])
+    :through => if is_close { ancestors_cell(mating.herd, sire, dam) } else { "" }
+  })
 }
 
 fn summary(mating: Mating, depths: [Depth]) -> Text {
@@ -168,7 +184,8 @@ fn summary(mating: Mating, depths: [Depth]) -> Text {
   text
 }
 
-fn bull_rows(mating: Mating) -> List<List<Text>> {
+fn bull_table(mating: Mating) -> Text {
+  if mating.bulls.is_empty() { return "" }
   var rows: List<List<Text>> = [["Bull", "Cows", "Capacity"]]
   for at, bull in mating.bulls {
     rows.push([
@@ -178,10 +195,5 @@ fn bull_rows(mating: Mating) -> List<List<Text>> {
     ])
   }
 
-  rows
-}
-
-// The first row is the headings.
-fn table_unless_empty(rows: [List<Text>], alignments: [unicode.Align]) -> Text {
-  if rows.size > 1 { unicode.format_table(rows, alignments) } else { "" }
+  unicode.format_table(rows, [:left, :right, :right])
 }
