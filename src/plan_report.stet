@@ -33,14 +33,16 @@ pub fn text(mating: Mating, standards: Standards, ignored_cow_columns: [Text]) -
   depths = depth.depths(mating.herd.pedigree, standards.generations)
   var served = List<List<Text>>(), left_out = List<List<Text>>(), shown = List<Depth>()
   for cow, mate in mating.plan.mates {
-    if mate is some(bull) {
-      served.push(served_row(mating, cow, bull, depths, standards))
+    bull = mate else least_related(mating, cow)
+    if mate is some(hers) {
+      served.push(served_row(mating, cow, hers, depths, standards))
     } else {
-      left_out.push(left_out_row(mating, cow, depths, standards))
+      left_out.push(left_out_row(mating, cow, bull, depths, standards))
     }
 
-    bull = mate else least_related(mating, cow) else continue
-    shown.extend([depths[mating.cows[cow].animal], depths[mating.bulls[bull].animal]])
+    if bull is some(named) {
+      shown.extend([depths[mating.cows[cow].animal], depths[mating.bulls[named].animal]])
+    }
   }
 
   report.sections([
@@ -105,7 +107,13 @@ fn served_row(
   [name] + pairing_cells(mating, cow, bull, depths, standards)
 }
 
-fn left_out_row(mating: Mating, cow: Size, depths: [Depth], standards: Standards) -> List<Text> {
+fn left_out_row(
+  mating: Mating,
+  cow: Size,
+  least_related_bull: Size?,
+  depths: [Depth],
+  standards: Standards,
+) -> List<Text> {
   require cow < mating.cows.size
   proved require mating.plan.mates[cow] is none
   proved require are_depths(depths, mating.herd.pedigree, standards.generations)
@@ -115,7 +123,7 @@ fn left_out_row(mating: Mating, cow: Size, depths: [Depth], standards: Standards
   }
 
   name: Text = mating.herd.name(mating.cows[cow].animal)
-  bull = least_related(mating, cow) else return [name, "no bull is available"]
+  bull = least_related_bull else return [name, "no bull is available"]
   why: Text = if mating.plan.season.allows(cow, bull) {
     "her bulls are full"
   } else {
