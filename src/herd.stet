@@ -9,7 +9,6 @@ pub type Herd {
   pub readonly pedigree: Pedigree,
   pub readonly row_count: Size,
   pub readonly has_groups_file: Bool,
-  pub readonly ignored_group_columns: List<Text>,
   positions: Map<Text, Size>,
 }
   claim @has_groups_file or @pedigree.groups.is_empty()
@@ -47,7 +46,6 @@ pub fn Herd.read(text: Str, groups: Sheet? = none) -> Herd {
     pedigree,
     row_count: rows.size,
     has_groups_file: groups is not none,
-    ignored_group_columns: groups?.ignored_columns else [],
     positions: roll.positions,
   }
 }

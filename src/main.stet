@@ -6,7 +6,7 @@ import ./fraction { Fraction }
 import ./herd { Herd, InGroups, read_groups }
 import ./mating { Mating }
 import ./plan_report
-import ./report { Standards }
+import ./report { IgnoredColumns, Standards }
 import ./roster { CowList }
 import ./sheet { Mistake }
 
@@ -37,6 +37,12 @@ type Command =
   | inbreeding(pedigree: cli.File)                          // list each animal's inbreeding
   | kinship(pedigree: cli.File, animal: Text, other: Text)  // show how two animals are related
   | plan(pedigree: cli.File, Planning)                      // assign cows to bulls
+
+fn Command.pedigree(self) -> cli.File {
+  match self {
+    :inbreeding(file) | :kinship(file, _, _) | :plan(file, _) => file
+  }
+}
 
 data Planning {
   // a CSV file with the columns id and capacity
@@ -103,11 +109,13 @@ fn refusal(file: cli.File, mistake: Mistake) -> Failure {
   Failure { exit: :refused, message: "{file}, line {mistake.line}: {mistake.message}" }
 }
 
-fn load_herd(pedigree: cli.File, groups: cli.File?) -> Herd {
-  members = if groups is some(file) { some(load(file, text => read_groups(text))) } else { none }
-  load(pedigree, text => Herd.read(text, members) catch InGroups(e) {
-    fail refusal(groups else panic("the members came from it"), e.mistake)
+fn load_herd(pedigree: cli.File, groups_file: cli.File?) -> (Herd, IgnoredColumns) {
+  groups = groups_file.map(file => load(file, text => read_groups(text)))
+  herd = load(pedigree, text => Herd.read(text, groups) catch InGroups(e) {
+    fail refusal(groups_file else panic("the groups came from it"), e.mistake)
   })
+
+  (herd, IgnoredColumns { of_groups: groups?.ignored_columns else [] })
 }
 
 fn find(herd: Herd, name: Str) -> Size {
@@ -120,7 +128,7 @@ fn print(text: Str) {
   }
 }
 
-fn plan(herd: Herd, planning: Planning, standards: Standards) -> Exit {
+fn plan(herd: Herd, planning: Planning, standards: Standards, ignored: IgnoredColumns) -> Exit {
   bulls = load(planning.bulls, text => roster.read_bulls(herd, text))
   CowList { cows, ignored_columns } = if planning.cows is some(file) {
     load(file, text => roster.read_cows(herd, bulls, text))
@@ -132,21 +140,18 @@ fn plan(herd: Herd, planning: Planning, standards: Standards) -> Exit {
     fail refusal(planning.cows else panic("the choices came from it"), e)
   }
 
-  print(plan_report.text(mating, standards, ignored_columns))
+  print(plan_report.text(mating, standards, IgnoredColumns { ..ignored, of_cows: ignored_columns }))
   if mating.serves_every_cow() { :done } else { :cows_left_out }
 }
 
 fn run(options: Options) -> Exit {
   standards = Standards { close: options.close.kinship, generations: options.generations }
+  (herd, ignored) = load_herd(options.command.pedigree(), options.groups)
   match options.command {
-    :inbreeding(pedigree) =>
-      print(report.inbreeding(load_herd(pedigree, options.groups), standards))
-    :kinship(pedigree, animal, other) => {
-      herd = load_herd(pedigree, options.groups)
-      print(report.kinship(herd, find(herd, animal), find(herd, other), standards))
-    }
-    :plan(pedigree, planning) =>
-      return plan(load_herd(pedigree, options.groups), planning, standards)
+    :inbreeding(_) => print(report.inbreeding(herd, standards, ignored))
+    :kinship(_, animal, other) =>
+      print(report.kinship(herd, find(herd, animal), find(herd, other), standards, ignored))
+    :plan(_, planning) => return plan(herd, planning, standards, ignored)
   }
 
   :done

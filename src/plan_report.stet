@@ -6,7 +6,8 @@ import ./fraction { Fraction }
 import ./herd { Herd }
 import ./mating { Mating }
 import ./report {
-  Standards, ancestors_cell, depth_cell, line, shows_depth, shows_kinship, shows_name,
+  IgnoredColumns, Standards, ancestors_cell, depth_cell, line, shows_depth, shows_kinship,
+  shows_name,
 }
 import ./season { Season, count_cows }
 import ./textbook
@@ -29,7 +30,7 @@ fn columns_for(herd: Herd) -> List<Column> {
   }
 }
 
-pub fn text(mating: Mating, standards: Standards, ignored_cow_columns: [Text]) -> Text {
+pub fn text(mating: Mating, standards: Standards, ignored: IgnoredColumns) -> Text {
   depths = depth.depths(mating.herd.pedigree, standards.generations)
   var served = List<List<Text>>(), left_out = List<List<Text>>(), shown = List<Depth>()
   for cow, mate in mating.plan.mates {
@@ -51,7 +52,7 @@ pub fn text(mating: Mating, standards: Standards, ignored_cow_columns: [Text]) -
     cow_table(mating.herd, ["Left out", "Why", "Least related"], left_out),
     bull_table(mating),
     report.shallow_warning(shown, standards),
-    report.foot(mating.herd, ignored_cow_columns),
+    report.foot(mating.herd, ignored),
   ])
 }
 

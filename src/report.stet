@@ -13,6 +13,9 @@ import ./worst { worst_table }
 // The breeder's choice of what to point out.
 pub data Standards { close: Fraction, generations: Size }
 
+// The columns of the groups' and the cows' files that have something in them, but weren't read.
+pub data IgnoredColumns { of_groups: List<Text>, of_cows: List<Text> = [] }
+
 // How many ancestors a row of a list names.
 const max_named = 3
 
@@ -42,13 +45,13 @@ pub spec fn shows_name(cell: [u8], herd: Herd, animal: Int) -> Bool {
   0 <= animal < herd.pedigree.animals.size and cell == herd.pedigree.animals[animal].name
 }
 
-pub fn inbreeding(herd: Herd, standards: Standards) -> Text {
+pub fn inbreeding(herd: Herd, standards: Standards, ignored: IgnoredColumns) -> Text {
   depths = depth.depths(herd.pedigree, standards.generations)
   headings: List<Text> = ["Animal", "Inbreeding", "Exactly", "Depth", "Close through"]
   sections([
     unicode.format_table([headings] + inbreeding_rows(herd, depths, standards), [:left, :right]),
     shallow_warning(depths[..herd.row_count], standards),
-    foot(herd),
+    foot(herd, ignored),
   ])
 }
 
@@ -85,7 +88,13 @@ spec fn shows_animal(row: [Text], herd: Herd, animal: Int, needed: Size) -> Bool
     and shows_depth(row[3], herd, animal, needed)
 }
 
-pub fn kinship(herd: Herd, one: Size, other: Size, standards: Standards) -> Text {
+pub fn kinship(
+  herd: Herd,
+  one: Size,
+  other: Size,
+  standards: Standards,
+  ignored: IgnoredColumns,
+) -> Text {
   found = relationship(herd.pedigree, one, other)
   depths = depth.depths(herd.pedigree, standards.generations)
 
@@ -104,7 +113,7 @@ pub fn kinship(herd: Herd, one: Size, other: Size, standards: Standards) -> Text
     },
     unicode.format_table([headings] + depth_rows(herd, [one, other], depths, standards), []),
     shallow_warning([depths[one], depths[other]], standards),
-    foot(herd),
+    foot(herd, ignored),
   ])
 }
 
@@ -171,15 +180,15 @@ pub fn shallow_warning(shown: [Depth], standards: Standards) -> Text {
 
 // How every report ends. A slip in a file could hide a relationship, so the breeder gets to see
 // whatever may be one.
-pub fn foot(herd: Herd, ignored_cow_columns: [Text] = []) -> Text {
+pub fn foot(herd: Herd, ignored: IgnoredColumns) -> Text {
   Pedigree { animals, groups, .. } = herd.pedigree
   founders = animals[herd.row_count..].map(animal => copy animal.name)
   childless = herd.pedigree.childless_groups().map(group => copy groups[group].name)
   sections([
     listing("These parents have no row, and are taken as founders", founders),
     listing("These groups are no calf's sire", childless),
-    listing("These columns of the groups' file were ignored", herd.ignored_group_columns),
-    listing("These columns of the cows' file were ignored", ignored_cow_columns),
+    listing("These columns of the groups' file were ignored", ignored.of_groups),
+    listing("These columns of the cows' file were ignored", ignored.of_cows),
     if herd.has_groups_file { line("Figures are averages over the possible sires.") } else { "" },
   ])
 }
