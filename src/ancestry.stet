@@ -20,9 +20,9 @@ pub fn nearest_shared(pedigree: Pedigree, one: Size, other: Size) -> List<Link> 
   links.sorted_by(link => (link.from_one + link.from_other, link.ancestor))
 }
 
-// The ancestors where a line of descent from one animal first meets a line from the other.
+// The ancestors where a line of descent from one entry first meets a line from the other.
 //
-// An ancestor's *gate* is the youngest animal that all of those lines pass through on their way to
+// An ancestor's *gate* is the youngest entry that all of those lines pass through on their way to
 // it, as half siblings' lines pass through their sire on the way to his parents. By Menger's
 // theorem, two lines can reach an ancestor without touching exactly when it's its own gate. That's
 // so when it's reached from two different gates. Lines don't touch in a group, so if one is reached
@@ -31,10 +31,10 @@ fn meeting_points(pedigree: Pedigree, one: Size, other: Size) -> List<Size> {
   if one == other { return [one] }
 
   var gates = Map.of_pairs([(one, one), (other, other)]), found = Set<Size>()
-  for animal in lineage.youngest_first(pedigree, [one, other]) {
-    gate = gates.get(animal) else panic("a calf comes before its parents")
-    is_shared_group = pedigree.is_group(animal) and found.has(animal)
-    for parent in pedigree.parents[animal] {
+  for entry in lineage.youngest_first(pedigree, [one, other]) {
+    gate = gates.get(entry) else panic("a child comes before its parents")
+    is_shared_group = pedigree.is_group(entry) and found.has(entry)
+    for parent in pedigree.parents[entry] {
       if gates.get_or_insert(parent, gate) != gate or is_shared_group {
         gates[parent] = parent
         found.add(parent)
@@ -45,15 +45,15 @@ fn meeting_points(pedigree: Pedigree, one: Size, other: Size) -> List<Size> {
   found.keys().filter(entry => not pedigree.is_group(entry))
 }
 
-// The fewest generations from an animal to each ancestor. From a group to its bulls is no step.
+// The fewest generations from an entry to each ancestor. From a group to its bulls is no step.
 fn climb(pedigree: Pedigree, start: Size) -> Map<Size, Size> {
   var steps = Map<Size, Size>(), waiting = Deque<(Size, Size)>()
   waiting.push_back((start, 0))
-  while waiting.pop_front() is some((animal, distance)) {
-    if steps.has(animal) { continue }
-    steps[animal] = distance
-    for parent in pedigree.parents[animal] {
-      if pedigree.is_group(animal) {
+  while waiting.pop_front() is some((entry, distance)) {
+    if steps.has(entry) { continue }
+    steps[entry] = distance
+    for parent in pedigree.parents[entry] {
+      if pedigree.is_group(entry) {
         waiting.push_front((parent, distance))
       } else {
         waiting.push_back((parent, distance + 1))

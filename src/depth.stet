@@ -19,34 +19,30 @@ pub spec fn is_complete(pedigree: Pedigree, entry: Int, generations: Int) -> Boo
 }
 
 // Whether exactly this many generations are complete.
-pub spec fn has_depth(pedigree: Pedigree, animal: Int, depth: Int) -> Bool {
-  is_complete(pedigree, animal, depth) and not is_complete(pedigree, animal, depth + 1)
+pub spec fn has_depth(pedigree: Pedigree, entry: Int, depth: Int) -> Bool {
+  is_complete(pedigree, entry, depth) and not is_complete(pedigree, entry, depth + 1)
 }
 
-// How many complete generations an animal has, and whether that's fewer than the breeder asks for.
+// How many complete generations an entry has, and whether that's fewer than the breeder asks for.
 pub data Depth { generations: Size, is_shallow: Bool }
 
+// Whether each entry has its own depth, and is marked exactly when an ancestor is missing from the
+// generations that are needed.
 pub spec fn are_depths(found: [Depth], pedigree: Pedigree, needed: Size) -> Bool {
-  found.size == pedigree.parents.size and every animal, depth in found {
-    has_depth(pedigree, animal, depth.generations)
-      and depth.is_shallow == not is_complete(pedigree, animal, needed)
+  found.size == pedigree.parents.size and every entry, depth in found {
+    has_depth(pedigree, entry, depth.generations)
+      and depth.is_shallow == not is_complete(pedigree, entry, needed)
   }
 }
 
 pub fn depths(pedigree: Pedigree, needed: Size) -> List<Depth> {
-  claim result.size == pedigree.parents.size
-  claim every animal, depth in result { has_depth(pedigree, animal, depth.generations) }
-
-  // An animal is marked exactly when an ancestor is missing from the generations that are needed.
-  claim every animal, depth in result {
-    depth.is_shallow == not is_complete(pedigree, animal, needed)
-  }
+  claim are_depths(result, pedigree, needed)
 
   counts = complete_generations(pedigree)
-  prove every animal in 0..counts.size {
-    (counts[animal] >= needed) == is_complete(pedigree, animal, needed)
+  prove every entry in 0..counts.size {
+    (counts[entry] >= needed) == is_complete(pedigree, entry, needed)
   } by {
-    complete_up_to_depth(pedigree, animal, counts[animal], needed)
+    complete_up_to_depth(pedigree, entry, counts[entry], needed)
   }
 
   counts.map(generations => Depth { generations, is_shallow: generations < needed })
@@ -54,18 +50,18 @@ pub fn depths(pedigree: Pedigree, needed: Size) -> List<Depth> {
 
 fn complete_generations(pedigree: Pedigree) -> List<Size> {
   claim result.size == pedigree.parents.size
-  claim every animal in 0..result.size { has_depth(pedigree, animal, result[animal]) }
+  claim every entry in 0..result.size { has_depth(pedigree, entry, result[entry]) }
 
   var counts = List.filled(pedigree.parents.size, Size(0))
   order = oldest_first(pedigree)
-  for at, animal in order {
-    prove every parent in pedigree.parents[animal] {
+  for at, entry in order {
+    prove every parent in pedigree.parents[entry] {
       has_depth(pedigree, parent, counts[parent])
     } by {
       prove order.find(parent) is some(done) and done < at
     }
 
-    counts[animal] = count_from_parents(pedigree, counts, animal)
+    counts[entry] = count_from_parents(pedigree, counts, entry)
   }
 
   counts
@@ -91,8 +87,8 @@ fn count_from_parents(pedigree: Pedigree, counts: [Size], entry: Size) -> Size {
 }
 
 fn oldest_first(pedigree: Pedigree) -> List<Size> {
-  claim every animal in 0..pedigree.parents.size { result.has(animal) }
-  claim every animal in result { animal < pedigree.parents.size }
+  claim every entry in 0..pedigree.parents.size { result.has(entry) }
+  claim every entry in result { entry < pedigree.parents.size }
   claim every j in 0..result.size {
     every i in 0..j {
       pedigree.generations[result[i]] <= pedigree.generations[result[j]]
@@ -100,24 +96,24 @@ fn oldest_first(pedigree: Pedigree) -> List<Size> {
   }
 
   all = List.filled_by(pedigree.parents.size, i => Size(i))
-  all.sorted_by(animal => pedigree.generations[animal])
+  all.sorted_by(entry => pedigree.generations[entry])
 }
 
-proof fn complete_up_to_depth(pedigree: Pedigree, animal: Int, depth: Int, generations: Int) {
-  require has_depth(pedigree, animal, depth)
-  claim is_complete(pedigree, animal, generations) == (generations <= depth)
+proof fn complete_up_to_depth(pedigree: Pedigree, entry: Int, depth: Int, generations: Int) {
+  require has_depth(pedigree, entry, depth)
+  claim is_complete(pedigree, entry, generations) == (generations <= depth)
 
-  fewer_are_complete(pedigree, animal, generations, depth)
+  fewer_are_complete(pedigree, entry, generations, depth)
 }
 
-proof fn fewer_are_complete(pedigree: Pedigree, animal: Int, fewer: Int, more: Int) {
-  decreases generation(pedigree, animal)
-  claim if fewer <= more and is_complete(pedigree, animal, more) {
-    is_complete(pedigree, animal, fewer)
+proof fn fewer_are_complete(pedigree: Pedigree, entry: Int, fewer: Int, more: Int) {
+  decreases generation(pedigree, entry)
+  claim if fewer <= more and is_complete(pedigree, entry, more) {
+    is_complete(pedigree, entry, fewer)
   }
 
-  step = if is_group(pedigree, animal) { 0 } else { 1 }
-  prove every parent in parents(pedigree, animal) {
+  step = if is_group(pedigree, entry) { 0 } else { 1 }
+  prove every parent in parents(pedigree, entry) {
     if fewer <= more and is_complete(pedigree, parent, more - step) {
       is_complete(pedigree, parent, fewer - step)
     }

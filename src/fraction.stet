@@ -1,5 +1,5 @@
-// Exact fractions, as the breeder types and reads them. Each generation doubles a kinship's
-// denominator once or twice, so the parts have no fixed size.
+// Exact fractions, as the breeder types and reads them. A kinship's denominator can grow with each
+// generation, by factors of 2 and of the groups' sizes, so the parts have no fixed size.
 import big { Nat }
 import ./notation
 

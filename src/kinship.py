@@ -1,8 +1,11 @@
-"""The Python side of kinship.stet. Animals are positions in the pedigree, and None is unknown.
+"""The Python side of kinship.stet.
 
-Groups are numbered on from the animals. A gene that comes from a group comes from each of its bulls
-with the same chance, and a group adds nothing of its own. That gives the average over all the ways
-of naming the sires, since no line of descent passes through one calf twice.
+An entry is an animal or a group, and is known by its position in the pedigree. Groups are numbered
+on from the animals, and None is an unknown parent.
+
+A gene that comes from a group comes from each of its bulls with the same chance, and a group adds
+nothing of its own. That gives the average over all the ways of naming the sires, since no line of
+descent passes through one calf twice.
 
 Nothing here is recursive, since the records decide how deep a pedigree goes.
 """
@@ -85,15 +88,15 @@ class Calculator:
         shares.sort(key=lambda share: (-share[0], share[1]))
         return [stet.Share(ancestor, to_stet(kinship)) for kinship, ancestor in shares]
 
-    def _known_parents(self, animal):
-        return [parent for parent in self._parents[animal] if parent is not None]
+    def _known_parents(self, entry):
+        return [parent for parent in self._parents[entry] if parent is not None]
 
-    def _oldest_first(self, animals):
-        return sorted(animals, key=self._generations.__getitem__)
+    def _oldest_first(self, entries):
+        return sorted(entries, key=self._generations.__getitem__)
 
-    def _lineage(self, animals):
-        """The animals and all of their ancestors, with parents before their calves."""
-        found, waiting = set(animals), list(animals)
+    def _lineage(self, entries):
+        """The entries and all of their ancestors, with parents before their calves."""
+        found, waiting = set(entries), list(entries)
         while waiting:
             for parent in self._parents[waiting.pop()]:
                 if parent is not None and parent not in found:
@@ -101,10 +104,10 @@ class Calculator:
                     waiting.append(parent)
         return self._oldest_first(found)
 
-    def _descent(self, animal):
-        """For the animal and each ancestor, the chance that a gene of the animal's came through it."""
-        chances = {animal: ONE}
-        for ancestor in reversed(self._lineage([animal])):
+    def _descent(self, entry):
+        """For the entry and each ancestor, the chance that a gene of the entry's came through it."""
+        chances = {entry: ONE}
+        for ancestor in reversed(self._lineage([entry])):
             parents = self._parents[ancestor]
             if parents == (None, None):
                 continue
@@ -115,10 +118,10 @@ class Calculator:
                     chances[parent] = chances[parent] + part if parent in chances else part
         return chances
 
-    def _self_kinship(self, animal):
-        if animal >= self._first_group:
-            return self._within_group[animal]
-        return (1 + self._inbreeding[animal]) * HALF
+    def _self_kinship(self, entry):
+        if entry >= self._first_group:
+            return self._within_group[entry]
+        return (1 + self._inbreeding[entry]) * HALF
 
     def _novelty(self, animal):
         """The part of an animal's kinship with itself that its known parents don't account for."""
@@ -127,13 +130,13 @@ class Calculator:
             self._novelties[animal] = HALF - inherited
         return self._novelties[animal]
 
-    def _kinships(self, animal, lineage):
-        """The animal's kinship with each relative in a lineage. Those left out are unrelated.
+    def _kinships(self, entry, lineage):
+        """The entry's kinship with each relative in a lineage. Those left out are unrelated.
 
-        This is Colleau's method: one pass up the animal's ancestors, and one down the lineage. It
+        This is Colleau's method: one pass up the entry's ancestors, and one down the lineage. It
         needs the inbreeding of those ancestors.
         """
-        descent = self._descent(animal)
+        descent = self._descent(entry)
         kinships = {}
         parents, first_group = self._parents, self._first_group
         for other in lineage:
@@ -153,17 +156,17 @@ class Calculator:
     def _learn_inbreeding(self, animals):
         """Works out the inbreeding of the animals and their ancestors, for all of a sire's calves at once."""
         dams_by_sire = defaultdict(dict)
-        for animal in self._lineage(animals):
-            if animal >= self._first_group:
-                if animal not in self._within_group:
+        for entry in self._lineage(animals):
+            if entry >= self._first_group:
+                if entry not in self._within_group:
                     # Two of a group's calves are related as the group is with itself.
-                    dams_by_sire[animal][animal] = animal
+                    dams_by_sire[entry][entry] = entry
                 continue
-            sire, dam = self._parents[animal]
+            sire, dam = self._parents[entry]
             if sire is None or dam is None:
-                self._inbreeding[animal] = ZERO
-            elif animal not in self._inbreeding:
-                dams_by_sire[sire][animal] = dam
+                self._inbreeding[entry] = ZERO
+            elif entry not in self._inbreeding:
+                dams_by_sire[sire][entry] = dam
 
         # A sire's ancestors all have older sires, so their inbreeding is known by his turn.
         for sire in self._oldest_first(dams_by_sire):

@@ -148,13 +148,13 @@ fn Table.check(self, pedigree: Pedigree, rows: [Size], columns: [Size]) -> Bool 
   if @numerators.any(cells => cells.size != columns.size) { return false }
 
   reckoner = Reckoner(pedigree, columns)
-  ancestry = lineage.youngest_first(pedigree, rows)
+  rows_lineage = lineage.youngest_first(pedigree, rows)
   for column, other in columns {
     invariant every row in 0..rows.size {
       every done in 0..column { @has_kinship(row, done, pedigree, rows[row], columns[done]) }
     }
 
-    figures = reckoner.kinships(other, ancestry)
+    figures = reckoner.kinships(other, rows_lineage)
     for row, one in rows {
       invariant every done in 0..row { @has_kinship(done, column, pedigree, rows[done], other) }
 

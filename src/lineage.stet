@@ -1,18 +1,18 @@
-// Lists some animals and all of their ancestors, in an order that a calculation can follow. The
+// Lists some entries and all of their ancestors, in an order that a calculation can follow. The
 // ancestors include any group that's a sire, and all of its bulls.
 import ./pedigree { Pedigree }
 import ./textbook { generation, parents }
 
-// Whether the list has the known parents of every animal in it.
-pub spec fn has_all_parents(pedigree: Pedigree, animals: [Size]) -> Bool {
-  every animal in animals {
-    every parent in parents(pedigree, animal) { animals.has(parent) }
+// Whether the list has the known parents of every entry in it.
+pub spec fn has_all_parents(pedigree: Pedigree, entries: [Size]) -> Bool {
+  every entry in entries {
+    every parent in parents(pedigree, entry) { entries.has(parent) }
   }
 }
 
 // Each comes once, and before its parents.
-pub fn youngest_first(pedigree: Pedigree, animals: [Size]) -> List<Size> {
-  claim every animal in animals { result.has(animal) }
+pub fn youngest_first(pedigree: Pedigree, entries: [Size]) -> List<Size> {
+  claim every entry in entries { result.has(entry) }
   claim has_all_parents(pedigree, result)
   claim every j in 0..result.size {
     every i in 0..j {
@@ -20,22 +20,22 @@ pub fn youngest_first(pedigree: Pedigree, animals: [Size]) -> List<Size> {
     }
   }
 
-  with_ancestors(pedigree, animals).keys().sorted_by(animal => -pedigree.generations[animal])
+  with_ancestors(pedigree, entries).keys().sorted_by(entry => -pedigree.generations[entry])
 }
 
-fn with_ancestors(pedigree: Pedigree, animals: [Size]) -> Set<Size> {
-  claim every animal in animals { result.has(animal) }
-  claim every animal in result { is_followed(pedigree, result, animal) }
+fn with_ancestors(pedigree: Pedigree, entries: [Size]) -> Set<Size> {
+  claim every entry in entries { result.has(entry) }
+  claim every entry in result { is_followed(pedigree, result, entry) }
 
-  var found = Set.of(animals), waiting = found.keys()
+  var found = Set.of(entries), waiting = found.keys()
   while not waiting.is_empty() {
-    invariant every animal in found { waiting.has(animal) or is_followed(pedigree, found, animal) }
+    invariant every entry in found { waiting.has(entry) or is_followed(pedigree, found, entry) }
 
-    calf = waiting.pop() else never
-    for at, parent in pedigree.parents[calf] {
-      invariant every done in pedigree.parents[calf][..at] { found.has(done) }
-      invariant every animal in found {
-        animal == calf or waiting.has(animal) or is_followed(pedigree, found, animal)
+    child = waiting.pop() else never
+    for at, parent in pedigree.parents[child] {
+      invariant every done in pedigree.parents[child][..at] { found.has(done) }
+      invariant every entry in found {
+        entry == child or waiting.has(entry) or is_followed(pedigree, found, entry)
       }
 
       if found.add(parent) { waiting.push(parent) }
@@ -45,7 +45,7 @@ fn with_ancestors(pedigree: Pedigree, animals: [Size]) -> Set<Size> {
   found
 }
 
-spec fn is_followed(pedigree: Pedigree, found: Set<Size>, animal: Int) -> Bool {
-  0 <= animal < pedigree.parents.size
-    and every parent in pedigree.parents[animal] { found.has(parent) }
+spec fn is_followed(pedigree: Pedigree, found: Set<Size>, entry: Int) -> Bool {
+  0 <= entry < pedigree.parents.size
+    and every parent in pedigree.parents[entry] { found.has(parent) }
 }

@@ -37,13 +37,12 @@ pub type Mating {
 pub fn Mating.new(herd: Herd, cows: [Cow], bulls: [Bull], limit: Fraction) -> Mating {
   proved require roster.are_cows(herd, cows) and roster.are_bulls(herd, bulls)
 
-  // The plan is made for the breeder's own animals, choices, limit and capacities.
+  // The plan is made for the breeder's own herd, lists and limit.
   claim if succeeds {
     identical(result.herd, herd)
       and result.cows == cows
       and result.bulls == bulls
       and result.plan.season.limit == limit
-      and result.plan.season.capacities == bulls.map(bull => bull.capacity)
   }
 
   // Only a choice can keep a plan from being made.

@@ -1,9 +1,9 @@
 // How to be sure that a plan is the best, without trying the others.
 //
-// Put a price on each bull, and on none that has room left. If every cow has the choice that's
-// cheapest for her at those prices, no plan can do better: another plan's cows pay at least as much
-// in all, and no more of it in prices, so the rest is kinship and penalties. A cow whose bull the
-// breeder chose pays the same in every plan.
+// Put a price on each bull, and on none that has room left. If every cow has whatever is cheapest
+// for her at those prices, a bull or none, no plan can do better: another plan's cows pay at least
+// as much in all, and no more of it in prices, so the rest is kinship and penalties. A cow whose
+// bull the breeder chose pays the same in every plan.
 import big { Nat }
 import ./season { Season, count_cows, load }
 
