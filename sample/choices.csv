@@ -1,0 +1,5 @@
+id,bull
+Alba,
+Brisa,-
+Canela,Pampa
+Dalia,

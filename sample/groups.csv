@@ -1,0 +1,4 @@
+group,bull
+Norte,Toro
+Norte,Pampa
+Norte,Indio
